@@ -1,0 +1,3 @@
+# wire
+
+Matches what each service needs to what the others offer, for every environment.
