@@ -1,0 +1,84 @@
+// The file that the team writes. Only its shape is checked here, and not what its names refer to.
+import json { Json }
+import scan
+import ./addresses { Port }
+
+// Names go into file names, host names and variable names, and have to stay distinct in each.
+pub type Name = Text
+  where is_name(it), "must be lower-case letters, digits and hyphens, starting with a letter"
+
+fn is_name(text: Str) -> Bool {
+  text.bytes.first() is some('a'..='z')
+    and text.bytes.all(byte => byte is 'a'..='z' | '0'..='9' | '-')
+}
+
+pub data Declarations {
+  services: Map<Name, Service>,
+  stand_ins: Map<Name, StandIn> = Map(),
+  environments: Map<Name, Setup>,
+} where not environments.is_empty(), "needs at least one environment"
+
+// Offers and needs are both keyed by a capability, such as "mail".
+pub data Service { offers: Map<Name, Port> = Map(), needs: Map<Name, Need> = Map() }
+
+pub data Need {
+  is_optional: Bool = false,
+  is_late: Bool = false,  // the service can start before its provider does
+}
+
+pub data StandIn { offers: Map<Name, Port> }
+
+// What one environment says about itself.
+pub data Setup {
+  is_production: Bool,  // This has no default, so that leaving it out can't turn a safeguard off.
+  host: Text,           // {service} stands for each service's name
+  local: List<Name> = [],
+  shared: Map<Name, Share> = Map(),
+  may_fake: List<Name> = [],
+  overrides: Map<Name, Override> = Map(),
+}
+
+// A service that's already running, either in another environment or at a host.
+pub data Share {
+  lender: Name? = none,
+  host: Text? = none,
+  ports: Map<Name, Port> = Map(),
+  is_third_party: Bool = false,
+}
+
+pub data Override {
+  host: Text? = none,
+  ports: Map<Name, Port> = Map(),
+  providers: Map<Name, Name> = Map(),
+}
+
+pub Declarations is Json
+
+pub Need is Json {
+  is_optional as "optional"
+  is_late as "late"
+}
+
+pub Setup is Json { is_production as "production" }
+
+pub Share is Json {
+  lender as "from"
+  is_third_party as "third_party"
+}
+
+pub Override is Json { providers as "use" }
+
+// What's wrong with the declarations, with a message for each mistake.
+pub data Mistakes { messages: List<Text> }
+
+pub fn parse(source: Str) -> Declarations {
+  json.decode_strict<Declarations>(source) catch e {
+    fail Mistakes { messages: [describe(e, source)] }
+  }
+}
+
+fn describe(error: json.Error, source: Str) -> Text {
+  if not error.path.is_empty() { return "{error.path}: {error.reason}" }
+  offset = error.offset else return "{error.reason}"
+  "line {scan.position(source, offset).line}: {error.reason}"
+}
