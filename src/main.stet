@@ -2,6 +2,7 @@ import cli
 import io
 import system
 import ./declarations { Mistakes }
+import ./environments
 
 // Wires each service's needs to providers, in every environment.
 data Options { command: Command }
@@ -13,7 +14,7 @@ Options is cli.Cli { command as "COMMAND" }
 
 fn run(command: Command) {
   match command {
-    :check(file) => _ = declarations.parse(io.read_text(file.path()))
+    :check(file) => _ = environments.resolve(declarations.parse(io.read_text(file.path())))
   }
 }
 

@@ -1,0 +1,196 @@
+// Works out which services each environment has, and where each of them is.
+import ./addresses { Address, Host, Port }
+import ./declarations { Declarations, Mistakes, Name, Need, Override, Service, Setup, Share }
+
+pub type Origin =
+  | local           // started by this environment
+  | hosted          // already running, at a host that this environment names
+  | borrowed(Name)  // already running, in that other environment
+  | stand_in        // a fake, which is started only if something is wired to it
+
+// A service as one environment sees it.
+pub data Instance {
+  origin: Origin,
+  host: Host,
+  ports: Map<Name, Port>,  // for each capability that it offers
+  is_third_party: Bool = false,
+  needs: Map<Name, Need> = Map(),      // empty unless it's local
+  providers: Map<Name, Name> = Map(),  // those that were picked by hand, by capability
+}
+
+pub data Environment {
+  name: Name,
+  is_production: Bool,
+  may_fake: List<Name>,
+  instances: Map<Name, Instance>,
+}
+
+pub fn Instance.address(self, capability: Name) -> Address? {
+  Address { host: @host, port: try @ports.get(capability) }
+}
+
+pub fn Instance.is_started_here(self) -> Bool { @origin is :local | :stand_in }
+
+pub fn Origin.describe(self) -> Text {
+  match self {
+    :local => "local"
+    :hosted => "shared"
+    :borrowed(lender) => "shared from {lender}"
+    :stand_in => "stand-in"
+  }
+}
+
+// Returns the environments, and the instances in each, in order of their names. So the order of the
+// file affects nothing that follows.
+pub fn resolve(declared: Declarations) -> List<Environment> {
+  var messages = List<Text>(), environments = List<Environment>()
+  for name, _ in declared.stand_ins {
+    if declared.services.has(name) { messages.push("{name} is both a service and a stand-in") }
+  }
+
+  for name in declared.environments.keys().sorted() {
+    setup = declared.environments[name]
+    var mistakes = mistakes_in_setup(declared, name, setup)
+    var instances = Map<Name, Instance>()
+    for member in members(declared, setup) {
+      instances[member] = place(declared, setup, member) catch Misplaced(misplaced) {
+        mistakes.push("{member} {misplaced.reason}")
+        continue
+      }
+    }
+
+    for mistake in mistakes { messages.push("{name}: {mistake}") }
+    environments.push(Environment {
+      name,
+      is_production: setup.is_production,
+      may_fake: setup.may_fake,
+      instances,
+    })
+  }
+
+  if not messages.is_empty() { fail Mistakes { messages } }
+  environments
+}
+
+fn members(declared: Declarations, setup: Setup) -> List<Name> {
+  Set.of(setup.local + setup.shared.keys() + declared.stand_ins.keys()).keys().sorted()
+}
+
+fn mistakes_in_setup(declared: Declarations, name: Name, setup: Setup) -> List<Text> {
+  var mistakes = List<Text>()
+  if (name == "production" or name == "prod") and not setup.is_production {
+    mistakes.push("an environment with this name has to say \"production\": true")
+  }
+
+  for capability in setup.may_fake {
+    if setup.is_production {
+      mistakes.push("production can't fake {capability}")
+    } else if not declared.stand_ins.any((_, stand_in) => stand_in.offers.has(capability)) {
+      mistakes.push("{capability} may be faked, but no stand-in offers it")
+    }
+  }
+
+  for service, _ in setup.overrides {
+    if not setup.local.has(service) and not declared.stand_ins.has(service) {
+      mistakes.push("{service} has overrides, but isn't a local service or a stand-in")
+    }
+  }
+
+  mistakes
+}
+
+// The reason reads on from the service's name.
+data Misplaced { reason: Text }
+
+fn place(declared: Declarations, setup: Setup, name: Name) -> Instance {
+  listings = setup.local.count(local => local == name) + if setup.shared.has(name) { 1 } else { 0 }
+  if declared.stand_ins.get(name) is some(stand_in) {
+    if listings > 0 {
+      fail Misplaced { reason: "is a stand-in, so it can't be local or shared" }
+    }
+
+    return place_here(setup, name, Service { offers: stand_in.offers }, :stand_in)
+  }
+
+  service = declared.services.get(name) else fail Misplaced { reason: "isn't a declared service" }
+  if listings > 1 { fail Misplaced { reason: "is listed more than once" } }
+  share = setup.shared.get(name) else return place_here(setup, name, service, :local)
+  match (share.host, share.lender) {
+    (some(host), none) => Instance {
+      origin: :hosted,
+      host: host_for(host, name),
+      ports: ports_for(service, share.ports),
+      is_third_party: share.is_third_party,
+    }
+    (none, some(lender)) => {
+      if share != (Share { lender }) {
+        fail Misplaced { reason: "is shared from {lender}, which alone says where it is" }
+      }
+
+      borrow(declared, setup, name, lender)
+    }
+    else => fail Misplaced { reason: "is shared, so it needs exactly one of \"from\" and \"host\"" }
+  }
+}
+
+fn place_here(setup: Setup, name: Name, service: Service, origin: Origin) -> Instance {
+  override = setup.overrides.get(name) else Override {}
+  for capability, _ in override.providers {
+    if not service.needs.has(capability) {
+      fail Misplaced { reason: "is given a provider of {capability}, which it doesn't need" }
+    }
+  }
+
+  Instance {
+    origin,
+    host: host_for(override.host else setup.host, name),
+    ports: ports_for(service, override.ports),
+    needs: service.needs,
+    providers: override.providers,
+  }
+}
+
+fn borrow(declared: Declarations, borrower: Setup, name: Name, lender: Name) -> Instance {
+  refusal = "can't be shared from {lender}"
+  setup = declared.environments.get(lender)
+    else fail Misplaced { reason: "{refusal}: there's no such environment" }
+  if borrower.is_production or setup.is_production {
+    fail Misplaced { reason: "{refusal}: production is never wired to another environment" }
+  }
+
+  // Lending on what's borrowed is refused, which also ends the recursion.
+  share = setup.shared.get(name)
+  is_own = if share is some(shared) { shared.lender is none } else { setup.local.has(name) }
+  if not is_own {
+    fail Misplaced { reason: "{refusal}: it isn't local or at a host there" }
+  }
+
+  lent = place(declared, setup, name) catch _ {
+    fail Misplaced { reason: "{refusal}: it has a mistake there" }
+  }
+
+  if lent.host.is_loopback {
+    fail Misplaced { reason: "{refusal}: {lent.host.text} can't be reached from another machine" }
+  }
+
+  Instance { ..lent, origin: :borrowed(lender), needs: Map(), providers: Map() }
+}
+
+fn host_for(pattern: Str, name: Name) -> Host {
+  spelling = pattern.replace(`{service}`, name)
+  Host.parse(spelling)
+    else fail Misplaced { reason: "is at \"{spelling}\", which isn't a host to connect to" }
+}
+
+fn ports_for(service: Service, changes: Map<Name, Port>) -> Map<Name, Port> {
+  var ports = copy service.offers
+  for capability, port in changes {
+    if not ports.has(capability) {
+      fail Misplaced { reason: "is given a port for {capability}, which it doesn't offer" }
+    }
+
+    ports[capability] = port
+  }
+
+  ports
+}

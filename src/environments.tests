@@ -1,0 +1,90 @@
+import ./declarations
+import ./fixtures { declare, setup }
+
+fn places(setups: [Text]) -> List<Text> {
+  resolve(declare(setups))[0].instances.map((name, instance) => {
+    "{name} {instance.origin.describe()} {instance.host.text} {instance.ports.values()}"
+  })
+}
+
+fn mistakes(setups: [Text]) -> Text {
+  _ = resolve(declare(setups)) catch found { return found.messages.join("\n") }
+  "none"
+}
+
+fn mistakes_in_dev(members: Str) -> Text { mistakes([setup("dev", members)]) }
+
+test "each service is placed by the environment that has it" {
+  dev = `
+    "local": ["api"], "shared": {"pg": {"from": "qa"}, "smtp": {"host": "mail.example"}},
+    "overrides": {"api": {"ports": {"http": 81}}, "fake-db": {"host": "localhost"}}
+    `
+  qa = `"local": ["pg"], "overrides": {"pg": {"host": "10.0.0.5", "ports": {"db": 5433}}}`
+  expect places([setup("qa", qa), setup("dev", dev)]) == [
+    "api local api.dev [81]",
+    "fake-db stand-in localhost [1]",
+    "fake-mail stand-in fake-mail.dev [2]",
+    "pg shared from qa 10.0.0.5 [5433]",
+    "smtp shared mail.example [25]",
+  ]
+}
+
+test "every misspelled name is reported" {
+  expect mistakes_in_dev(`"local": ["apo"], "may_fake": ["male"], "overrides": {"pg": {}}`) == """
+    dev: male may be faked, but no stand-in offers it
+    dev: pg has overrides, but isn't a local service or a stand-in
+    dev: apo isn't a declared service
+    """
+  expect mistakes_in_dev(`"local": ["pg"], "overrides": {"pg": {"ports": {"http": 1}}}`)
+    == "dev: pg is given a port for http, which it doesn't offer"
+  expect mistakes_in_dev(`"local": ["pg"], "overrides": {"pg": {"use": {"db": "mysql"}}}`)
+    == "dev: pg is given a provider of db, which it doesn't need"
+}
+
+test "a service is in exactly one place" {
+  expect mistakes_in_dev(
+    each(`"local": ["pg", "pg"]`, `"local": ["pg"], "shared": {"pg": {"host": "a"}}`)
+  ) == "dev: pg is listed more than once"
+  expect mistakes_in_dev(
+    each(`"shared": {"pg": {}}`, `"shared": {"pg": {"host": "a", "from": "dev"}}`)
+  ) == `dev: pg is shared, so it needs exactly one of "from" and "host"`
+  expect mistakes_in_dev(`"shared": {"pg": {"from": "qa", "ports": {"db": 1}}}`)
+    == "dev: pg is shared from qa, which alone says where it is"
+  expect mistakes_in_dev(`"shared": {"pg": {"host": "a:1"}}`)
+    == `dev: pg is at "a:1", which isn't a host to connect to`
+}
+
+test "a stand-in can't pass for a real service" {
+  listing = each(`"local": ["fake-db"]`, `"shared": {"fake-db": {"host": "a"}}`)
+  expect mistakes([setup("live", listing)])
+    == "live: fake-db is a stand-in, so it can't be local or shared"
+
+  var declared = declare([setup("dev", `"local": []`)])
+  declared.services["fake-db"] = Service {}
+  expect resolve(declared) fails Mistakes { messages: ["fake-db is both a service and a stand-in"] }
+}
+
+test "an environment lends only what it has, and others can reach" {
+  dev = setup("dev", `"shared": {"pg": {"from": "qa"}}`)
+  refusal = "dev: pg can't be shared from qa"
+  expect mistakes([dev]) == "{refusal}: there's no such environment"
+  expect mistakes([dev, setup("qa", `"local": []`)])
+    == "{refusal}: it isn't local or at a host there"
+  expect mistakes([dev, setup("qa", `"shared": {"pg": {"from": "dev"}}`)])
+    .starts_with("{refusal}: it isn't local or at a host there")
+  expect mistakes([dev, setup("qa", `"shared": {"pg": {"host": "localhost"}}`)])
+    == "{refusal}: localhost can't be reached from another machine"
+  expect mistakes([dev, setup("qa", `"shared": {"pg": {"host": ""}}`)])
+    .starts_with("{refusal}: it has a mistake there")
+}
+
+test "production doesn't fake, borrow or lend" {
+  rule = "production is never wired to another environment"
+  has_pg = `"local": ["pg"]`
+  expect mistakes([setup("live", `"may_fake": ["db"]`)]) == "live: production can't fake db"
+  expect mistakes([setup("live", `"shared": {"pg": {"from": "qa"}}`), setup("qa", has_pg)])
+    == "live: pg can't be shared from qa: {rule}"
+  expect mistakes([setup("qa", `"shared": {"pg": {"from": "live"}}`), setup("live", has_pg)])
+    == "qa: pg can't be shared from live: {rule}"
+  expect mistakes([setup(each("production", "prod"), has_pg)]).ends_with(`"production": true`)
+}
