@@ -40,8 +40,8 @@ pub fn Origin.describe(self) -> Text {
   }
 }
 
-// Returns the environments, and the instances in each, in order of their names. So the order of the
-// file affects nothing that follows.
+// Returns the environments, with their instances, offers and needs, in order of their names. So the
+// order of the file affects nothing that follows.
 pub fn resolve(declared: Declarations) -> List<Environment> {
   var messages = List<Text>(), environments = List<Environment>()
   for name, _ in declared.stand_ins {
@@ -145,7 +145,7 @@ fn place_here(setup: Setup, name: Name, service: Service, origin: Origin) -> Ins
     origin,
     host: host_for(override.host else setup.host, name),
     ports: ports_for(service, override.ports),
-    needs: service.needs,
+    needs: in_name_order(service.needs),
     providers: override.providers,
   }
 }
@@ -183,7 +183,7 @@ fn host_for(pattern: Str, name: Name) -> Host {
 }
 
 fn ports_for(service: Service, changes: Map<Name, Port>) -> Map<Name, Port> {
-  var ports = copy service.offers
+  var ports = in_name_order(service.offers)
   for capability, port in changes {
     if not ports.has(capability) {
       fail Misplaced { reason: "is given a port for {capability}, which it doesn't offer" }
@@ -193,4 +193,8 @@ fn ports_for(service: Service, changes: Map<Name, Port>) -> Map<Name, Port> {
   }
 
   ports
+}
+
+fn in_name_order<V: Copy>(map: Map<Name, V>) -> Map<Name, V> {
+  Map.of(map.keys().sorted(), name => (name, map[name]))
 }

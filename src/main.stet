@@ -3,18 +3,24 @@ import io
 import system
 import ./declarations { Mistakes }
 import ./environments
+import ./planning { Plan }
+import ./summary
 
 // Wires each service's needs to providers, in every environment.
 data Options { command: Command }
 
 type Command =
-  | check(file: cli.File)  // look for mistakes, and write nothing
+  | check(file: cli.File)  // print who is wired to whom, and write no files
 
 Options is cli.Cli { command as "COMMAND" }
 
+fn read_plan(file: Path) -> Plan {
+  planning.make_plan(environments.resolve(declarations.parse(io.read_text(file))))
+}
+
 fn run(command: Command) {
   match command {
-    :check(file) => _ = environments.resolve(declarations.parse(io.read_text(file.path())))
+    :check(file) => io.write_stdout(summary.render(read_plan(file.path())))
   }
 }
 
