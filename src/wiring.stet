@@ -58,6 +58,12 @@ pub fn wire(environment: Environment) -> Wiring {
   Wiring { environment, bindings }
 }
 
+// Whether the service is part of the environment. A stand-in is only if something is wired to it.
+pub fn Wiring.is_in_use(self, name: Name) -> Bool {
+  instance = @environment.instances.get(name) else return false
+  instance.origin is not :stand_in or @bindings.any((_, binding) => binding.provider == name)
+}
+
 fn unmet_message(environment: Environment, request: Request) -> Text {
   need = "{environment.name}: {request.consumer} needs {request.capability}"
   if request.picked is some(picked) {
