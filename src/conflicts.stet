@@ -44,6 +44,29 @@ pub fn unreachable_providers(wiring: Wiring) -> List<Text> {
   messages
 }
 
+// Catches production being wired to another environment by its address, as when a host is copied
+// from staging. A loopback address is a different machine's in each environment, and a third
+// party's belongs to none of them.
+pub fn overlaps(production: Wiring, outside: Wiring) -> List<Text> {
+  claim result.is_empty() == is_isolated(production, outside)
+
+  var messages = List<Text>()
+  for name, instance in production.environment.instances {
+    if instance.host.is_loopback or not production.is_in_use(name) { continue }
+    for other_name, other in outside.environment.instances {
+      if instance.is_third_party and other.is_third_party { continue }
+      address = common_address(instance, other) else continue
+      if outside.is_in_use(other_name) {
+        place = "{name} is at {address.text()}, and so is {outside.environment.name}'s {other_name}"
+        rule = "Production can have an address in common only if both say \"third_party\": true"
+        messages.push("{production.environment.name}: {place}. {rule}")
+      }
+    }
+  }
+
+  messages
+}
+
 fn common_address(first: Instance, second: Instance) -> Address? {
   claim (result is none) == are_apart(first, second)
 
@@ -79,5 +102,17 @@ pub spec fn has_no_clash(wiring: Wiring) -> Bool {
 pub spec fn reaches_every_provider(wiring: Wiring) -> Bool {
   every (consumer, _), binding in wiring.bindings {
     if binding.address.host.is_loopback { wiring.environment.instances[consumer].host.is_loopback }
+  }
+}
+
+pub spec fn is_isolated(production: Wiring, outside: Wiring) -> Bool {
+  every name, instance in production.environment.instances {
+    every other_name, other in outside.environment.instances {
+      if production.is_in_use(name) and outside.is_in_use(other_name) {
+        are_apart(instance, other)
+          or instance.host.is_loopback
+          or (instance.is_third_party and other.is_third_party)
+      }
+    }
   }
 }
