@@ -2,21 +2,23 @@
 import ./conflicts
 import ./declarations { Mistakes }
 import ./environments { Environment }
-import ./wiring { Wiring }
+import ./startup { Deployment }
+import ./wiring
 
-pub type Plan { pub readonly wirings: List<Wiring> }
-  claim every wired in @wirings {
-    conflicts.has_no_clash(wired) and conflicts.reaches_every_provider(wired)
+pub type Plan { pub readonly deployments: List<Deployment> }
+  claim every deployment in @deployments {
+    conflicts.has_no_clash(deployment.wiring)
+      and conflicts.reaches_every_provider(deployment.wiring)
   }
 
-  claim is_production_isolated(@wirings)
+  claim is_production_isolated(@deployments)
 
 pub fn make_plan(environments: [Environment]) -> Plan {
-  var wirings = List<Wiring>(), messages = List<Text>()
+  var deployments = List<Deployment>(), messages = List<Text>()
   for environment in environments {
     invariant if messages.is_empty() {
-      every done in wirings {
-        conflicts.has_no_clash(done) and conflicts.reaches_every_provider(done)
+      every done in deployments {
+        conflicts.has_no_clash(done.wiring) and conflicts.reaches_every_provider(done.wiring)
       }
     }
 
@@ -27,28 +29,35 @@ pub fn make_plan(environments: [Environment]) -> Plan {
 
     messages.extend(conflicts.clashes(wired))
     messages.extend(conflicts.unreachable_providers(wired))
-    wirings.push(wired)
+    deployment = startup.schedule(wired) catch mistakes {
+      messages.extend(mistakes.messages)
+      continue
+    }
+
+    deployments.push(deployment)
   }
 
-  messages.extend(production_overlaps(wirings))
+  messages.extend(production_overlaps(deployments))
   if not messages.is_empty() { fail Mistakes { messages } }
-  Plan { wirings }
+  Plan { deployments }
 }
 
-fn production_overlaps(wirings: [Wiring]) -> List<Text> {
-  claim result.is_empty() == is_production_isolated(wirings)
+fn production_overlaps(deployments: [Deployment]) -> List<Text> {
+  claim result.is_empty() == is_production_isolated(deployments)
 
   var messages = List<Text>()
-  for i in 0..wirings.size {
+  for i in 0..deployments.size {
     invariant messages.is_empty()
-      == every done in 0..i { stands_apart(wirings, done, wirings.size) }
+      == every done in 0..i { stands_apart(deployments, done, deployments.size) }
 
-    if not wirings[i].environment.is_production { continue }
+    if not deployments[i].wiring.environment.is_production { continue }
     spec was_empty = messages.is_empty()
-    for j in 0..wirings.size {
-      invariant messages.is_empty() == (was_empty and stands_apart(wirings, i, j))
+    for j in 0..deployments.size {
+      invariant messages.is_empty() == (was_empty and stands_apart(deployments, i, j))
 
-      if i != j { messages.extend(conflicts.overlaps(wirings[i], wirings[j])) }
+      if i != j {
+        messages.extend(conflicts.overlaps(deployments[i].wiring, deployments[j].wiring))
+      }
     }
   }
 
@@ -56,29 +65,25 @@ fn production_overlaps(wirings: [Wiring]) -> List<Text> {
 }
 
 // If the environment at `index` is production, it's isolated from the first `count` others.
-spec fn stands_apart(wirings: [Wiring], index: Int, count: Int) -> Bool {
-  wired = wirings.get(index) else return false
-  every j, other in wirings {
+spec fn stands_apart(deployments: [Deployment], index: Int, count: Int) -> Bool {
+  wired = deployments.get(index)?.wiring else return false
+  every j, other in deployments {
     if wired.environment.is_production and j != index and j < count {
-      conflicts.is_isolated(wired, other)
+      conflicts.is_isolated(wired, other.wiring)
     }
   }
 }
 
-spec fn is_production_isolated(wirings: [Wiring]) -> Bool {
-  every i, wired in wirings {
-    every j, other in wirings {
-      if wired.environment.is_production and i != j { conflicts.is_isolated(wired, other) }
-    }
-  }
+spec fn is_production_isolated(deployments: [Deployment]) -> Bool {
+  every index in 0..deployments.size { stands_apart(deployments, index, deployments.size) }
 }
 
 // Of the services that an environment starts, only a need's provider is at the address that the
 // need is bound to.
 pub proof fn an_address_leads_to_its_provider(plan: Plan, index: Size) {
-  require index < plan.wirings.size
+  require index < plan.deployments.size
 
-  spec wired = plan.wirings[index]
+  spec wired = plan.deployments[index].wiring
   claim every _, binding in wired.bindings {
     every name, instance in wired.environment.instances {
       if instance.is_started_here()
@@ -93,11 +98,11 @@ pub proof fn an_address_leads_to_its_provider(plan: Plan, index: Size) {
 // No need in production is bound to the address of anything that another environment uses, apart
 // from a loopback address or one that both call a third party's.
 pub proof fn production_reaches_no_other_environment(plan: Plan, index: Size, other_index: Size) {
-  require index < plan.wirings.size, other_index < plan.wirings.size, index != other_index
-  require plan.wirings[index].environment.is_production
+  require index < plan.deployments.size, other_index < plan.deployments.size, index != other_index
+  require plan.deployments[index].wiring.environment.is_production
 
-  spec production = plan.wirings[index]
-  spec outside = plan.wirings[other_index]
+  spec production = plan.deployments[index].wiring
+  spec outside = plan.deployments[other_index].wiring
   claim every _, binding in production.bindings {
     every name, instance in outside.environment.instances {
       if outside.is_in_use(name) and conflicts.is_at(instance, binding.address) {

@@ -3,7 +3,9 @@ import unicode
 import ./planning { Plan }
 import ./wiring { Wiring }
 
-pub fn render(plan: Plan) -> Text { plan.wirings.map(render_environment).join("\n") }
+pub fn render(plan: Plan) -> Text {
+  plan.deployments.map(deployment => render_environment(deployment.wiring)).join("\n")
+}
 
 fn render_environment(wiring: Wiring) -> Text {
   instances = wiring.environment.instances

@@ -1,0 +1,127 @@
+// Puts an environment's services in stages, so that each starts after what it waits for.
+import graph
+import ./declarations { Mistakes, Name }
+import ./wiring { Wiring }
+
+// The stages are numbered from 1.
+pub type Deployment { pub readonly wiring: Wiring, pub readonly stage_of: Map<Name, Int> }
+  // The local services and the stand-ins that are in use have a stage, and nothing else does.
+  claim every name: Name { @stage_of.has(name) == is_started(@wiring, name) }
+
+  // A provider that's started here has an earlier stage than its consumer, unless the need is late.
+  claim every (consumer, capability), binding in @wiring.bindings {
+    if @stage_of.has(consumer) and @stage_of.has(binding.provider) {
+      @wiring.environment.instances[consumer].needs[capability].is_late
+        or @stage_of[binding.provider] < @stage_of[consumer]
+    }
+  }
+
+// Each service goes in the earliest stage that it can.
+pub fn schedule(take wiring: Wiring) -> Deployment {
+  claim if succeeds { identical(result.wiring, old wiring) }
+
+  stage_of = assign_stages(waits_in(wiring)) catch Cycle(cycle) {
+    chain = (cycle.names + [cycle.names[0]]).join(" -> ")
+    advice = "Mark one of those needs \"late\": true"
+    fail Mistakes {
+      messages: ["{wiring.environment.name}: services wait for each other: {chain}. {advice}"],
+    }
+  }
+
+  Deployment { wiring, stage_of }
+}
+
+// The names in each stage, from the first to the last.
+pub fn Deployment.stages(self) -> List<List<Name>> {
+  var stages = List.filled(@stage_of.values().max() else 0, List<Name>())
+  for name, stage in @stage_of { stages[stage - 1].push(name) }
+  stages
+}
+
+// For each service that's started here, the services that have to be up before it.
+type Waits = Map<Name, List<Name>>
+
+fn waits_in(wiring: Wiring) -> Waits {
+  claim every name: Name { result.has(name) == is_started(wiring, name) }
+  claim every (consumer, capability), binding in wiring.bindings {
+    if result.has(consumer) and result.has(binding.provider) {
+      wiring.environment.instances[consumer].needs[capability].is_late
+        or result[consumer].has(binding.provider)
+    }
+  }
+
+  var waits: Waits = Map()
+  for name, instance in wiring.environment.instances {
+    if instance.is_started_here() and wiring.is_in_use(name) { waits[name] = [] }
+  }
+
+  for (consumer, capability), binding in wiring.bindings {
+    invariant every name: Name { waits.has(name) == is_started(wiring, name) }
+    invariant every key, done in wiring.bindings {
+      if not _rest.has(key) and waits.has(key.0) and waits.has(done.provider) {
+        wiring.environment.instances[key.0].needs[key.1].is_late or waits[key.0].has(done.provider)
+      }
+    }
+
+    is_late = wiring.environment.instances[consumer].needs[capability].is_late
+    if not is_late and waits.has(binding.provider) { waits[consumer].push(binding.provider) }
+  }
+
+  waits
+}
+
+// Each of these waits for the next, and the last for the first.
+data Cycle { names: List<Name> }
+
+fn assign_stages(waits: Waits) -> Map<Name, Int> {
+  claim if succeeds {
+    every name: Name { result.has(name) == waits.has(name) }
+  }
+
+  claim if succeeds { is_in_order(waits, result) }
+
+  var stage_of = Map<Name, Int>(), stage = 1
+  while waits.any((name, _) => not stage_of.has(name)) {
+    invariant is_in_order(waits, stage_of)
+    invariant every name, number in stage_of { waits.has(name) and number < stage }
+
+    size_before = stage_of.size
+    for name, providers in waits {
+      invariant is_in_order(waits, stage_of)
+      invariant every placed, number in stage_of { waits.has(placed) and number <= stage }
+
+      if stage_of.has(name) { continue }
+      if providers.all(provider => stage_of.get(provider) is some(earlier) and earlier < stage) {
+        stage_of[name] = stage
+      }
+    }
+
+    if stage_of.size == size_before { fail find_cycle(waits) }
+    stage += 1
+  }
+
+  stage_of
+}
+
+fn find_cycle(waits: Waits) -> Cycle {
+  var edges = List<(Name, Name)>()
+  for name, providers in waits { edges.extend(providers.map(provider => (name, provider))) }
+  :cycle(names) = graph.dependency_order(waits.keys(), edges)
+    else panic("services that can never start are behind a cycle")
+  Cycle { names }
+}
+
+spec fn is_started(wiring: Wiring, name: Name) -> Bool {
+  instance = wiring.environment.instances.get(name) else return false
+  instance.origin is :local
+    or (instance.origin is :stand_in
+      and any _, binding in wiring.bindings { binding.provider == name })
+}
+
+spec fn is_in_order(waits: Waits, stage_of: Map<Name, Int>) -> Bool {
+  every name, stage in stage_of {
+    waits.has(name) and every provider in waits[name] {
+      stage_of.get(provider) is some(earlier) and earlier < stage
+    }
+  }
+}
