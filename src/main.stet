@@ -1,8 +1,11 @@
 import cli
+import error
 import io
 import system
 import ./declarations { Mistakes }
+import ./documents
 import ./environments
+import ./output
 import ./planning { Plan }
 import ./summary
 
@@ -10,7 +13,8 @@ import ./summary
 data Options { command: Command }
 
 type Command =
-  | check(file: cli.File)  // print who is wired to whom, and write no files
+  | check(file: cli.File)                    // print who is wired to whom, and write no files
+  | write(file: cli.File, folder: cli.File)  // replace FOLDER with every environment's files
 
 Options is cli.Cli { command as "COMMAND" }
 
@@ -21,6 +25,7 @@ fn read_plan(file: Path) -> Plan {
 fn run(command: Command) {
   match command {
     :check(file) => io.write_stdout(summary.render(read_plan(file.path())))
+    :write(file, folder) => output.save(folder.path(), documents.render(read_plan(file.path())))
   }
 }
 
@@ -36,6 +41,13 @@ fn main() -> u8 {
         for message in mistakes.messages { _ = report(1, message) }
         return 1
       }
+      output.ForeignFile(foreign) => {
+        return report(
+          2,
+          "the output folder wasn't replaced, since wire didn't write {foreign.name}",
+        )
+      }
+      error.Error(e) => return report(2, "couldn't replace the output folder: {e}")
       io.Error(e) => return report(2, "{e}")
     }
   }

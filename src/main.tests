@@ -1,5 +1,7 @@
 // These tests run the real main on a simulated machine.
-import server/scenarios { CommandResult, run_command, write_file }
+import server/scenarios {
+  CommandResult, check_all_or_nothing, check_concurrent, read_file, run_command, write_file,
+}
 
 const shop: [u8] = embed "../example/shop.json"
 
@@ -59,4 +61,57 @@ test "the mistakes of every environment are reported together" with scenarios {
         """,
     }
   })
+}
+
+// Starts with the output of tiny.json in out/. Writing next.json changes a port and drops a
+// service.
+fn with_output(scene: fn()) {
+  with_shop(() => {
+    write_file("tiny.json", tiny)
+    write_file("next.json", tiny.replace("1025", "2025").replace(`["api", "smtp"]`, `["smtp"]`))
+    expect run_command("write tiny.json out") == CommandResult {}
+    scene()
+  })
+}
+
+test "writing again changes both ends, and removes what's no longer there" with scenarios {
+  with_output(() => {
+    expect read_file("out/live/settings/api.env") is not none
+    expect run_command("write next.json out") == CommandResult {}
+    expect read_file("out/dev/settings/api.env") is some(api) and api.contains("MAIL_PORT=2025")
+    expect read_file("out/dev/settings/trap.env") is some(trap) and trap.contains("MAIL_PORT=2025")
+    expect read_file("out/live/settings/api.env") is none
+  })
+}
+
+test "a mistake in one environment leaves all the output as it was" with scenarios {
+  with_output(() => {
+    before = read_file("out/dev/settings/api.env")
+    write_file("bad.json", tiny.replace("1025", "2025").replace(`["api", "smtp"]`, `["api"]`))
+    expect run_command("write bad.json out").exit_code == 1
+    expect read_file("out/dev/settings/api.env") == before
+  })
+}
+
+test "someone's own file is never deleted, even if it's a copy of a generated one" with scenarios {
+  with_output(() => {
+    text = each("", "my notes", read_file("out/dev/settings/api.env") else panic("it was written"))
+    write_file("out/dev/mine.env", text)
+    expect run_command("write next.json out") == CommandResult {
+      exit_code: 2,
+      stderr: "wire: the output folder wasn't replaced, since wire didn't write dev/mine.env\n",
+    }
+
+    expect read_file("out/dev/mine.env") == text
+  })
+}
+
+test "whatever fails, the output is all old or all new" with scenarios {
+  set_time_limit(300s)
+  with_output(() => check_all_or_nothing("write next.json out"))
+}
+
+test "two runs at once act as if one ran after the other" with scenarios {
+  set_time_limit(300s)
+  with_output(() => check_concurrent("write next.json out", "write shop.json out", busy: ["busy"]))
 }
