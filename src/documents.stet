@@ -61,10 +61,7 @@ fn variables(role: Str, capability: Name, address: Address) -> Text {
 
 fn startup_list(deployment: Deployment) -> Text {
   var text = "# Start each stage once the one before it is up.\n"
-  shared = deployment.wiring.environment.instances.filter_map((name, instance) => {
-    if instance.is_started_here() { none } else { name }
-  })
-
+  shared = deployment.already_running()
   if not shared.is_empty() { text.add("already running: {shared.join(" ")}\n") }
   for index, names in deployment.stages() { text.add("stage {index + 1}: {names.join(" ")}\n") }
   text

@@ -38,6 +38,13 @@ pub fn Deployment.stages(self) -> List<List<Name>> {
   stages
 }
 
+// The shared services, which have to be up before the first stage.
+pub fn Deployment.already_running(self) -> List<Name> {
+  @wiring.environment.instances.filter_map((name, instance) => {
+    if instance.is_started_here() { none } else { name }
+  })
+}
+
 // For each service that's started here, the services that have to be up before it.
 type Waits = Map<Name, List<Name>>
 
