@@ -2,6 +2,7 @@
 import unicode
 import ./addresses { Address }
 import ./declarations { Name }
+import ./diagram
 import ./planning { Plan }
 import ./startup { Deployment }
 import ./wiring { Wiring }
@@ -17,6 +18,7 @@ fn render_environment(deployment: Deployment) -> List<Document> {
   var documents: List<Document> = [
     document("{folder}/startup.txt", startup_list(deployment)),
     document("{folder}/stand-ins.txt", stand_in_list(wiring)),
+    document("{folder}/diagram.svg", diagram.draw(deployment)),
   ]
 
   for name, _ in deployment.stage_of {
@@ -30,7 +32,12 @@ fn document(path: Str, body: Str) -> Document { Document { path, text: "{header(
 
 // The first line of a generated file. It has the file's path, so that a copy which someone made for
 // themselves doesn't count as generated.
-pub fn header(path: Str) -> Text { "# {path} is generated by wire. Edits will be lost." }
+pub fn header(path: Str) -> Text {
+  notice = "{path} is generated by wire. Edits will be lost."
+
+  // An XML comment won't do, since it can't hold a name that has two hyphens in a row.
+  if path.ends_with(".svg") { "<?wire {notice}?>" } else { "# {notice}" }
+}
 
 fn settings(wiring: Wiring, name: Name) -> Text {
   instances = wiring.environment.instances
