@@ -1,3 +1,74 @@
 # wire
 
-Matches what each service needs to what the others offer, for every environment.
+Matches what each service needs to what the others offer. For every environment, it writes each
+service's settings, a staged startup list, a list of stand-ins and a diagram of the connections.
+
+```sh
+stet build
+tmp/main check example/shop.json              # print who is wired to whom
+tmp/main write example/shop.json tmp/wiring   # replace that folder with the generated files
+```
+
+| In each environment's folder | What it holds |
+|-|-|
+| `settings/SERVICE.env` | Where to listen, as in `OFFER_MAIL_HOST` and `OFFER_MAIL_PORT`, and where to connect, as in `NEED_MAIL_HOST` and `NEED_MAIL_PORT` |
+| `startup.txt` | What has to be running already, and what to start in each stage |
+| `stand-ins.txt` | What's faked, for whom and where |
+| `diagram.svg` | A card for each service, and an arrow from each need to its provider |
+
+It exits with 1 for mistakes in the declarations, and then writes nothing. It exits with 2 for a
+wrong command line, or a file that it can't read or replace.
+
+## The declarations
+```json
+{
+  "services": {
+    "api": {"offers": {"http": 8080}, "needs": {"mail": {}, "cache": {"optional": true}}},
+    "smtp": {"offers": {"mail": 587}}
+  },
+  "stand_ins": {"mailpit": {"offers": {"mail": 1025}}},
+  "environments": {
+    "laptop": {"production": false, "host": "127.0.0.1", "local": ["api"], "may_fake": ["mail"]},
+    "production": {
+      "production": true,
+      "host": "{service}.prod.internal",
+      "local": ["api"],
+      "shared": {"smtp": {"host": "smtp.mail.example"}}
+    }
+  }
+}
+```
+A service offers capabilities, each on a port, and needs others. An `optional` need may go without a
+provider. A `late` one doesn't hold up the service's start, which is how to break a cycle.
+
+| In an environment | Meaning |
+|-|-|
+| `production` | Required. Production can't fake, borrow or lend anything. |
+| `host` | Required. Where its local services and stand-ins run. `{service}` stands for each one's name. |
+| `local` | The services that it starts. |
+| `shared` | The services that already run: either `{"from": ENVIRONMENT}`, or a `host` with optional `ports` and `third_party`. |
+| `may_fake` | The capabilities that a stand-in may provide. |
+| `overrides` | For a local service or a stand-in: another `host`, other `ports`, or a provider picked by hand, as in `"use": {"database": "postgres"}`. |
+
+A local provider beats a shared one, which beats a stand-in. A tie is an error that names the
+providers, and `use` settles it.
+
+## What's proved, and what's only tested
+The proofs start from each environment's services and their addresses, and end at the plan that the
+files are written from. In that plan:
+- Every required need has exactly one provider, which offers it and beats every other that could.
+  The need is bound to that provider's host and port.
+- Equally suitable providers are never chosen between, and the tie lists exactly the best ones.
+- Nothing that an environment starts has the same address as another of its services.
+- Production is never bound to a stand-in or a borrowed service. Nor is it bound to a host and port
+  that another environment uses, apart from a loopback address or one that both call a third
+  party's. Elsewhere, only what's in `may_fake` is faked.
+- A provider that's started is in an earlier stage than its consumer, unless the need is late.
+
+It's also proved that the output folder is replaced only after a search for your own files has
+passed. That the search finds them is only tested.
+
+These are only tested too: reading the declarations and working out each service's address, telling
+that two spellings are one host, accepting every file that has no mistakes, the text of the errors
+and generated files, the diagram, and that the output is all old or all new after a crash, a failing
+disk or two runs at once.
