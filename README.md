@@ -68,7 +68,9 @@ files are written from. In that plan:
 It's also proved that the output folder is replaced only after a search for your own files has
 passed. That the search finds them is only tested.
 
-These are only tested too: reading the declarations and working out each service's address, telling
-that two spellings are one host, accepting every file that has no mistakes, the text of the errors
-and generated files, the diagram, and that the output is all old or all new after a crash, a failing
-disk or two runs at once.
+These are only tested too:
+- reading the declarations, and working out which services each environment uses and where they are
+- telling that two spellings are one host, or that a host is a loopback one
+- accepting a file that has no mistakes, with all of its environments
+- the text of the errors and the generated files, and the diagram
+- that the output is all old or all new after a crash, a failing disk or two runs at once
