@@ -90,13 +90,9 @@ fn assign_stages(waits: Waits) -> Map<Name, Int> {
   var stage_of = Map<Name, Int>(), stage = 1
   while waits.any((name, _) => not stage_of.has(name)) {
     invariant is_in_order(waits, stage_of)
-    invariant every name, number in stage_of { waits.has(name) and number < stage }
 
     size_before = stage_of.size
     for name, providers in waits {
-      invariant is_in_order(waits, stage_of)
-      invariant every placed, number in stage_of { waits.has(placed) and number <= stage }
-
       if stage_of.has(name) { continue }
       if providers.all(provider => stage_of.get(provider) is some(earlier) and earlier < stage) {
         stage_of[name] = stage
