@@ -63,6 +63,125 @@ test "the mistakes of every environment are reported together" with scenarios {
   })
 }
 
+// Both commands report just these hosts in common, and nothing is printed or written.
+fn expect_hosts_refused(declarations: [u8], places: [Str]) {
+  rule = `Production can have a host in common only if both say "third_party": true`
+  stderr = places.map(place => "wire: {place}. {rule}\n").join("")
+  with_shop(() => {
+    write_file("team.json", declarations)
+    for command in ["check team.json", "write team.json out"] {
+      expect run_command(command) == CommandResult { exit_code: 1, stderr }
+    }
+
+    expect read_file("out/production/startup.txt") is none
+  })
+}
+
+fn expect_wiring(declarations: Str, stdout: Str) {
+  with_shop(() => {
+    write_file("team.json", declarations)
+    expect run_command("check team.json") == CommandResult { stdout }
+  })
+}
+
+fn team(setups: Str) -> Text {
+  services = `"services": {"api": {"needs": {"db": {}}}, "pg": {"offers": {"db": 5432}}}`
+  stand_ins = `"stand_ins": {"fake-db": {"offers": {"db": 15432}}}`
+  "\{{services}, {stand_ins}, \"environments\": \{{setups}}}"
+}
+
+test "the shop's production can't be on a host that's pasted from staging" with scenarios {
+  (host, service, other) = each(
+    ("main.db.example", "postgres", "postgres"),
+    ("smtp.mail.example", "mail-relay", "mailpit"),
+  )
+  pasted = "{other}.staging.internal"
+  expect_hosts_refused(shop.replace(host, pasted), [
+    "production: {service} is at {pasted}, and so is staging's {other}",
+  ])
+}
+
+test "another port doesn't make staging's host production's own" with scenarios {
+  setups = `
+    "production": {"production": true, "host": "{service}.prod.internal", "local": ["api"],
+                   "shared": {"pg": {"host": "pg.staging.internal", "ports": {"db": 6432}}}},
+    "staging": {"production": false, "host": "{service}.staging.internal", "local": ["api", "pg"]}
+    `
+  expect_hosts_refused(team(setups), [
+    "production: pg is at pg.staging.internal, and so is staging's pg",
+  ])
+}
+
+test "a service that offers nothing has a host too" with scenarios {
+  setups = `
+    "production": {"production": true, "host": "{service}.prod.internal", "local": ["api"],
+                   "shared": {"pg": {"host": "API.Staging.Internal", "third_party": true}}},
+    "staging": {"production": false, "host": "{service}.staging.internal", "local": ["api", "pg"]}
+    `
+  expect_hosts_refused(team(setups), [
+    "production: pg is at api.staging.internal, and so is staging's api",
+  ])
+}
+
+test "two productions can't be on two spellings of one host" with scenarios {
+  setups = `
+    "eu": {"production": true, "host": "10.0.0.7", "local": ["pg"]},
+    "us": {"production": true, "host": "::ffff:10.0.0.7", "local": ["pg"],
+           "overrides": {"pg": {"ports": {"db": 6432}}}}
+    `
+  expect_hosts_refused(team(setups), [
+    "eu: pg is at 10.0.0.7, and so is us's pg",
+    "us: pg is at 10.0.0.7, and so is eu's pg",
+  ])
+}
+
+test "a third party's host is for everyone, including a borrower" with scenarios {
+  setups = `
+    "laptop": {"production": false, "host": "127.0.0.1", "local": ["api"],
+               "shared": {"pg": {"from": "staging"}}},
+    "production": {
+      "production": true, "host": "{service}.prod.internal", "local": ["api"],
+      "shared": {"pg": {"host": "db.example", "ports": {"db": 6432}, "third_party": true}}},
+    "staging": {"production": false, "host": "{service}.staging.internal", "local": ["api"],
+                "shared": {"pg": {"host": "db.example", "third_party": true}}}
+    `
+  expect_wiring(team(setups), """
+    laptop
+      api  db  -> pg  db.example:5432  shared from staging
+
+    production
+      api  db  -> pg  db.example:6432  shared
+
+    staging
+      api  db  -> pg  db.example:5432  shared
+
+    """)
+}
+
+test "a loopback host is for everyone, and any host is for all outside production" with scenarios {
+  setups = `
+    "laptop": {"production": false, "host": "localhost", "local": ["api", "pg"]},
+    "production": {"production": true, "host": "127.0.0.1", "local": ["api", "pg"]},
+    "qa": {"production": false, "host": "test.example", "local": ["api", "pg"]},
+    "staging": {"production": false, "host": "test.example", "local": ["api", "pg"],
+                "overrides": {"pg": {"ports": {"db": 6432}}}}
+    `
+  expect_wiring(team(setups), """
+    laptop
+      api  db  -> pg  localhost:5432  local
+
+    production
+      api  db  -> pg  127.0.0.1:5432  local
+
+    qa
+      api  db  -> pg  test.example:5432  local
+
+    staging
+      api  db  -> pg  test.example:6432  local
+
+    """)
+}
+
 // Starts with the output of tiny.json in out/. Writing next.json changes a port and drops a
 // service.
 fn with_output(scene: fn()) {
