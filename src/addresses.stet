@@ -50,8 +50,10 @@ fn ends_in_number(name: Str) -> Bool {
   last.bytes.all(byte => byte.is_digit())
 }
 
+pub fn Host.is_same(self, other: Host) -> Bool { @identity == other.identity }
+
 pub fn Address.is_same(self, other: Address) -> Bool {
-  @port == other.port and @host.identity == other.host.identity
+  @port == other.port and @host.is_same(other.host)
 }
 
 pub fn Address.text(self) -> Text { addr.join_host_port(@host.text, u16(@port)) }

@@ -109,7 +109,7 @@ pub spec fn is_isolated(production: Wiring, outside: Wiring) -> Bool {
   every name, instance in production.environment.instances {
     every other_name, other in outside.environment.instances {
       if production.is_in_use(name) and outside.is_in_use(other_name) {
-        are_apart(instance, other)
+        not instance.host.is_same(other.host)
           or instance.host.is_loopback
           or (instance.is_third_party and other.is_third_party)
       }

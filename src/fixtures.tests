@@ -4,6 +4,7 @@ import ./declarations { Declarations }
 const services = `
   "services": {
     "api": {"offers": {"http": 80}, "needs": {"db": {}, "mail": {"optional": true}}},
+    "cron": {},
     "pg": {"offers": {"db": 5432}},
     "mysql": {"offers": {"db": 3306}},
     "maria": {"offers": {"db": 3307}},

@@ -95,8 +95,8 @@ pub proof fn an_address_leads_to_its_provider(plan: Plan, index: Size) {
   }
 }
 
-// No need in production is bound to the address of anything that another environment uses, apart
-// from a loopback address or one that both call a third party's.
+// No need in production is bound to the host of anything that another environment uses, apart from
+// a loopback host or one that both call a third party's.
 pub proof fn production_reaches_no_other_environment(plan: Plan, index: Size, other_index: Size) {
   require index < plan.deployments.size, other_index < plan.deployments.size, index != other_index
   require plan.deployments[index].wiring.environment.is_production
@@ -105,7 +105,7 @@ pub proof fn production_reaches_no_other_environment(plan: Plan, index: Size, ot
   spec outside = plan.deployments[other_index].wiring
   claim every _, binding in production.bindings {
     every name, instance in outside.environment.instances {
-      if outside.is_in_use(name) and conflicts.is_at(instance, binding.address) {
+      if outside.is_in_use(name) and binding.address.host.is_same(instance.host) {
         binding.address.host.is_loopback
           or (instance.is_third_party
             and production.environment.instances[binding.provider].is_third_party)

@@ -41,3 +41,96 @@ test "each environment has its own loopback, and those outside production may ov
   expect mistakes([with_pg_at("live", "localhost"), with_pg_at("qa", "localhost")]) == []
   expect mistakes([with_pg_at("dev", "db"), with_pg_at("qa", "db")]) == []
 }
+
+// The rest draws whole files, and compares the plan's mistakes with a plain model of who may be on
+// which host. The files have no mistakes of any other kind.
+
+table Machine | spelling: Str | other_spelling: Str {
+  named       | "box.example" | "BOX.Example"
+  numbered    | "10.0.0.7"    | "::ffff:10.0.0.7"
+  loopback    | "localhost"   | "127.0.0.1"
+}
+
+data Spot { machine: Machine, is_respelled: Bool }
+
+fn Spot.member(self) -> Text {
+  "\"host\": \"{if @is_respelled { @machine.other_spelling } else { @machine.spelling }}\""
+}
+
+type Listing = absent | local(Spot) | hosted(Spot) | third_party(Spot) | from_qa
+
+// cron offers nothing.
+data Draft { cron: Listing, pg: Listing, smtp: Listing }
+
+fn Draft.listings(self) -> List<(Text, Listing)> { [("cron", @cron), ("pg", @pg), ("smtp", @smtp)] }
+
+data Occupant { service: Text, machine: Machine, is_third_party: Bool = false }
+
+// An environment as the file declares it, and what the model takes to be on its hosts.
+data Site { name: Text, setup: Text, occupants: List<Occupant> }
+
+// A service is borrowed only if it's in `lendable`, and is otherwise left out.
+fn Draft.site(self, name: Str, lendable: [Occupant]) -> Site {
+  var local = List<Text>(), shared = List<Text>(), overrides = List<Text>()
+  var occupants = List<Occupant>()
+  for (service, listing) in @listings() {
+    key = "\"{service}\""
+    match listing {
+      :absent => {}
+      :local(spot) => {
+        local.push(key)
+        overrides.push("{key}: \{{spot.member()}}")
+        occupants.push(Occupant { service, machine: spot.machine })
+      }
+      :hosted(spot) | :third_party(spot) => {
+        is_third_party = listing is :third_party(_)
+        shared.push("{key}: \{{spot.member()}, \"third_party\": {is_third_party}}")
+        occupants.push(Occupant { service, machine: spot.machine, is_third_party })
+      }
+      :from_qa => if lendable.first_where(lent => lent.service == service) is some(lent) {
+        shared.push("{key}: \{\"from\": \"qa\"}")
+        occupants.push(lent)
+      }
+    }
+  }
+
+  members = [
+    "\"local\": [{local.join(", ")}]",
+    "\"shared\": \{{shared.join(", ")}}",
+    "\"overrides\": \{{overrides.join(", ")}}",
+  ]
+  Site { name, setup: setup(name, members.join(", ")), occupants }
+}
+
+fn hosts_in_common(production: Site, outside: Site) -> List<Text> {
+  production.occupants.filter_map(ours => {
+    theirs = try outside.occupants.first_where(other => {
+      other.machine == ours.machine
+        and ours.machine != :loopback
+        and not (ours.is_third_party and other.is_third_party)
+    })
+
+    place = "{ours.service} is at {ours.machine.spelling}"
+    "{production.name}: {place}, and so is {outside.name}'s {theirs.service}"
+  })
+}
+
+test "a file is refused just where production has another environment's host" (
+  dev: Draft,
+  eu: Draft,
+  us: Draft,
+  qa: Draft,
+) {
+  lender = qa.site("qa", [])
+  lendable = lender.occupants.filter(occupant => occupant.machine != :loopback)
+  sites = [dev.site("dev", lendable), eu.site("live-eu", []), us.site("live-us", []), lender]
+  var expected = List<Text>()
+  for production in sites.filter(site => site.name.starts_with("live")) {
+    for outside in sites.filter(site => site.name != production.name) {
+      expected.extend(hosts_in_common(production, outside))
+    }
+  }
+
+  expect mistakes(sites.map(site => site.setup)).map(message => "{message.cut_text(". ").0}")
+    == expected
+}
