@@ -6,8 +6,6 @@
 - **May production and staging use the same outside address,** such as a mail company's? That looks
   just like staging's database pasted into production, so it's refused unless both environments mark
   the service as a third party's.
-- **May production and staging be on one host, at different ports?** Here they may. Hosts aren't
-  looked up either, so two DNS names for one machine count as two hosts.
 - **What makes one provider more suitable than another?** Here a local service beats a shared one,
   which beats a stand-in. Nothing else counts, least of all the order in the file.
 
@@ -21,6 +19,8 @@
 5. Nothing starts before the providers that it waits for.
 6. The output is all from one run, never half old and half new, and no file of mine is deleted to
    make room for it.
+7. Production is never on a host of another environment, whatever the ports, apart from a loopback
+   host and two services that both say `third_party`.
 
 ## Other rules
 - A name is lower-case letters, digits and hyphens, and starts with a letter.
@@ -30,6 +30,8 @@
 - An optional need that goes without gets no variables. A tie for one is still an error.
 - A provider that's picked by hand has to be usable, even for an optional need.
 - A stand-in is started, and takes up its address, only if something is wired to it.
+- If several of another environment's services are on the host of one of production's, the error
+  names the first by name that may not be there.
 - Two shared services may have the same address, as they do behind a gateway.
 - A provider on a loopback address serves only consumers on one, and can't be lent.
 - An environment can't lend what it has borrowed.

@@ -44,9 +44,9 @@ pub fn unreachable_providers(wiring: Wiring) -> List<Text> {
   messages
 }
 
-// Catches production being wired to another environment by its address, as when a host is copied
-// from staging. A loopback address is a different machine's in each environment, and a third
-// party's belongs to none of them.
+// Catches production being on another environment's host, as when one is copied from staging. A
+// loopback host is a different machine in each environment, and a third party's belongs to none of
+// them.
 pub fn overlaps(production: Wiring, outside: Wiring) -> List<Text> {
   claim result.is_empty() == is_isolated(production, outside)
 
@@ -55,11 +55,12 @@ pub fn overlaps(production: Wiring, outside: Wiring) -> List<Text> {
     if instance.host.is_loopback or not production.is_in_use(name) { continue }
     for other_name, other in outside.environment.instances {
       if instance.is_third_party and other.is_third_party { continue }
-      address = common_address(instance, other) else continue
-      if outside.is_in_use(other_name) {
-        place = "{name} is at {address.text()}, and so is {outside.environment.name}'s {other_name}"
-        rule = "Production can have an address in common only if both say \"third_party\": true"
+      if instance.host.is_same(other.host) and outside.is_in_use(other_name) {
+        place =
+          "{name} is at {instance.host.text}, and so is {outside.environment.name}'s {other_name}"
+        rule = "Production can have a host in common only if both say \"third_party\": true"
         messages.push("{production.environment.name}: {place}. {rule}")
+        break  // Naming one is enough, and a whole environment may be on this host.
       }
     }
   }

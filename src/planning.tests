@@ -11,10 +11,10 @@ fn with_pg_at(name: Str, host: Str, is_third_party: Bool = false) -> Text {
 }
 
 test "production can't name another environment's address" {
-  rule = `Production can have an address in common only if both say "third_party": true`
+  rule = `Production can have a host in common only if both say "third_party": true`
   live = with_pg_at("live", each("pg.qa", "PG.QA"), each(false, true))
   expect mistakes([live, setup("qa", `"local": ["pg"]`)])
-    == ["live: pg is at pg.qa:5432, and so is qa's pg. {rule}"]
+    == ["live: pg is at pg.qa, and so is qa's pg. {rule}"]
 }
 
 test "another environment can't name production's address" {
