@@ -135,6 +135,45 @@ test "two productions can't be on two spellings of one host" with scenarios {
   ])
 }
 
+test "the shop's production can't pay at staging's fake, which staging doesn't use" with scenarios {
+  gateway = `{"host": "api.cards.example", "third_party": true}`
+  fake = `{"host": "fake-cards.staging.internal", "ports": {"payments": 12111}}`
+
+  // Only in production does the gateway end its line.
+  expect_hosts_refused(shop.replace("{gateway}\n", "{fake}\n"), [
+    "production: card-gateway is at fake-cards.staging.internal, and so is staging's fake-cards",
+  ])
+}
+
+test "a stand-in that may be used has a host, though nothing is wired to it" with scenarios {
+  setups = `
+    "production": {"production": true, "host": "{service}.prod.internal", "local": ["api"],
+                   "shared": {"pg": {"host": "fake-db.staging.internal", "ports": {"db": 15432}}}},
+    "staging": {"production": false, "host": "{service}.staging.internal", "local": ["api", "pg"],
+                "may_fake": ["db"]}
+    `
+  expect_hosts_refused(team(setups), [
+    "production: pg is at fake-db.staging.internal, and so is staging's fake-db",
+  ])
+}
+
+test "a default host isn't production's if none of its services is on it" with scenarios {
+  setups = `
+    "production": {
+      "production": true, "host": "box.example", "local": ["api", "pg"],
+      "overrides": {"api": {"host": "api.prod.internal"}, "pg": {"host": "pg.prod.internal"}}},
+    "staging": {"production": false, "host": "box.example", "local": ["api", "pg"]}
+    `
+  expect_wiring(team(setups), """
+    production
+      api  db  -> pg  pg.prod.internal:5432  local
+
+    staging
+      api  db  -> pg  box.example:5432  local
+
+    """)
+}
+
 test "a third party's host is for everyone, including a borrower" with scenarios {
   setups = `
     "laptop": {"production": false, "host": "127.0.0.1", "local": ["api"],
