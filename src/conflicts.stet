@@ -1,6 +1,6 @@
 // Finds addresses that would lead somewhere other than to the service that they're meant for.
 import ./addresses { Address }
-import ./environments { Instance }
+import ./environments { Environment, Instance }
 import ./wiring { Wiring }
 
 // Two services can't be at one address, unless both are run by someone else, who may have put a
@@ -48,7 +48,7 @@ pub fn unreachable_providers(wiring: Wiring) -> List<Text> {
 // loopback host is a different machine in each environment, and a third party's belongs to none of
 // them.
 pub fn overlaps(production: Wiring, outside: Wiring) -> List<Text> {
-  claim result.is_empty() == is_isolated(production, outside)
+  claim result.is_empty() == is_isolated(production.environment, outside.environment)
 
   var messages = List<Text>()
   for name, instance in production.environment.instances {
@@ -106,10 +106,17 @@ pub spec fn reaches_every_provider(wiring: Wiring) -> Bool {
   }
 }
 
-pub spec fn is_isolated(production: Wiring, outside: Wiring) -> Bool {
-  every name, instance in production.environment.instances {
-    every other_name, other in outside.environment.instances {
-      if production.is_in_use(name) and outside.is_in_use(other_name) {
+// An environment's hosts are those of its local and shared services, and of each stand-in that
+// offers something that it may fake.
+spec fn has_host_of(environment: Environment, instance: Instance) -> Bool {
+  instance.origin is :local | :hosted | :borrowed(_)
+    or any capability, _ in instance.ports { environment.may_fake.has(capability) }
+}
+
+pub spec fn is_isolated(production: Environment, outside: Environment) -> Bool {
+  every _, instance in production.instances {
+    every _, other in outside.instances {
+      if has_host_of(production, instance) and has_host_of(outside, other) {
         not instance.host.is_same(other.host)
           or instance.host.is_loopback
           or (instance.is_third_party and other.is_third_party)

@@ -2,6 +2,7 @@
 import ./conflicts
 import ./declarations { Mistakes }
 import ./environments { Environment }
+import ./matching { Request }
 import ./startup { Deployment }
 import ./wiring
 
@@ -69,7 +70,7 @@ spec fn stands_apart(deployments: [Deployment], index: Int, count: Int) -> Bool 
   wired = deployments.get(index)?.wiring else return false
   every j, other in deployments {
     if wired.environment.is_production and j != index and j < count {
-      conflicts.is_isolated(wired, other.wiring)
+      conflicts.is_isolated(wired.environment, other.wiring.environment)
     }
   }
 }
@@ -95,9 +96,14 @@ pub proof fn an_address_leads_to_its_provider(plan: Plan, index: Size) {
   }
 }
 
-// No need in production is bound to the host of anything that another environment uses, apart from
-// a loopback host or one that both call a third party's.
-pub proof fn production_reaches_no_other_environment(plan: Plan, index: Size, other_index: Size) {
+// No need in production is bound to the host of anything that another environment uses, or could
+// use for any request, apart from a loopback host or one that both call a third party's.
+pub proof fn production_reaches_no_other_environment(
+  plan: Plan,
+  index: Size,
+  other_index: Size,
+  request: Request,
+) {
   require index < plan.deployments.size, other_index < plan.deployments.size, index != other_index
   require plan.deployments[index].wiring.environment.is_production
 
@@ -105,7 +111,8 @@ pub proof fn production_reaches_no_other_environment(plan: Plan, index: Size, ot
   spec outside = plan.deployments[other_index].wiring
   claim every _, binding in production.bindings {
     every name, instance in outside.environment.instances {
-      if outside.is_in_use(name) and binding.address.host.is_same(instance.host) {
+      if (outside.is_in_use(name) or matching.is_candidate(outside.environment, request, name))
+          and binding.address.host.is_same(instance.host) {
         binding.address.host.is_loopback
           or (instance.is_third_party
             and production.environment.instances[binding.provider].is_third_party)

@@ -59,8 +59,10 @@ fn Spot.member(self) -> Text {
 
 type Listing = absent | local(Spot) | hosted(Spot) | third_party(Spot) | from_qa
 
-// cron offers nothing.
-data Draft { cron: Listing, pg: Listing, smtp: Listing }
+data Fake { spot: Spot, is_allowed: Bool }
+
+// cron offers nothing, and no service needs anything, so nothing is wired to the fakes.
+data Draft { cron: Listing, pg: Listing, smtp: Listing, fake_db: Fake, fake_mail: Fake }
 
 fn Draft.listings(self) -> List<(Text, Listing)> { [("cron", @cron), ("pg", @pg), ("smtp", @smtp)] }
 
@@ -94,9 +96,21 @@ fn Draft.site(self, name: Str, lendable: [Occupant]) -> Site {
     }
   }
 
+  var may_fake = List<Text>()
+  for (capability, fake) in [("db", @fake_db), ("mail", @fake_mail)] {
+    service = "fake-{capability}"
+    overrides.push("\"{service}\": \{{fake.spot.member()}}")
+    if fake.is_allowed and not name.starts_with("live") {
+      may_fake.push("\"{capability}\"")
+      occupants.push(Occupant { service, machine: fake.spot.machine })
+    }
+  }
+
+  occupants.sort_by(occupant => occupant.service[..])
   members = [
     "\"local\": [{local.join(", ")}]",
     "\"shared\": \{{shared.join(", ")}}",
+    "\"may_fake\": [{may_fake.join(", ")}]",
     "\"overrides\": \{{overrides.join(", ")}}",
   ]
   Site { name, setup: setup(name, members.join(", ")), occupants }
