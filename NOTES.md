@@ -1,13 +1,7 @@
 # Notes
 
 ## Open questions about the spec
-- **May a laptop use one of production's services?** The spec says that production is never wired
-  to another environment. That's read in both directions, so nothing can be shared from production.
-- **May production and staging use the same outside address,** such as a mail company's? That looks
-  just like staging's database pasted into production, so it's refused unless both environments mark
-  the service as a third party's.
-- **What makes one provider more suitable than another?** Here a local service beats a shared one,
-  which beats a stand-in. Nothing else counts, least of all the order in the file.
+None.
 
 ## Rules that must always hold
 1. Every required need gets exactly one provider, which really offers it.
@@ -19,8 +13,8 @@
 5. Nothing starts before the providers that it waits for.
 6. The output is all from one run, never half old and half new, and no file of mine is deleted to
    make room for it.
-7. Production is never on a host of another environment, whatever the ports, apart from a loopback
-   host and two services that both say `third_party`.
+7. Production is never on a host of another environment or of its fakes, whatever the ports, apart
+   from a loopback host and two services that both say `third_party`.
 
 ## Other rules
 - A name is lower-case letters, digits and hyphens, and starts with a letter.
@@ -29,7 +23,8 @@
 - A service is never its own provider. It may offer several capabilities on one port.
 - An optional need that goes without gets no variables. A tie for one is still an error.
 - A provider that's picked by hand has to be usable, even for an optional need.
-- A stand-in is started, and takes up its address, only if something is wired to it.
+- A stand-in is started, and takes up its address within its environment, only if something is wired
+  to it.
 - If several of another environment's services are on the host of one of production's, the error
   names the first by name that may not be there.
 - Two shared services may have the same address, as they do behind a gateway.

@@ -53,6 +53,15 @@ provider. A `late` one doesn't hold up the service's start, which is how to brea
 A local provider beats a shared one, which beats a stand-in. A tie is an error that names the
 providers, and `use` settles it.
 
+A production environment may have no host in common with any other environment, even another
+production, and ports make no difference. An environment's hosts are those of its local and shared
+services, and of each stand-in that offers something in its `may_fake`, whether or not anything is
+wired to it. There are two exceptions: a loopback host, and two services that both say
+`third_party`. A borrowed service keeps its lender's mark.
+
+Two spellings of a host, such as `DB.example` and `db.example`, are one host. But hosts aren't looked
+up, so two DNS names for one machine count as two hosts, and so do a name and its IP address.
+
 ## What's proved, and what's only tested
 The proofs start from each environment's services and their addresses, and end at the plan that the
 files are written from. In that plan:
@@ -60,16 +69,18 @@ files are written from. In that plan:
   The need is bound to that provider's host and port.
 - Equally suitable providers are never chosen between, and the tie lists exactly the best ones.
 - Nothing that an environment starts has the same address as another of its services.
-- Production is never bound to a stand-in or a borrowed service. Nor is it bound to a host and port
-  that another environment uses, apart from a loopback address or one that both call a third
-  party's. Elsewhere, only what's in `may_fake` is faked.
+- Production is never bound to a stand-in or a borrowed service. Elsewhere, only what's in
+  `may_fake` is faked.
+- None of production's services is on a host of another environment or of the stand-ins that it may
+  use, and no need of production's is bound to one, apart from the two exceptions above.
 - A provider that's started is in an earlier stage than its consumer, unless the need is late.
 
 It's also proved that the output folder is replaced only after a search for your own files has
 passed. That the search finds them is only tested.
 
 These are only tested too:
-- reading the declarations, and working out which services each environment uses and where they are
+- reading the declarations, and working out which services each environment has, where they are and
+  which are a third party's
 - telling that two spellings are one host, or that a host is a loopback one
 - accepting a file that has no mistakes, with all of its environments
 - the text of the errors and the generated files, and the diagram

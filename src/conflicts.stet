@@ -47,25 +47,30 @@ pub fn unreachable_providers(wiring: Wiring) -> List<Text> {
 // Catches production being on another environment's host, as when one is copied from staging. A
 // loopback host is a different machine in each environment, and a third party's belongs to none of
 // them.
-pub fn overlaps(production: Wiring, outside: Wiring) -> List<Text> {
-  claim result.is_empty() == is_isolated(production.environment, outside.environment)
+pub fn overlaps(production: Environment, outside: Environment) -> List<Text> {
+  claim result.is_empty() == is_isolated(production, outside)
 
   var messages = List<Text>()
-  for name, instance in production.environment.instances {
-    if instance.host.is_loopback or not production.is_in_use(name) { continue }
-    for other_name, other in outside.environment.instances {
+  for name, instance in production.instances {
+    if instance.host.is_loopback or not may_use(production, instance) { continue }
+    for other_name, other in outside.instances {
       if instance.is_third_party and other.is_third_party { continue }
-      if instance.host.is_same(other.host) and outside.is_in_use(other_name) {
-        place =
-          "{name} is at {instance.host.text}, and so is {outside.environment.name}'s {other_name}"
+      if instance.host.is_same(other.host) and may_use(outside, other) {
+        place = "{name} is at {instance.host.text}, and so is {outside.name}'s {other_name}"
         rule = "Production can have a host in common only if both say \"third_party\": true"
-        messages.push("{production.environment.name}: {place}. {rule}")
+        messages.push("{production.name}: {place}. {rule}")
         break  // Naming one is enough, and a whole environment may be on this host.
       }
     }
   }
 
   messages
+}
+
+// Every environment has an instance of every stand-in, even of those that it isn't allowed to use.
+fn may_use(environment: Environment, instance: Instance) -> Bool {
+  instance.origin is not :stand_in
+    or environment.may_fake.any(capability => instance.ports.has(capability))
 }
 
 fn common_address(first: Instance, second: Instance) -> Address? {

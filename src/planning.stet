@@ -57,7 +57,9 @@ fn production_overlaps(deployments: [Deployment]) -> List<Text> {
       invariant messages.is_empty() == (was_empty and stands_apart(deployments, i, j))
 
       if i != j {
-        messages.extend(conflicts.overlaps(deployments[i].wiring, deployments[j].wiring))
+        messages.extend(
+          conflicts.overlaps(deployments[i].wiring.environment, deployments[j].wiring.environment)
+        )
       }
     }
   }
