@@ -65,6 +65,7 @@ up, so two DNS names for one machine count as two hosts, and so do a name and it
 ## What's proved, and what's only tested
 The proofs start from each environment's services and their addresses, and end at the plan that the
 files are written from. In that plan:
+- No environment is left out.
 - Every required need has exactly one provider, which offers it and beats every other that could.
   The need is bound to that provider's host and port.
 - Equally suitable providers are never chosen between, and the tie lists exactly the best ones.
@@ -79,9 +80,9 @@ It's also proved that the output folder is replaced only after a search for your
 passed. That the search finds them is only tested.
 
 These are only tested too:
-- reading the declarations, and working out which services each environment has, where they are and
-  which are a third party's
+- reading every environment from the declarations, and working out which services it has, where they
+  are and which are a third party's
 - telling that two spellings are one host, or that a host is a loopback one
-- accepting a file that has no mistakes, with all of its environments
+- accepting a file that has no mistakes
 - the text of the errors and the generated files, and the diagram
 - that the output is all old or all new after a crash, a failing disk or two runs at once

@@ -12,11 +12,15 @@ pub type Plan { pub readonly deployments: List<Deployment> }
       and conflicts.reaches_every_provider(deployment.wiring)
   }
 
-  claim is_production_isolated(@deployments)
+  claim is_production_isolated(environments_of(@deployments))
 
 pub fn make_plan(environments: [Environment]) -> Plan {
+  // No environment is left out.
+  claim if succeeds { identical(environments_of(result.deployments), environments) }
+
   var deployments = List<Deployment>(), messages = List<Text>()
-  for environment in environments {
+  for at, environment in environments {
+    invariant if messages.is_empty() { identical(environments_of(deployments), environments[..at]) }
     invariant if messages.is_empty() {
       every done in deployments {
         conflicts.has_no_clash(done.wiring) and conflicts.reaches_every_provider(done.wiring)
@@ -38,28 +42,26 @@ pub fn make_plan(environments: [Environment]) -> Plan {
     deployments.push(deployment)
   }
 
-  messages.extend(production_overlaps(deployments))
+  messages.extend(production_overlaps(environments))
   if not messages.is_empty() { fail Mistakes { messages } }
   Plan { deployments }
 }
 
-fn production_overlaps(deployments: [Deployment]) -> List<Text> {
-  claim result.is_empty() == is_production_isolated(deployments)
+fn production_overlaps(environments: [Environment]) -> List<Text> {
+  claim result.is_empty() == is_production_isolated(environments)
 
   var messages = List<Text>()
-  for i in 0..deployments.size {
+  for i in 0..environments.size {
     invariant messages.is_empty()
-      == every done in 0..i { stands_apart(deployments, done, deployments.size) }
+      == every done in 0..i { stands_apart(environments, done, environments.size) }
 
-    if not deployments[i].wiring.environment.is_production { continue }
+    if not environments[i].is_production { continue }
     spec was_empty = messages.is_empty()
-    for j in 0..deployments.size {
-      invariant messages.is_empty() == (was_empty and stands_apart(deployments, i, j))
+    for j in 0..environments.size {
+      invariant messages.is_empty() == (was_empty and stands_apart(environments, i, j))
 
       if i != j {
-        messages.extend(
-          conflicts.overlaps(deployments[i].wiring.environment, deployments[j].wiring.environment)
-        )
+        messages.extend(conflicts.overlaps(environments[i], environments[j]))
       }
     }
   }
@@ -68,17 +70,21 @@ fn production_overlaps(deployments: [Deployment]) -> List<Text> {
 }
 
 // If the environment at `index` is production, it's isolated from the first `count` others.
-spec fn stands_apart(deployments: [Deployment], index: Int, count: Int) -> Bool {
-  wired = deployments.get(index)?.wiring else return false
-  every j, other in deployments {
-    if wired.environment.is_production and j != index and j < count {
-      conflicts.is_isolated(wired.environment, other.wiring.environment)
+spec fn stands_apart(environments: [Environment], index: Int, count: Int) -> Bool {
+  environment = environments.get(index) else return false
+  every j, other in environments {
+    if environment.is_production and j != index and j < count {
+      conflicts.is_isolated(environment, other)
     }
   }
 }
 
-spec fn is_production_isolated(deployments: [Deployment]) -> Bool {
-  every index in 0..deployments.size { stands_apart(deployments, index, deployments.size) }
+spec fn is_production_isolated(environments: [Environment]) -> Bool {
+  every index in 0..environments.size { stands_apart(environments, index, environments.size) }
+}
+
+spec fn environments_of(deployments: [Deployment]) -> [Environment] {
+  deployments.map(deployment => deployment.wiring.environment)
 }
 
 // Of the services that an environment starts, only a need's provider is at the address that the
@@ -121,4 +127,10 @@ pub proof fn production_reaches_no_other_environment(
       }
     }
   }
+
+  spec environments = environments_of(plan.deployments)
+  prove identical(environments[index], production.environment)
+  prove identical(environments[other_index], outside.environment)
+  prove stands_apart(environments, index, environments.size)
+  prove conflicts.is_isolated(production.environment, outside.environment)
 }

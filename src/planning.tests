@@ -25,6 +25,13 @@ test "two productions are kept apart too" {
   expect mistakes([with_pg_at("live-eu", "db"), with_pg_at("live-us", "db")]).size == 2
 }
 
+test "a host in common is reported even if an environment can't be wired" {
+  found = mistakes([with_pg_at("live", "api.qa"), setup("qa", `"local": ["api"]`)])
+  expect found.size == 2
+  expect found[0].starts_with("qa: api needs db")
+  expect found[1].starts_with("live: pg is at api.qa, and so is qa's api.")
+}
+
 test "production can't reach a fake by its address" {
   live = setup("live", `"shared": {"pg": {"host": "fake-db.qa", "ports": {"db": 1}}}`)
   expect mistakes([live, setup("qa", `"local": ["api"], "may_fake": ["db"]`)]).size == 1

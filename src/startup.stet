@@ -19,6 +19,7 @@ pub type Deployment { pub readonly wiring: Wiring, pub readonly stage_of: Map<Na
 // Each service goes in the earliest stage that it can.
 pub fn schedule(take wiring: Wiring) -> Deployment {
   claim if succeeds { identical(result.wiring, old wiring) }
+  claim never fails Mistakes { messages: [] }
 
   stage_of = assign_stages(waits_in(wiring)) catch Cycle(cycle) {
     chain = (cycle.names + [cycle.names[0]]).join(" -> ")

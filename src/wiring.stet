@@ -25,6 +25,7 @@ pub type Wiring { pub readonly environment: Environment, pub readonly bindings: 
 
 pub fn wire(environment: Environment) -> Wiring {
   claim if succeeds { identical(result.environment, environment) }
+  claim never fails Mistakes { messages: [] }
 
   // It fails only because of a need that has no clear winner and can't go without.
   claim if fails {
