@@ -59,8 +59,8 @@ services, and of each stand-in that offers something in its `may_fake`, whether 
 wired to it. There are two exceptions: a loopback host, and two services that both say
 `third_party`. A borrowed service keeps its lender's mark.
 
-Two spellings of a host, such as `DB.example` and `db.example`, are one host. But hosts aren't looked
-up, so two DNS names for one machine count as two hosts, and so do a name and its IP address.
+Two spellings of a host, such as `DB.example` and `db.example`, are one host. But hosts aren't
+looked up, so two DNS names for one machine count as two hosts, and so do a name and its IP address.
 
 ## What's proved, and what's only tested
 The proofs start from each environment's services and their addresses, and end at the plan that the
