@@ -28,6 +28,8 @@ None.
 - If several of another environment's services are on the host of one of production's, the error
   names the first by name that may not be there.
 - Two shared services may have the same address, as they do behind a gateway.
+- The loopback hosts are `localhost`, the names that end in `.localhost`, 127.0.0.0/8, with or
+  without `::ffff:`, and `::1`.
 - A provider on a loopback address serves only consumers on one, and can't be lent.
 - An environment can't lend what it has borrowed.
 - `write` knows its own files by their first lines, and discards edits to them. Any other file in the

@@ -29,7 +29,10 @@ fn host_of_ip(ip: addr.Addr) -> Host? {
 
   text = "{ip}"
   identity = if text == "127.0.0.1" or text == "::1" { "localhost" } else { text }
-  Host { text, is_loopback: ip.scope() is :loopback, identity }
+
+  // Addr.scope won't do, since it judges a NAT64 or 6to4 address by the IPv4 address inside it.
+  is_loopback = ip is :v4(0x7f00_0000..=0x7fff_ffff) | :v6(0, 1)
+  Host { text, is_loopback, identity }
 }
 
 fn is_label(label: Str) -> Bool {

@@ -19,6 +19,11 @@ test "loopback hosts are told from the others" {
   expect not at(each("localhost.example", "mylocalhost", "10.0.0.1"), 80).host.is_loopback
 }
 
+test "an IPv6 address isn't a loopback one for having 127.0.0.1 inside it, unless it's mapped" {
+  expect not at(each("64:ff9b::127.0.0.1", "2002:7f00:1::1", "::127.0.0.1"), 80).host.is_loopback
+  expect at("::ffff:127.0.0.1", 80).host.is_loopback
+}
+
 test "what isn't plainly a host is refused" {
   expect Host.parse(each("", "a b", "a..b", "a.", "-a", "a-", "a:80", "$(id)", "a\nb", "é")) is none
 }

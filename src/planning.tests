@@ -49,6 +49,11 @@ test "each environment has its own loopback, and those outside production may ov
   expect mistakes([with_pg_at("dev", "db"), with_pg_at("qa", "db")]) == []
 }
 
+test "an address that only has a loopback one inside it is no exception" {
+  host = each("64:ff9b::127.0.0.1", "2002:7f00:1::1")
+  expect mistakes([with_pg_at("live", host), with_pg_at("qa", host)]).size == 1
+}
+
 // The rest draws whole files, and compares the plan's mistakes with a plain model of who may be on
 // which host. The files have no mistakes of any other kind.
 
