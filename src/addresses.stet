@@ -3,11 +3,10 @@ import addr
 
 pub type Port = Int where 1 <= it <= 65535
 
-pub type Host {
-  pub readonly text: Text,
-  pub readonly is_loopback: Bool,
-  identity: Text,  // the same for all the spellings of one host
-}
+pub type Host { pub readonly text: Text, pub readonly is_loopback: Bool, identity: Identity }
+
+// This is the same for all the spellings of one host.
+type Identity = localhost | ip(addr.Addr) | name(Text)
 
 pub data Address { host: Host, port: Port }
 
@@ -16,23 +15,29 @@ const label_characters = ascii_set("abcdefghijklmnopqrstuvwxyz0123456789-_")
 // Reads a DNS name or an IP address. Whatever this accepts is safe in a settings file without
 // quotes.
 pub fn Host.parse(spelling: Str) -> Host? {
+  claim if result is some(host) { host.identity == meaning(spelling.lower_ascii()) }
+  claim if result is some(host) { host.is_loopback == is_own_machine(host.identity) }
+
+  // The text that goes into the files means the host that was declared.
+  claim if result is some(host) { meaning(host.text) == host.identity }
+
   text = spelling.lower_ascii()
   if addr.parse(text) is some(ip) { return host_of_ip(ip.unmapped()) }
   if not text.split('.').all(is_label) or ends_in_number(text) { return none }
 
   is_loopback = text == "localhost" or text.ends_with(".localhost")
-  Host { text, is_loopback, identity: if is_loopback { "localhost" } else { text } }
+  Host { text, is_loopback, identity: if is_loopback { :localhost } else { :name(text) } }
 }
 
 fn host_of_ip(ip: addr.Addr) -> Host? {
   if ip.scope() is :unspecified { return none }  // Nobody can connect to 0.0.0.0.
 
-  text = "{ip}"
-  identity = if text == "127.0.0.1" or text == "::1" { "localhost" } else { text }
+  identity: Identity = if ip is :v4(0x7f00_0001) | :v6(0, 1) { :localhost } else { :ip(ip) }
 
   // Addr.scope won't do, since it judges a NAT64 or 6to4 address by the IPv4 address inside it.
   is_loopback = ip is :v4(0x7f00_0000..=0x7fff_ffff) | :v6(0, 1)
-  Host { text, is_loopback, identity }
+  proof addr.text_round_trip(ip)
+  Host { text: ip.text(), is_loopback, identity }
 }
 
 fn is_label(label: Str) -> Bool {
@@ -60,3 +65,43 @@ pub fn Address.is_same(self, other: Address) -> Bool {
 }
 
 pub fn Address.text(self) -> Text { addr.join_host_port(@host.text, u16(@port)) }
+
+// The rest says what the claims mean, and deliberately shares nothing with the code above.
+
+// The host that a spelling in lower case stands for.
+spec fn meaning(text: Str) -> Identity {
+  ip = addr.parse_spec(text) else {
+    return if text == "localhost" or text.ends_with(".localhost") {
+      :localhost
+    } else {
+      :name(text)
+    }
+  }
+
+  match ip {
+    :v6(0, 1) => :localhost
+    :v6(0, low) if low >> 32 == 0xffff => meaning_of_ipv4(u32.wrap(low))
+    :v6(_, _) => :ip(ip)
+    :v4(number) => meaning_of_ipv4(number)
+  }
+}
+
+spec fn meaning_of_ipv4(number: u32) -> Identity {
+  if number == (127 << 24) + 1 { :localhost } else { :ip(:v4(number)) }
+}
+
+spec fn is_own_machine(identity: Identity) -> Bool {
+  identity is :localhost or (identity is :ip(:v4(number)) and number >> 24 == 127)
+}
+
+// Two hosts compare as the same just if their spellings stand for one host.
+pub proof fn spellings_of_one_host_are_the_same(first: Str, second: Str) {
+  claim if Host.parse(first) is some(host) and Host.parse(second) is some(other) {
+    host.is_same(other) == (meaning(first.lower_ascii()) == meaning(second.lower_ascii()))
+  }
+}
+
+// Two addresses are the same just if their hosts and their ports are.
+pub proof fn an_address_is_a_host_and_a_port(first: Address, second: Address) {
+  claim first.is_same(second) == (first.host.is_same(second.host) and first.port == second.port)
+}

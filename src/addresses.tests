@@ -36,3 +36,49 @@ test "a host needs no quotes in a shell" (spelling: Text) {
   host = Host.parse(spelling) else return
   expect host.text.bytes.all(byte => byte.is_letter() or byte.is_digit() or ".-_:".has(byte))
 }
+
+// The rest draws hosts, and spells each in several ways. There are few, so that two often match.
+
+type Part = Int where it is 0 | 1 | 126 | 127 | 128 | 255
+type Word = db | localhost | mylocalhost | a7f
+type Machine = ipv4(Part, Part) | ipv6(Part, Part) | name(Word, Word?)
+
+// Returns nothing for an address that nobody can connect to.
+fn Machine.spellings(self) -> List<Text> {
+  match self {
+    :ipv4(0, 0) | :ipv6(0, 0) => []
+    :ipv4(first, last) => [
+      "{first}.0.0.{last}",
+      "::ffff:{first}.0.0.{last}",
+      "0:0:0:0:0:FFFF:{(first * 256).hex(4)}:{last.hex(1)}",
+    ]
+    :ipv6(first, last) => [
+      "{first.hex(1)}::{last.hex(1)}",
+      "{first.hex(4)}:0:0:0:0:0:0:{last.hex(4)}".upper_ascii(),
+      "{first.hex(1)}::0.0.0.{last}",
+    ]
+    :name(first, last) => {
+      text = if last is some(word) { "{first.name}.{word.name}" } else { "{first.name}" }
+      [text, text.upper_ascii()]
+    }
+  }
+}
+
+fn Machine.is_localhost(self) -> Bool {
+  self is :ipv4(127, 1) | :ipv6(0, 1) | :name(:localhost, none) | :name(_, some(:localhost))
+}
+
+test "every spelling is accepted, and is the same as just those of its own host" (
+  first: Machine,
+  second: Machine,
+) {
+  for spelling in first.spellings() {
+    host = at(spelling, 80).host
+    expect host.is_loopback == (first.is_localhost() or first is :ipv4(127, _))
+    expect first.spellings().all(other => at(other, 80).host == host)
+    for other in second.spellings() {
+      expect host.is_same(at(other, 80).host)
+        == (first == second or (first.is_localhost() and second.is_localhost()))
+    }
+  }
+}
