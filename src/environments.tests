@@ -1,5 +1,7 @@
 import ./declarations
 import ./fixtures { declare, setup }
+import ./model { Member }
+import ./teams
 
 fn places(setups: [Text]) -> List<Text> {
   resolve(declare(setups))[0].instances.map((name, instance) => {
@@ -87,4 +89,33 @@ test "production doesn't fake, borrow or lend" {
   expect mistakes([setup("qa", `"shared": {"pg": {"from": "live"}}`), setup("live", has_pg)])
     == "qa: pg can't be shared from live: {rule}"
   expect mistakes([setup(each("production", "prod"), has_pg)]).ends_with(`"production": true`)
+}
+
+fn as_member(name: Name, instance: Instance) -> Member {
+  Member {
+    name,
+    kind: match instance.origin {
+      :local => :local
+      :hosted | :borrowed(_) => :shared
+      :stand_in => :stand_in
+    },
+    host: instance.host.text,
+    ports: instance.ports,
+    lender: if instance.origin is :borrowed(lender) { lender } else { none },
+    is_third_party: instance.is_third_party,
+    needs: instance.needs,
+  }
+}
+
+test "services are placed, or refused, as a plain model says" (seed: Int) {
+  declared = teams.draw(seed)
+  names = declared.environments.keys().sorted()
+  expected = names.map(name => model.members(declared, name)) catch _ {
+    expect resolve(declared) fails Mistakes { .. }
+    return
+  }
+
+  environments = resolve(declared)
+  expect environments.map(environment => environment.name) == names
+  expect environments.map(environment => environment.instances.map(as_member)) == expected
 }

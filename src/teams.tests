@@ -1,0 +1,134 @@
+// Draws whole declarations. They have few names, hosts and ports, so that these often meet, and
+// some have mistakes.
+import random
+import ./addresses { Port }
+import ./declarations { Declarations, Name, Need, Override, Service, Setup, Share, StandIn }
+
+const service_names: List<Name> = ["pg", "smtp", "broker", "api", "web"]
+const capabilities: List<Name> = ["db", "mail", "job-queue", "api", "http"]
+const stand_in_names: List<Name> = ["trap", "dummy"]
+const environment_names: List<Name> = ["qa", "live", "dev"]
+const common_hosts: List<Text> = ["localhost", "127.0.0.1", "127.0.0.2", "box.test", "BOX.Test"]
+
+pub fn draw(seed: Int) -> Declarations {
+  var dice = Dice { rng: random.new(seed) }
+  var services = Map<Name, Service>(), stand_ins = Map<Name, StandIn>()
+  for index, name in service_names { services[name] = dice.service(index) }
+  for name in stand_in_names {
+    var offers = Map<Name, Port>()
+    for _ in 0..2 { offers[dice.pick(capabilities)] = dice.port() }
+    stand_ins[name] = StandIn { offers }
+  }
+
+  if dice.one_in(100) { services["trap"] = Service {} }
+
+  var environments = Map<Name, Setup>()
+  for name in environment_names.first_items(1 + dice.rng.below(3)) {
+    environments[name] = dice.setup(name, services, stand_ins)
+  }
+
+  if dice.one_in(40) {
+    environments["prod"] = Setup { is_production: dice.one_in(2), host: "a" }
+  }
+
+  Declarations { services, stand_ins, environments }
+}
+
+type Dice { rng: random.Rng }
+
+fn Dice.one_in(edit self, odds: Size) -> Bool { @rng.below(odds) == 0 }
+fn Dice.pick<T: Copy>(edit self, choices: [T]) -> T { choices[@rng.below(choices.size)] }
+fn Dice.port(edit self) -> Port { @pick([1, 25, 80, 81, 443, 5432, 8080, 65535]) }
+
+// Usually a service offers the capability at its own index, and needs earlier ones.
+fn Dice.service(edit self, index: Int) -> Service {
+  var service = Service {}
+  for at, capability in capabilities {
+    if (at == index) != @one_in(16) { service.offers[capability] = @port() }
+    if @one_in(if at < index { 2 } else { 10 }) {
+      service.needs[capability] = Need { is_optional: @one_in(2), is_late: @one_in(3) }
+    }
+  }
+
+  service
+}
+
+fn Dice.host(edit self, usual: Str) -> Text {
+  if @one_in(200) { "no host" } else if @one_in(8) { @pick(common_hosts) } else { usual }
+}
+
+fn Dice.other_ports(edit self, offers: Map<Name, Port>) -> Map<Name, Port> {
+  var ports = Map<Name, Port>()
+  for capability in capabilities {
+    if @one_in(if offers.has(capability) { 2 } else { 600 }) { ports[capability] = @port() }
+  }
+
+  ports
+}
+
+fn Dice.override(edit self, service: Service, host: Str) -> Override {
+  var override = Override { ports: @other_ports(service.offers) }
+  if @one_in(2) { override.host = @host(host) }
+  for at, capability in capabilities {
+    if @one_in(if service.needs.has(capability) { 4 } else { 600 }) {
+      usual = service_names[at]
+      override.providers[capability] = @pick([usual, usual, usual, usual, "trap", "pg"])
+    }
+  }
+
+  override
+}
+
+fn Dice.setup(
+  edit self,
+  name: Name,
+  services: Map<Name, Service>,
+  stand_ins: Map<Name, StandIn>,
+) -> Setup {
+  is_production = name == "live"
+  var setup = Setup { is_production, host: @host("\{service}.{name}") }
+  for member in service_names {
+    service = services[member]
+    if @one_in(8) { continue }
+    if @one_in(if name == "dev" { 3 } else { 100 }) {
+      lender = if @one_in(12) { @pick(environment_names) } else { "qa" }
+      setup.shared[member] = Share { lender, is_third_party: @one_in(40) }
+    } else if @one_in(5) {
+      is_third_party = @one_in(2)
+      host = @host(if is_third_party { "vendor.test" } else { "\{service}.shared.{name}" })
+      setup.shared[member] = Share { host, ports: @other_ports(service.offers), is_third_party }
+    } else {
+      setup.local.push(member)
+      if @one_in(3) {
+        setup.overrides[member] = @override(service, "moved-{member}.{name}")
+      }
+    }
+  }
+
+  for member, stand_in in stand_ins {
+    for capability, _ in stand_in.offers {
+      if @one_in(if is_production { 200 } else { 2 }) { setup.may_fake.push_unique(capability) }
+    }
+
+    if @one_in(4) {
+      service = Service { offers: stand_in.offers }
+      setup.overrides[member] = @override(service, "moved-{member}.{name}")
+    }
+  }
+
+  if @one_in(20) { @slip(edit setup) }
+  setup
+}
+
+// Makes an edit that's likely to be a mistake.
+fn Dice.slip(edit self, edit setup: Setup) {
+  name: Name = @pick(["pg", "web", "trap", "typo"])
+  match @rng.below(6) {
+    0 => setup.local.push(name)
+    1 => setup.shared[name] = Share { host: "box.test" }
+    2 => setup.shared[name] = Share { host: "box.test", lender: "qa" }
+    3 => setup.shared[name] = Share {}
+    4 => setup.overrides[name] = Override {}
+    else => setup.may_fake.push(@pick(capabilities))
+  }
+}
