@@ -1,5 +1,9 @@
+import ./declarations { Mistakes }
 import ./environments
 import ./fixtures { declare, setup }
+import ./model { Site }
+import ./summary
+import ./teams
 
 fn generate(members: Str) -> Map<Text, Text> {
   plan = planning.make_plan(environments.resolve(declare([setup("dev", members)])))
@@ -48,4 +52,124 @@ test "the stand-in list says what's faked for whom" {
   expect generate(with_fake_mail)["dev/stand-ins.txt"].lines()[1..]
     == ["# stand-in  fakes  for  at", "fake-mail   mail   api  fake-mail.dev:2"]
   expect generate(`"local": ["pg"]`)["dev/stand-ins.txt"].lines()[1..] == ["# Nothing is faked."]
+}
+
+// The rest draws whole declarations, and compares what comes out with what a plain model says.
+
+// The lines of a file that aren't comments, with one space between their words.
+fn content(text: Str) -> List<Text> {
+  lines = text.lines().filter(line => not line.is_blank() and not line.starts_with("#"))
+  lines.map(line => line.words().list().join(" "))
+}
+
+fn diagram_tips(text: Str) -> List<Text> {
+  text.lines()
+    .filter_map(line => "{try (try line.strip_prefix("<g><title>")).strip_suffix("</title>")}")
+}
+
+table variable_name(capability: Str) -> Str {
+  "db"        => "DB"
+  "mail"      => "MAIL"
+  "job-queue" => "JOB_QUEUE"
+  "api"       => "API"
+  else        => "HTTP"
+}
+
+fn expected_settings(site: Site, member: model.Member) -> List<Text> {
+  var lines: List<Text> = ["WIRE_ENVIRONMENT={site.name}", "WIRE_SERVICE={member.name}"]
+  for capability in member.ports.keys().sorted() {
+    lines.push("OFFER_{variable_name(capability)}_HOST={member.host}")
+    lines.push("OFFER_{variable_name(capability)}_PORT={member.ports[capability]}")
+  }
+
+  for link in site.links.filter(link => link.consumer == member) {
+    lines.push("NEED_{variable_name(link.capability)}_HOST={link.provider.host}")
+    lines.push("NEED_{variable_name(link.capability)}_PORT={link.port()}")
+  }
+
+  lines
+}
+
+fn expected_startup(site: Site) -> List<Text> {
+  var lines = List<Text>()
+  shared = site.members.filter(member => member.kind == :shared).map(member => member.name)
+  if not shared.is_empty() { lines.push("already running: {shared.join(" ")}") }
+  for stage in 1..=site.members.size {
+    names = site.stages.keys().filter(name => site.stages[name] == stage)
+    if not names.is_empty() { lines.push("stage {stage}: {names.join(" ")}") }
+  }
+
+  lines
+}
+
+fn expected_files(sites: [Site]) -> Map<Text, List<Text>> {
+  var files = Map<Text, List<Text>>()
+  for site in sites {
+    files["{site.name}/startup.txt"] = expected_startup(site)
+    files["{site.name}/stand-ins.txt"] = site.links
+      .filter(link => link.provider.kind == :stand_in)
+      .map(link => "{link.provider.name} {link.capability} {link.consumer.name} {link.address()}")
+    files["{site.name}/diagram.svg"] = site.links.map(link => {
+      "{link.consumer.name} gets {link.capability} from {link.provider.name} at {link.address()}"
+    })
+
+    for member in site.members.filter(member => member.kind != :shared) {
+      files["{site.name}/settings/{member.name}.env"] = expected_settings(site, member)
+    }
+  }
+
+  files
+}
+
+fn expected_summary(site: Site) -> List<Text> {
+  var lines: List<Text> = [site.name]
+  for member in site.members {
+    for capability in member.needs.keys().sorted() {
+      link =
+        site.links.first_where(link => link.consumer == member and link.capability == capability)
+      provider = link.map(it => "-> {it.provider.name} {it.address()} {it.provider.origin()}")
+      lines.push("{member.name} {capability} {provider else "(nothing)"}")
+    }
+  }
+
+  lines
+}
+
+// Returns the rule that the declarations break, if any.
+fn compare_with_model(seed: Int) -> model.Rule? {
+  declared = teams.draw(seed)
+  sites = model.sites(declared) catch refusal {
+    _ = planning.make_plan(environments.resolve(declared)) catch Mistakes(mistakes) {
+      expect mistakes.messages.any(message => message.contains(refusal.words))
+      return refusal.rule
+    }
+
+    panic("it was accepted, though the model says {refusal}")
+  }
+
+  plan = planning.make_plan(environments.resolve(declared))
+  generated = render(plan)
+  files = Map.of(generated, file => {
+    (
+      file.path,
+      if file.path.ends_with(".svg") { diagram_tips(file.text) } else { content(file.text) },
+    )
+  })
+
+  expect files.size == generated.size
+  expect files == expected_files(sites)
+  expect content(summary.render(plan)) == sites.flat_map(expected_summary)
+  none
+}
+
+test "the verdict and every file are as a plain model says" (seed: Int) {
+  _ = compare_with_model(seed)
+}
+
+test "the drawn declarations are often right, and break each rule in turn" {
+  set_time_limit(120s)
+  var verdicts = List<model.Rule?>()
+  for seed in 0..3000 { verdicts.push(compare_with_model(seed)) }
+  expect verdicts.count(verdict => verdict is none) >= 500
+  for rule in model.Rule.all { expect verdicts.count(verdict => verdict == rule) >= 20 }
 }

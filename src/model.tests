@@ -3,8 +3,9 @@
 import ./addresses { Port }
 import ./declarations { Declarations, Name, Need, Override, Share }
 
-pub data Refusal { rule: Rule }
-pub type Rule = misplaced
+// One of the program's messages has to have these words.
+pub data Refusal { rule: Rule, words: Text = "" }
+pub type Rule = misplaced | unmet | tie | clash | unreachable | cycle | host_in_common
 
 pub type Kind = local | shared | stand_in
 
@@ -23,6 +24,10 @@ pub fn Member.machine(self) -> Str {
 }
 
 pub fn Member.is_loopback(self) -> Bool { @host == "localhost" or @host.starts_with("127.") }
+
+pub fn Member.origin(self) -> Text {
+  if @lender is some(lender) { "shared from {lender}" } else { @kind.name.replace("_", "-") }
+}
 
 // The members of an environment, in order of their names.
 pub fn members(declared: Declarations, environment: Name) -> List<Member> {
@@ -86,4 +91,131 @@ fn member(declared: Declarations, environment: Name, name: Name) -> Member {
   found.host = pattern.replace(`{service}`, name).lower_ascii()
   found.is_third_party = share.is_third_party
   found
+}
+
+pub data Link { consumer: Member, capability: Name, provider: Member }
+
+pub fn Link.port(self) -> Int { @provider.ports[@capability] }
+pub fn Link.address(self) -> Text { "{@provider.host}:{@port()}" }
+pub fn Link.is_late(self) -> Bool { @consumer.needs[@capability].is_late }
+
+// An environment once it's wired. Its members leave out the stand-ins that nothing is wired to.
+pub data Site { name: Name, members: List<Member>, links: List<Link>, stages: Map<Name, Int> }
+
+// Fails with the first rule that the declarations break.
+pub fn sites(declared: Declarations) -> List<Site> {
+  names = declared.environments.keys().sorted()
+  for name in names { _ = members(declared, name) }
+  for name in names {
+    for other in names {
+      if declared.environments[name].is_production and other != name {
+        check_hosts(declared, name, other)
+      }
+    }
+  }
+
+  names.map(name => site(declared, name))
+}
+
+fn usable_members(declared: Declarations, environment: Name) -> List<Member> {
+  may_fake = declared.environments[environment].may_fake
+  members(declared, environment)
+    .filter(found => found.kind != :stand_in or found.ports.keys().any(name => may_fake.has(name)))
+}
+
+fn check_hosts(declared: Declarations, production: Name, other: Name) {
+  for ours in usable_members(declared, production) {
+    for theirs in usable_members(declared, other) {
+      if ours.is_loopback() or (ours.is_third_party and theirs.is_third_party) { continue }
+      if ours.machine() == theirs.machine() {
+        words = "{ours.name} is at {ours.host}, and so is {other}'s {theirs.name}"
+        fail Refusal { rule: :host_in_common, words }
+      }
+    }
+  }
+}
+
+fn site(declared: Declarations, name: Name) -> Site {
+  all = members(declared, name)
+  var links = List<Link>()
+  for consumer in all {
+    for capability in consumer.needs.keys().sorted() {
+      provider = provider_for(declared, name, consumer, capability) else continue
+      links.push(Link { consumer, capability, provider })
+    }
+  }
+
+  used = all.filter(found => found.kind != :stand_in or links.any(link => link.provider == found))
+  check_addresses(used, links)
+
+  var stages = Map<Name, Int>()
+  for found in used {
+    if found.kind != :shared { stages[found.name] = stage(links, found.name, []) }
+  }
+
+  Site { name, members: used, links, stages }
+}
+
+fn provider_for(
+  declared: Declarations,
+  environment: Name,
+  consumer: Member,
+  capability: Name,
+) -> Member? {
+  setup = declared.environments[environment]
+  override = setup.overrides.get(consumer.name) else Override {}
+  picked = override.providers.get(capability)
+  need = "{environment}: {consumer.name} needs {capability}"
+  for kind in [Kind.local, :shared, :stand_in] {
+    if kind == :stand_in and not setup.may_fake.has(capability) { break }
+    able = members(declared, environment).filter(found => {
+      found.kind == kind
+        and found.ports.has(capability)
+        and found.name != consumer.name
+        and (picked is none or picked == found.name)
+    })
+
+    if able is [only] { return only }
+    if able.size > 1 {
+      names = able.map(found => found.name).join(" and ")
+      fail Refusal { rule: :tie, words: "{need}, and {names} are equally suitable" }
+    }
+  }
+
+  if consumer.needs[capability].is_optional and picked is none { return none }
+  fail Refusal { rule: :unmet, words: need }
+}
+
+fn check_addresses(used: [Member], links: [Link]) {
+  for at, first in used {
+    for second in used[at + 1..] {
+      if (first.kind != :shared or second.kind != :shared)
+          and first.machine() == second.machine()
+          and first.ports.values().any(port => second.ports.values().has(port)) {
+        fail Refusal { rule: :clash, words: "{first.name} and {second.name} are both at" }
+      }
+    }
+  }
+
+  for link in links {
+    if link.provider.is_loopback() and not link.consumer.is_loopback() {
+      fail Refusal { rule: :unreachable, words: "can't reach {link.provider.name}" }
+    }
+  }
+}
+
+// The length of the longest chain of waits that begins at this service.
+fn stage(links: [Link], name: Name, waiting: [Name]) -> Int {
+  if waiting.has(name) {
+    fail Refusal { rule: :cycle, words: "services wait for each other" }
+  }
+
+  var latest = 0
+  for link in links {
+    if link.consumer.name == name and not link.is_late() and link.provider.kind != :shared {
+      latest = max(latest, stage(links, link.provider.name, waiting + [name]))
+    }
+  }
+
+  latest + 1
 }

@@ -8,7 +8,10 @@ const service_names: List<Name> = ["pg", "smtp", "broker", "api", "web"]
 const capabilities: List<Name> = ["db", "mail", "job-queue", "api", "http"]
 const stand_in_names: List<Name> = ["trap", "dummy"]
 const environment_names: List<Name> = ["qa", "live", "dev"]
-const common_hosts: List<Text> = ["localhost", "127.0.0.1", "127.0.0.2", "box.test", "BOX.Test"]
+
+const common_hosts: List<Text> = [
+  "localhost", "127.0.0.1", "127.0.0.2", "pg.qa", "PG.QA", "trap.qa",
+]
 
 pub fn draw(seed: Int) -> Declarations {
   var dice = Dice { rng: random.new(seed) }
@@ -44,7 +47,7 @@ fn Dice.port(edit self) -> Port { @pick([1, 25, 80, 81, 443, 5432, 8080, 65535])
 fn Dice.service(edit self, index: Int) -> Service {
   var service = Service {}
   for at, capability in capabilities {
-    if (at == index) != @one_in(16) { service.offers[capability] = @port() }
+    if (at == index) != @one_in(30) { service.offers[capability] = @port() }
     if @one_in(if at < index { 2 } else { 10 }) {
       service.needs[capability] = Need { is_optional: @one_in(2), is_late: @one_in(3) }
     }
@@ -54,13 +57,13 @@ fn Dice.service(edit self, index: Int) -> Service {
 }
 
 fn Dice.host(edit self, usual: Str) -> Text {
-  if @one_in(200) { "no host" } else if @one_in(8) { @pick(common_hosts) } else { usual }
+  if @one_in(400) { "no host" } else if @one_in(8) { @pick(common_hosts) } else { usual }
 }
 
 fn Dice.other_ports(edit self, offers: Map<Name, Port>) -> Map<Name, Port> {
   var ports = Map<Name, Port>()
   for capability in capabilities {
-    if @one_in(if offers.has(capability) { 2 } else { 600 }) { ports[capability] = @port() }
+    if @one_in(if offers.has(capability) { 2 } else { 1000 }) { ports[capability] = @port() }
   }
 
   ports
@@ -70,7 +73,7 @@ fn Dice.override(edit self, service: Service, host: Str) -> Override {
   var override = Override { ports: @other_ports(service.offers) }
   if @one_in(2) { override.host = @host(host) }
   for at, capability in capabilities {
-    if @one_in(if service.needs.has(capability) { 4 } else { 600 }) {
+    if @one_in(if service.needs.has(capability) { 4 } else { 1000 }) {
       usual = service_names[at]
       override.providers[capability] = @pick([usual, usual, usual, usual, "trap", "pg"])
     }
@@ -89,8 +92,8 @@ fn Dice.setup(
   var setup = Setup { is_production, host: @host("\{service}.{name}") }
   for member in service_names {
     service = services[member]
-    if @one_in(8) { continue }
-    if @one_in(if name == "dev" { 3 } else { 100 }) {
+    if @one_in(14) { continue }
+    if @one_in(if name == "dev" { 3 } else { 200 }) {
       lender = if @one_in(12) { @pick(environment_names) } else { "qa" }
       setup.shared[member] = Share { lender, is_third_party: @one_in(40) }
     } else if @one_in(5) {
@@ -125,8 +128,8 @@ fn Dice.slip(edit self, edit setup: Setup) {
   name: Name = @pick(["pg", "web", "trap", "typo"])
   match @rng.below(6) {
     0 => setup.local.push(name)
-    1 => setup.shared[name] = Share { host: "box.test" }
-    2 => setup.shared[name] = Share { host: "box.test", lender: "qa" }
+    1 => setup.shared[name] = Share { host: "pg.qa" }
+    2 => setup.shared[name] = Share { host: "pg.qa", lender: "qa" }
     3 => setup.shared[name] = Share {}
     4 => setup.overrides[name] = Override {}
     else => setup.may_fake.push(@pick(capabilities))
