@@ -19,7 +19,9 @@ pub fn Host.parse(spelling: Str) -> Host? {
   claim if result is some(host) { host.is_loopback == is_own_machine(host.identity) }
 
   // The text that goes into the files means the host that was declared.
-  claim if result is some(host) { meaning(host.text) == host.identity }
+  claim if result is some(host) {
+    host.text == usual_form(spelling) and meaning(host.text) == host.identity
+  }
 
   text = spelling.lower_ascii()
   if addr.parse(text) is some(ip) { return host_of_ip(ip.unmapped()) }
@@ -67,6 +69,11 @@ pub fn Address.is_same(self, other: Address) -> Bool {
 pub fn Address.text(self) -> Text { addr.join_host_port(@host.text, u16(@port)) }
 
 // The rest says what the claims mean, and deliberately shares nothing with the code above.
+
+pub spec fn usual_form(spelling: [u8]) -> [u8] {
+  text = spelling.map(byte => byte.lower_ascii())
+  if addr.parse_spec(text) is some(ip) { addr.text_of(ip.unmapped()) } else { text }
+}
 
 // The host that a spelling in lower case stands for.
 spec fn meaning(text: Str) -> Identity {

@@ -43,29 +43,64 @@ pub fn Origin.describe(self) -> Text {
 // Returns the environments, with their instances, offers and needs, in order of their names. So the
 // order of the file affects nothing that follows.
 pub fn resolve(declared: Declarations) -> List<Environment> {
+  // Every environment is there once, with just the services that it declares, as it declares them.
+  claim if succeeds {
+    result.map(environment => environment.name) == declared.environments.keys().sorted()
+  }
+
+  claim if succeeds {
+    every environment in result { is_as_declared(declared, environment) }
+  }
+
   var messages = List<Text>(), environments = List<Environment>()
   for name, _ in declared.stand_ins {
     if declared.services.has(name) { messages.push("{name} is both a service and a stand-in") }
   }
 
-  for name in declared.environments.keys().sorted() {
+  names = declared.environments.keys().sorted()
+  for at, name in names {
+    invariant environments.map(done => done.name) == names[..at]
+    invariant if messages.is_empty() {
+      every done in environments { is_as_declared(declared, done) }
+    }
+
     setup = declared.environments[name]
     var mistakes = mistakes_in_setup(declared, name, setup)
     var instances = Map<Name, Instance>()
-    for member in members(declared, setup) {
+    listed = members(declared, setup)
+    for index, member in listed {
+      invariant every placed, instance in instances {
+        is_member(declared, setup, placed) and is_placed(declared, setup, placed, instance)
+      }
+
+      invariant if mistakes.is_empty() {
+        every done in listed[..index] { instances.has(done) }
+      }
+
       instances[member] = place(declared, setup, member) catch Misplaced(misplaced) {
         mistakes.push("{member} {misplaced.reason}")
         continue
       }
     }
 
+    spec was_empty = messages.is_empty()
     for mistake in mistakes { messages.push("{name}: {mistake}") }
-    environments.push(Environment {
+    prove messages.is_empty() == (was_empty and mistakes.is_empty())
+    environment = Environment {
       name,
       is_production: setup.is_production,
       may_fake: setup.may_fake,
       instances,
-    })
+    }
+
+    prove if mistakes.is_empty() {
+      every member: Name {
+        environment.instances.has(member) == is_member(declared, setup, member)
+      }
+    }
+
+    prove if mistakes.is_empty() { is_as_declared(declared, environment) }
+    environments.push(environment)
   }
 
   if not messages.is_empty() { fail Mistakes { messages } }
@@ -73,6 +108,8 @@ pub fn resolve(declared: Declarations) -> List<Environment> {
 }
 
 fn members(declared: Declarations, setup: Setup) -> List<Name> {
+  claim every name: Name { result.has(name) == is_member(declared, setup, name) }
+
   Set.of(setup.local + setup.shared.keys() + declared.stand_ins.keys()).keys().sorted()
 }
 
@@ -103,6 +140,9 @@ fn mistakes_in_setup(declared: Declarations, name: Name, setup: Setup) -> List<T
 data Misplaced { reason: Text }
 
 fn place(declared: Declarations, setup: Setup, name: Name) -> Instance {
+  proved require is_member(declared, setup, name)
+  claim if succeeds { is_placed(declared, setup, name, result) }
+
   listings = setup.local.count(local => local == name) + if setup.shared.has(name) { 1 } else { 0 }
   if declared.stand_ins.get(name) is some(stand_in) {
     if listings > 0 {
@@ -151,6 +191,14 @@ fn place_here(setup: Setup, name: Name, service: Service, origin: Origin) -> Ins
 }
 
 fn borrow(declared: Declarations, borrower: Setup, name: Name, lender: Name) -> Instance {
+  claim if succeeds {
+    result.origin == :borrowed(lender)
+      and result.needs.is_empty()
+      and result.providers.is_empty()
+      and declared.environments.get(lender) is some(home)
+      and is_at_home(declared, home, name, result)
+  }
+
   refusal = "can't be shared from {lender}"
   setup = declared.environments.get(lender)
     else fail Misplaced { reason: "{refusal}: there's no such environment" }
@@ -183,6 +231,12 @@ fn host_for(pattern: Str, name: Name) -> Host {
 }
 
 fn ports_for(service: Service, changes: Map<Name, Port>) -> Map<Name, Port> {
+  claim if succeeds {
+    every capability: Name {
+      result.get(capability) == (changes.get(capability) else service.offers.get(capability))
+    }
+  }
+
   var ports = in_name_order(service.offers)
   for capability, port in changes {
     if not ports.has(capability) {
@@ -196,5 +250,88 @@ fn ports_for(service: Service, changes: Map<Name, Port>) -> Map<Name, Port> {
 }
 
 fn in_name_order<V: Copy>(map: Map<Name, V>) -> Map<Name, V> {
+  claim every name: Name { identical(result.get(name), map.get(name)) }
+
   Map.of(map.keys().sorted(), name => (name, map[name]))
+}
+
+// The rest says what the claims mean, and deliberately shares nothing with the code above.
+
+pub spec fn is_as_declared(declared: Declarations, environment: Environment) -> Bool {
+  setup = declared.environments.get(environment.name) else return false
+  environment.is_production == setup.is_production
+    and environment.may_fake == setup.may_fake
+    and every name: Name {
+      environment.instances.has(name) == is_member(declared, setup, name)
+    }
+    and every name, instance in environment.instances { is_placed(declared, setup, name, instance) }
+}
+
+spec fn is_member(declared: Declarations, setup: Setup, name: Name) -> Bool {
+  setup.local.has(name) or setup.shared.has(name) or declared.stand_ins.has(name)
+}
+
+spec fn is_placed(declared: Declarations, setup: Setup, name: Name, instance: Instance) -> Bool {
+  home = home_of(declared, setup, name) else return false
+  instance.origin == declared_origin(declared, setup, name)
+    and is_at_home(declared, home, name, instance)
+    and if instance.origin is :local {
+      declared.services.get(name) is some(service) and every capability: Name {
+        instance.needs.get(capability) == service.needs.get(capability)
+          and instance.providers.get(capability) == picked_provider(setup, name, capability)
+      }
+    } else {
+      instance.needs.is_empty()
+    }
+}
+
+spec fn lender_of(setup: Setup, name: Name) -> Name? { (try setup.shared.get(name)).lender }
+
+spec fn declared_origin(declared: Declarations, setup: Setup, name: Name) -> Origin {
+  if declared.stand_ins.has(name) { return :stand_in }
+  if lender_of(setup, name) is some(lender) { return :borrowed(lender) }
+  if setup.shared.has(name) { :hosted } else { :local }
+}
+
+// The environment that says where a service is.
+spec fn home_of(declared: Declarations, setup: Setup, name: Name) -> Setup? {
+  if lender_of(setup, name) is some(lender) { declared.environments.get(lender) } else { setup }
+}
+
+spec fn is_at_home(declared: Declarations, home: Setup, name: Name, instance: Instance) -> Bool {
+  instance.host.text == addresses.usual_form(declared_host(home, name))
+    and instance.is_third_party == (home.shared.get(name) is some(share) and share.is_third_party)
+    and every capability: Name {
+      instance.ports.get(capability) == declared_port(declared, home, name, capability)
+    }
+}
+
+spec fn declared_host(home: Setup, name: Name) -> [u8] {
+  pattern = if home.shared.get(name) is some(share) {
+    share.host else ""
+  } else if home.overrides.get(name) is some(override) and override.host is some(host) {
+    host
+  } else {
+    home.host
+  }
+
+  pattern.replace(`{service}`, name)
+}
+
+spec fn declared_port(declared: Declarations, home: Setup, name: Name, capability: Name) -> Port? {
+  changed_port(home, name, capability) else usual_port(declared, name, capability)
+}
+
+spec fn changed_port(home: Setup, name: Name, capability: Name) -> Port? {
+  if home.shared.get(name) is some(share) { return share.ports.get(capability) }
+  (try home.overrides.get(name)).ports.get(capability)
+}
+
+spec fn usual_port(declared: Declarations, name: Name, capability: Name) -> Port? {
+  if declared.stand_ins.get(name) is some(stand_in) { return stand_in.offers.get(capability) }
+  (try declared.services.get(name)).offers.get(capability)
+}
+
+spec fn picked_provider(setup: Setup, name: Name, capability: Name) -> Name? {
+  (try setup.overrides.get(name)).providers.get(capability)
 }
