@@ -15,8 +15,9 @@ const label_characters = ascii_set("abcdefghijklmnopqrstuvwxyz0123456789-_")
 // Reads a DNS name or an IP address. Whatever this accepts is safe in a settings file without
 // quotes.
 pub fn Host.parse(spelling: Str) -> Host? {
+  claim (result is not none) == is_host(spelling)
+  claim if result is some(host) { host.is_loopback == is_loopback_host(spelling) }
   claim if result is some(host) { host.identity == meaning(spelling.lower_ascii()) }
-  claim if result is some(host) { host.is_loopback == is_own_machine(host.identity) }
 
   // The text that goes into the files means the host that was declared.
   claim if result is some(host) {
@@ -43,6 +44,8 @@ fn host_of_ip(ip: addr.Addr) -> Host? {
 }
 
 fn is_label(label: Str) -> Bool {
+  claim result == is_plain_label(label)
+
   not label.is_empty()
     and label.bytes.all(byte => label_characters.has(byte))
     and not label.starts_with("-")
@@ -70,8 +73,41 @@ pub fn Address.text(self) -> Text { addr.join_host_port(@host.text, u16(@port)) 
 
 // The rest says what the claims mean, and deliberately shares nothing with the code above.
 
+spec fn lowered(spelling: [u8]) -> [u8] { spelling.map(byte => byte.lower_ascii()) }
+
+pub spec fn is_host(spelling: [u8]) -> Bool {
+  text = lowered(spelling)
+  if addr.parse_spec(text) is some(ip) { return ip.unmapped().scope() is not :unspecified }
+  every label in text.parts('.') { is_plain_label(label) }
+    and not is_number(text[(text.find_last('.') else -1) + 1..])
+}
+
+spec fn is_plain_label(label: [u8]) -> Bool {
+  label.size > 0
+    and label[0] != '-'
+    and label[label.size - 1] != '-'
+    and every byte in label { byte is 'a'..='z' | '0'..='9' | '-' | '_' }
+}
+
+spec fn is_number(label: [u8]) -> Bool {
+  if label.starts_with("0x") {
+    every byte in label[2..] { byte is '0'..='9' | 'a'..='f' | 'A'..='F' }
+  } else {
+    every byte in label { byte is '0'..='9' }
+  }
+}
+
+pub spec fn is_loopback_host(spelling: [u8]) -> Bool {
+  text = lowered(spelling)
+  match addr.parse_spec(text) {
+    none => text == "localhost" or text.ends_with(".localhost")
+    some(:v4(number)) => number >> 24 == 127
+    some(:v6(high, low)) => high == 0 and (low == 1 or low >> 24 == 0xffff_7f)
+  }
+}
+
 pub spec fn usual_form(spelling: [u8]) -> [u8] {
-  text = spelling.map(byte => byte.lower_ascii())
+  text = lowered(spelling)
   if addr.parse_spec(text) is some(ip) { addr.text_of(ip.unmapped()) } else { text }
 }
 
@@ -97,14 +133,12 @@ spec fn meaning_of_ipv4(number: u32) -> Identity {
   if number == (127 << 24) + 1 { :localhost } else { :ip(:v4(number)) }
 }
 
-spec fn is_own_machine(identity: Identity) -> Bool {
-  identity is :localhost or (identity is :ip(:v4(number)) and number >> 24 == 127)
-}
-
-// Two hosts compare as the same just if their spellings stand for one host.
+// Two hosts compare as the same just if their spellings stand for one host, and then both or
+// neither is loopback.
 pub proof fn spellings_of_one_host_are_the_same(first: Str, second: Str) {
   claim if Host.parse(first) is some(host) and Host.parse(second) is some(other) {
     host.is_same(other) == (meaning(first.lower_ascii()) == meaning(second.lower_ascii()))
+      and if host.is_same(other) { host.is_loopback == other.is_loopback }
   }
 }
 

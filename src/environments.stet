@@ -52,6 +52,9 @@ pub fn resolve(declared: Declarations) -> List<Environment> {
     every environment in result { is_as_declared(declared, environment) }
   }
 
+  // It refuses just the declarations that have a mistake.
+  claim succeeds == is_well_declared(declared)
+
   var messages = List<Text>(), environments = List<Environment>()
   for name, _ in declared.stand_ins {
     if declared.services.has(name) { messages.push("{name} is both a service and a stand-in") }
@@ -59,6 +62,10 @@ pub fn resolve(declared: Declarations) -> List<Environment> {
 
   names = declared.environments.keys().sorted()
   for at, name in names {
+    invariant messages.is_empty()
+      == (has_distinct_names(declared)
+        and every done in names[..at] { is_well_set_up(declared, done) })
+
     invariant environments.map(done => done.name) == names[..at]
     invariant if messages.is_empty() {
       every done in environments { is_as_declared(declared, done) }
@@ -69,6 +76,10 @@ pub fn resolve(declared: Declarations) -> List<Environment> {
     var instances = Map<Name, Instance>()
     listed = members(declared, setup)
     for index, member in listed {
+      invariant mistakes.is_empty()
+        == (keeps_own_rules(declared, name, setup)
+          and every done in listed[..index] { can_be_placed(declared, setup, done) })
+
       invariant every placed, instance in instances {
         is_member(declared, setup, placed) and is_placed(declared, setup, placed, instance)
       }
@@ -86,6 +97,7 @@ pub fn resolve(declared: Declarations) -> List<Environment> {
     spec was_empty = messages.is_empty()
     for mistake in mistakes { messages.push("{name}: {mistake}") }
     prove messages.is_empty() == (was_empty and mistakes.is_empty())
+    prove mistakes.is_empty() == is_well_set_up(declared, name)
     environment = Environment {
       name,
       is_production: setup.is_production,
@@ -114,6 +126,8 @@ fn members(declared: Declarations, setup: Setup) -> List<Name> {
 }
 
 fn mistakes_in_setup(declared: Declarations, name: Name, setup: Setup) -> List<Text> {
+  claim result.is_empty() == keeps_own_rules(declared, name, setup)
+
   var mistakes = List<Text>()
   if (name == "production" or name == "prod") and not setup.is_production {
     mistakes.push("an environment with this name has to say \"production\": true")
@@ -141,7 +155,11 @@ data Misplaced { reason: Text }
 
 fn place(declared: Declarations, setup: Setup, name: Name) -> Instance {
   proved require is_member(declared, setup, name)
+  claim succeeds == can_be_placed(declared, setup, name)
   claim if succeeds { is_placed(declared, setup, name, result) }
+  claim if succeeds and lender_of(setup, name) is none {
+    result.host.is_loopback == addresses.is_loopback_host(declared_host(setup, name))
+  }
 
   listings = setup.local.count(local => local == name) + if setup.shared.has(name) { 1 } else { 0 }
   if declared.stand_ins.get(name) is some(stand_in) {
@@ -191,6 +209,7 @@ fn place_here(setup: Setup, name: Name, service: Service, origin: Origin) -> Ins
 }
 
 fn borrow(declared: Declarations, borrower: Setup, name: Name, lender: Name) -> Instance {
+  claim succeeds == can_lend(declared, borrower, name, lender)
   claim if succeeds {
     result.origin == :borrowed(lender)
       and result.needs.is_empty()
@@ -231,6 +250,7 @@ fn host_for(pattern: Str, name: Name) -> Host {
 }
 
 fn ports_for(service: Service, changes: Map<Name, Port>) -> Map<Name, Port> {
+  claim succeeds == every capability, _ in changes { service.offers.has(capability) }
   claim if succeeds {
     every capability: Name {
       result.get(capability) == (changes.get(capability) else service.offers.get(capability))
@@ -334,4 +354,99 @@ spec fn usual_port(declared: Declarations, name: Name, capability: Name) -> Port
 
 spec fn picked_provider(setup: Setup, name: Name, capability: Name) -> Name? {
   (try setup.overrides.get(name)).providers.get(capability)
+}
+
+pub spec fn is_well_declared(declared: Declarations) -> Bool {
+  has_distinct_names(declared)
+    and every name, _ in declared.environments { is_well_set_up(declared, name) }
+}
+
+spec fn has_distinct_names(declared: Declarations) -> Bool {
+  every name, _ in declared.stand_ins { not declared.services.has(name) }
+}
+
+spec fn is_well_set_up(declared: Declarations, name: Name) -> Bool {
+  setup = declared.environments.get(name) else return false
+  keeps_own_rules(declared, name, setup) and every member: Name {
+    if is_member(declared, setup, member) { can_be_placed(declared, setup, member) }
+  }
+}
+
+spec fn keeps_own_rules(declared: Declarations, name: Name, setup: Setup) -> Bool {
+  (setup.is_production or (name != "production" and name != "prod"))
+    and (not setup.is_production or setup.may_fake.is_empty())
+    and every capability in setup.may_fake {
+      any _, stand_in in declared.stand_ins { stand_in.offers.has(capability) }
+    }
+    and every member, _ in setup.overrides {
+      setup.local.has(member) or declared.stand_ins.has(member)
+    }
+}
+
+spec fn can_be_placed(declared: Declarations, setup: Setup, name: Name) -> Bool {
+  lender = lender_of(setup, name) else return is_settled_at_home(declared, setup, name)
+  share = setup.shared.get(name) else return false
+  is_listed_rightly(declared, setup, name)
+    and share.host is none
+    and share.ports.is_empty()
+    and not share.is_third_party
+    and can_lend(declared, setup, name, lender)
+}
+
+// A service is listed once, as local or as shared, and a stand-in never is.
+spec fn is_listed_rightly(declared: Declarations, setup: Setup, name: Name) -> Bool {
+  as_local = setup.local.count_of(name)
+  if declared.stand_ins.has(name) { return as_local == 0 and not setup.shared.has(name) }
+  declared.services.has(name) and as_local == if setup.shared.has(name) { 0 } else { 1 }
+}
+
+spec fn is_settled_at_home(declared: Declarations, home: Setup, name: Name) -> Bool {
+  is_listed_rightly(declared, home, name)
+    and (if home.shared.get(name) is some(share) { share.host is not none })
+    and addresses.is_host(declared_host(home, name))
+    and every capability: Name {
+      if changed_port(home, name, capability) is not none {
+        usual_port(declared, name, capability) is not none
+      }
+    }
+    and every capability: Name {
+      if not home.shared.has(name) and picked_provider(home, name, capability) is not none {
+        not declared.stand_ins.has(name)
+          and declared.services.get(name) is some(service)
+          and service.needs.has(capability)
+      }
+    }
+}
+
+spec fn can_lend(declared: Declarations, borrower: Setup, name: Name, lender: Name) -> Bool {
+  home = declared.environments.get(lender) else return false
+  not borrower.is_production
+    and not home.is_production
+    and (home.local.has(name) or home.shared.has(name))
+    and lender_of(home, name) is none
+    and is_settled_at_home(declared, home, name)
+    and not addresses.is_loopback_host(declared_host(home, name))
+}
+
+// The harm that must never happen, whatever the rules for placing say. A borrowed service is one
+// that its lender really has, at the same address, and neither of the two is production.
+pub proof fn a_borrowed_service_is_the_lenders_own(
+  declared: Declarations,
+  borrower: Environment,
+  lender: Environment,
+  name: Name,
+) {
+  require is_well_declared(declared)
+  require is_as_declared(declared, borrower), is_as_declared(declared, lender)
+
+  claim if borrower.instances.get(name) is some(borrowed)
+      and borrowed.origin == :borrowed(lender.name) {
+    not borrower.is_production
+      and not lender.is_production
+      and lender.instances.get(name) is some(own)
+      and own.origin is :local | :hosted
+      and own.host.text == borrowed.host.text
+      and own.is_third_party == borrowed.is_third_party
+      and every capability: Name { own.ports.get(capability) == borrowed.ports.get(capability) }
+  }
 }
