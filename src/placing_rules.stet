@@ -1,0 +1,176 @@
+// What the claims in environments.stet mean. This deliberately shares nothing with that code.
+part of environments
+
+pub spec fn is_as_declared(declared: Declarations, environment: Environment) -> Bool {
+  setup = declared.environments.get(environment.name) else return false
+  environment.is_production == setup.is_production
+    and environment.may_fake == setup.may_fake
+    and every name: Name {
+      environment.instances.has(name) == is_member(declared, setup, name)
+    }
+    and every name, instance in environment.instances { is_placed(declared, setup, name, instance) }
+}
+
+spec fn is_member(declared: Declarations, setup: Setup, name: Name) -> Bool {
+  setup.local.has(name) or setup.shared.has(name) or declared.stand_ins.has(name)
+}
+
+spec fn is_placed(declared: Declarations, setup: Setup, name: Name, instance: Instance) -> Bool {
+  home = home_of(declared, setup, name) else return false
+  instance.origin == declared_origin(declared, setup, name)
+    and is_at_home(declared, home, name, instance)
+    and if instance.origin is :local {
+      declared.services.get(name) is some(service) and every capability: Name {
+        instance.needs.get(capability) == service.needs.get(capability)
+          and instance.providers.get(capability) == picked_provider(setup, name, capability)
+      }
+    } else {
+      instance.needs.is_empty()
+    }
+}
+
+spec fn lender_of(setup: Setup, name: Name) -> Name? { (try setup.shared.get(name)).lender }
+
+spec fn declared_origin(declared: Declarations, setup: Setup, name: Name) -> Origin {
+  if declared.stand_ins.has(name) { return :stand_in }
+  if lender_of(setup, name) is some(lender) { return :borrowed(lender) }
+  if setup.shared.has(name) { :hosted } else { :local }
+}
+
+// The environment that says where a service is.
+spec fn home_of(declared: Declarations, setup: Setup, name: Name) -> Setup? {
+  if lender_of(setup, name) is some(lender) { declared.environments.get(lender) } else { setup }
+}
+
+spec fn is_at_home(declared: Declarations, home: Setup, name: Name, instance: Instance) -> Bool {
+  instance.host.text == addresses.usual_form(declared_host(home, name))
+    and instance.is_third_party == (home.shared.get(name) is some(share) and share.is_third_party)
+    and every capability: Name {
+      instance.ports.get(capability) == declared_port(declared, home, name, capability)
+    }
+}
+
+spec fn declared_host(home: Setup, name: Name) -> [u8] {
+  pattern = if home.shared.get(name) is some(share) {
+    share.host else ""
+  } else if home.overrides.get(name) is some(override) and override.host is some(host) {
+    host
+  } else {
+    home.host
+  }
+
+  pattern.replace(`{service}`, name)
+}
+
+spec fn declared_port(declared: Declarations, home: Setup, name: Name, capability: Name) -> Port? {
+  changed_port(home, name, capability) else usual_port(declared, name, capability)
+}
+
+spec fn changed_port(home: Setup, name: Name, capability: Name) -> Port? {
+  if home.shared.get(name) is some(share) { return share.ports.get(capability) }
+  (try home.overrides.get(name)).ports.get(capability)
+}
+
+spec fn usual_port(declared: Declarations, name: Name, capability: Name) -> Port? {
+  if declared.stand_ins.get(name) is some(stand_in) { return stand_in.offers.get(capability) }
+  (try declared.services.get(name)).offers.get(capability)
+}
+
+spec fn picked_provider(setup: Setup, name: Name, capability: Name) -> Name? {
+  (try setup.overrides.get(name)).providers.get(capability)
+}
+
+pub spec fn is_well_declared(declared: Declarations) -> Bool {
+  has_distinct_names(declared)
+    and every name, _ in declared.environments { is_well_set_up(declared, name) }
+}
+
+spec fn has_distinct_names(declared: Declarations) -> Bool {
+  every name, _ in declared.stand_ins { not declared.services.has(name) }
+}
+
+spec fn is_well_set_up(declared: Declarations, name: Name) -> Bool {
+  setup = declared.environments.get(name) else return false
+  keeps_own_rules(declared, name, setup) and every member: Name {
+    if is_member(declared, setup, member) { can_be_placed(declared, setup, member) }
+  }
+}
+
+spec fn keeps_own_rules(declared: Declarations, name: Name, setup: Setup) -> Bool {
+  (setup.is_production or (name != "production" and name != "prod"))
+    and (not setup.is_production or setup.may_fake.is_empty())
+    and every capability in setup.may_fake {
+      any _, stand_in in declared.stand_ins { stand_in.offers.has(capability) }
+    }
+    and every member, _ in setup.overrides {
+      setup.local.has(member) or declared.stand_ins.has(member)
+    }
+}
+
+spec fn can_be_placed(declared: Declarations, setup: Setup, name: Name) -> Bool {
+  lender = lender_of(setup, name) else return is_settled_at_home(declared, setup, name)
+  share = setup.shared.get(name) else return false
+  is_listed_rightly(declared, setup, name)
+    and share.host is none
+    and share.ports.is_empty()
+    and not share.is_third_party
+    and can_lend(declared, setup, name, lender)
+}
+
+// A service is listed once, as local or as shared, and a stand-in never is.
+spec fn is_listed_rightly(declared: Declarations, setup: Setup, name: Name) -> Bool {
+  as_local = setup.local.count_of(name)
+  if declared.stand_ins.has(name) { return as_local == 0 and not setup.shared.has(name) }
+  declared.services.has(name) and as_local == if setup.shared.has(name) { 0 } else { 1 }
+}
+
+spec fn is_settled_at_home(declared: Declarations, home: Setup, name: Name) -> Bool {
+  is_listed_rightly(declared, home, name)
+    and (if home.shared.get(name) is some(share) { share.host is not none })
+    and addresses.is_host(declared_host(home, name))
+    and every capability: Name {
+      if changed_port(home, name, capability) is not none {
+        usual_port(declared, name, capability) is not none
+      }
+    }
+    and every capability: Name {
+      if not home.shared.has(name) and picked_provider(home, name, capability) is not none {
+        not declared.stand_ins.has(name)
+          and declared.services.get(name) is some(service)
+          and service.needs.has(capability)
+      }
+    }
+}
+
+spec fn can_lend(declared: Declarations, borrower: Setup, name: Name, lender: Name) -> Bool {
+  home = declared.environments.get(lender) else return false
+  not borrower.is_production
+    and not home.is_production
+    and (home.local.has(name) or home.shared.has(name))
+    and lender_of(home, name) is none
+    and is_settled_at_home(declared, home, name)
+    and not addresses.is_loopback_host(declared_host(home, name))
+}
+
+// The harm that must never happen, whatever the rules for placing say. A borrowed service is one
+// that its lender really has, at the same address, and neither of the two is production.
+pub proof fn a_borrowed_service_is_the_lenders_own(
+  declared: Declarations,
+  borrower: Environment,
+  lender: Environment,
+  name: Name,
+) {
+  require is_well_declared(declared)
+  require is_as_declared(declared, borrower), is_as_declared(declared, lender)
+
+  claim if borrower.instances.get(name) is some(borrowed)
+      and borrowed.origin == :borrowed(lender.name) {
+    not borrower.is_production
+      and not lender.is_production
+      and lender.instances.get(name) is some(own)
+      and own.origin is :local | :hosted
+      and own.host.text == borrowed.host.text
+      and own.is_third_party == borrowed.is_third_party
+      and every capability: Name { own.ports.get(capability) == borrowed.ports.get(capability) }
+  }
+}
