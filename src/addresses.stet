@@ -141,8 +141,3 @@ pub proof fn spellings_of_one_host_are_the_same(first: Str, second: Str) {
       and if host.is_same(other) { host.is_loopback == other.is_loopback }
   }
 }
-
-// Two addresses are the same just if their hosts and their ports are.
-pub proof fn an_address_is_a_host_and_a_port(first: Address, second: Address) {
-  claim first.is_same(second) == (first.host.is_same(second.host) and first.port == second.port)
-}

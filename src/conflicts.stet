@@ -1,5 +1,6 @@
 // Finds addresses that would lead somewhere other than to the service that they're meant for.
 import ./addresses { Address }
+import ./declarations { Name }
 import ./environments { Environment, Instance }
 import ./wiring { Wiring }
 
@@ -87,19 +88,24 @@ fn common_address(first: Instance, second: Instance) -> Address? {
 }
 
 pub spec fn is_at(instance: Instance, address: Address) -> Bool {
-  any _, port in instance.ports { address.is_same(Address { host: instance.host, port }) }
+  address.host.is_same(instance.host) and any _, port in instance.ports { port == address.port }
 }
 
 spec fn are_apart(first: Instance, second: Instance) -> Bool {
   every _, port in first.ports { not is_at(second, Address { host: first.host, port }) }
 }
 
+// A service that's started needs an address that no other has, whether that's started or shared.
+spec fn contends_with(wiring: Wiring, name: Name, other: Name) -> Bool {
+  wiring.is_started(name) and (wiring.is_started(other) or wiring.is_shared(other))
+}
+
 pub spec fn has_no_clash(wiring: Wiring) -> Bool {
   every name, instance in wiring.environment.instances {
     every other_name, other in wiring.environment.instances {
-      if name < other_name and wiring.is_in_use(name) and wiring.is_in_use(other_name) {
+      if name < other_name
+          and (contends_with(wiring, name, other_name) or contends_with(wiring, other_name, name)) {
         are_apart(instance, other)
-          or (instance.origin is :hosted | :borrowed(_) and other.origin is :hosted | :borrowed(_))
       }
     }
   }

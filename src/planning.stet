@@ -95,9 +95,7 @@ pub proof fn an_address_leads_to_its_provider(plan: Plan, index: Size) {
   spec wired = plan.deployments[index].wiring
   claim every _, binding in wired.bindings {
     every name, instance in wired.environment.instances {
-      if instance.is_started_here()
-          and wired.is_in_use(name)
-          and conflicts.is_at(instance, binding.address) {
+      if wired.is_started(name) and conflicts.is_at(instance, binding.address) {
         name == binding.provider
       }
     }
@@ -119,7 +117,9 @@ pub proof fn production_reaches_no_other_environment(
   spec outside = plan.deployments[other_index].wiring
   claim every _, binding in production.bindings {
     every name, instance in outside.environment.instances {
-      if (outside.is_in_use(name) or matching.is_candidate(outside.environment, request, name))
+      if (outside.is_started(name)
+            or outside.is_shared(name)
+            or matching.is_candidate(outside.environment, request, name))
           and binding.address.host.is_same(instance.host) {
         binding.address.host.is_loopback
           or (instance.is_third_party

@@ -6,7 +6,7 @@ import ./wiring { Wiring }
 // The stages are numbered from 1.
 pub type Deployment { pub readonly wiring: Wiring, pub readonly stage_of: Map<Name, Int> }
   // The local services and the stand-ins that are in use have a stage, and nothing else does.
-  claim every name: Name { @stage_of.has(name) == is_started(@wiring, name) }
+  claim every name: Name { @stage_of.has(name) == @wiring.is_started(name) }
 
   // A provider that's started here has an earlier stage than its consumer, unless the need is late.
   claim every (consumer, capability), binding in @wiring.bindings {
@@ -50,7 +50,7 @@ pub fn Deployment.already_running(self) -> List<Name> {
 type Waits = Map<Name, List<Name>>
 
 fn waits_in(wiring: Wiring) -> Waits {
-  claim every name: Name { result.has(name) == is_started(wiring, name) }
+  claim every name: Name { result.has(name) == wiring.is_started(name) }
   claim every (consumer, capability), binding in wiring.bindings {
     if result.has(consumer) and result.has(binding.provider) {
       wiring.environment.instances[consumer].needs[capability].is_late
@@ -64,7 +64,7 @@ fn waits_in(wiring: Wiring) -> Waits {
   }
 
   for (consumer, capability), binding in wiring.bindings {
-    invariant every name: Name { waits.has(name) == is_started(wiring, name) }
+    invariant every name: Name { waits.has(name) == wiring.is_started(name) }
     invariant every key, done in wiring.bindings {
       if not _rest.has(key) and waits.has(key.0) and waits.has(done.provider) {
         wiring.environment.instances[key.0].needs[key.1].is_late or waits[key.0].has(done.provider)
@@ -113,13 +113,6 @@ fn find_cycle(waits: Waits) -> Cycle {
   :cycle(names) = graph.dependency_order(waits.keys(), edges)
     else panic("services that can never start are behind a cycle")
   Cycle { names }
-}
-
-spec fn is_started(wiring: Wiring, name: Name) -> Bool {
-  instance = wiring.environment.instances.get(name) else return false
-  instance.origin is :local
-    or (instance.origin is :stand_in
-      and any _, binding in wiring.bindings { binding.provider == name })
 }
 
 spec fn is_in_order(waits: Waits, stage_of: Map<Name, Int>) -> Bool {

@@ -61,6 +61,8 @@ pub fn wire(environment: Environment) -> Wiring {
 
 // Whether the service is part of the environment. A stand-in is only if something is wired to it.
 pub fn Wiring.is_in_use(self, name: Name) -> Bool {
+  claim result == (@is_started(name) or @is_shared(name))
+
   instance = @environment.instances.get(name) else return false
   instance.origin is not :stand_in or @bindings.any((_, binding) => binding.provider == name)
 }
@@ -83,6 +85,17 @@ fn unmet_message(environment: Environment, request: Request) -> Text {
 fn tie_message(environment: Environment, request: Request, names: [Name]) -> Text {
   need = "{environment.name}: {request.consumer} needs {request.capability}"
   "{need}, and {names.join(" and ")} are equally suitable. Pick one with \"use\" in \"overrides\""
+}
+
+// The environment starts its local services, and each stand-in that provides something.
+pub spec fn Wiring.is_started(self, name: Name) -> Bool {
+  instance = @environment.instances.get(name) else return false
+  instance.origin is :local
+    or (instance.origin is :stand_in and any _, binding in @bindings { binding.provider == name })
+}
+
+pub spec fn Wiring.is_shared(self, name: Name) -> Bool {
+  @environment.instances.get(name) is some(instance) and instance.origin is :hosted | :borrowed(_)
 }
 
 spec fn has_clear_winner(environment: Environment, consumer: Name, capability: Name) -> Bool {
