@@ -16,7 +16,14 @@ pub type Deployment { pub readonly wiring: Wiring, pub readonly stage_of: Map<Na
     }
   }
 
-// Each service goes in the earliest stage that it can.
+  // Each is in the earliest stage that it can be: the first, or just after one that it waits for.
+  claim every name, stage in @stage_of {
+    stage == 1
+      or (stage > 1 and any provider, earlier in @stage_of {
+        earlier == stage - 1 and waits_for(@wiring, name, provider)
+      })
+  }
+
 pub fn schedule(take wiring: Wiring) -> Deployment {
   claim if succeeds { identical(result.wiring, old wiring) }
   claim never fails Mistakes { messages: [] }
@@ -58,6 +65,10 @@ fn waits_in(wiring: Wiring) -> Waits {
     }
   }
 
+  claim every name, providers in result {
+    every provider in providers { result.has(provider) and waits_for(wiring, name, provider) }
+  }
+
   var waits: Waits = Map()
   for name, instance in wiring.environment.instances {
     if instance.is_started_here() and wiring.is_in_use(name) { waits[name] = [] }
@@ -69,6 +80,10 @@ fn waits_in(wiring: Wiring) -> Waits {
       if not _rest.has(key) and waits.has(key.0) and waits.has(done.provider) {
         wiring.environment.instances[key.0].needs[key.1].is_late or waits[key.0].has(done.provider)
       }
+    }
+
+    invariant every name, providers in waits {
+      every provider in providers { waits.has(provider) and waits_for(wiring, name, provider) }
     }
 
     is_late = wiring.environment.instances[consumer].needs[capability].is_late
@@ -86,14 +101,28 @@ fn assign_stages(waits: Waits) -> Map<Name, Int> {
     every name: Name { result.has(name) == waits.has(name) }
   }
 
-  claim if succeeds { is_in_order(waits, result) }
+  claim if succeeds { is_in_order(waits, result) and is_earliest(waits, result) }
 
   var stage_of = Map<Name, Int>(), stage = 1
   while waits.any((name, _) => not stage_of.has(name)) {
-    invariant is_in_order(waits, stage_of)
+    invariant is_in_order(waits, stage_of) and is_earliest(waits, stage_of)
+    invariant stage >= 1 and every _, earlier in stage_of { earlier < stage }
+    invariant every name, providers in waits {
+      stage_of.has(name) or not is_ready(providers, stage_of, stage - 1) or stage == 1
+    }
 
     size_before = stage_of.size
     for name, providers in waits {
+      invariant is_in_order(waits, stage_of) and is_earliest(waits, stage_of)
+      invariant every _, earlier in stage_of { earlier <= stage }
+      invariant every other, its_providers in waits {
+        stage_of.has(other) or not is_ready(its_providers, stage_of, stage - 1) or stage == 1
+      }
+
+      invariant every other, its_providers in waits {
+        stage_of.has(other) or not is_ready(its_providers, stage_of, stage) or _rest.has(other)
+      }
+
       if stage_of.has(name) { continue }
       if providers.all(provider => stage_of.get(provider) is some(earlier) and earlier < stage) {
         stage_of[name] = stage
@@ -120,5 +149,28 @@ spec fn is_in_order(waits: Waits, stage_of: Map<Name, Int>) -> Bool {
     waits.has(name) and every provider in waits[name] {
       stage_of.get(provider) is some(earlier) and earlier < stage
     }
+  }
+}
+
+spec fn is_ready(providers: [Name], stage_of: Map<Name, Int>, stage: Int) -> Bool {
+  every provider in providers { stage_of.get(provider) is some(earlier) and earlier < stage }
+}
+
+spec fn is_earliest(waits: Waits, stage_of: Map<Name, Int>) -> Bool {
+  every name, stage in stage_of {
+    stage == 1
+      or (stage > 1 and waits.has(name) and any provider in waits[name] {
+        stage_of.get(provider) is some(earlier) and earlier == stage - 1
+      })
+  }
+}
+
+// The consumer has a need that isn't late, and is bound to this provider.
+pub spec fn waits_for(wiring: Wiring, consumer: Name, provider: Name) -> Bool {
+  instance = wiring.environment.instances.get(consumer) else return false
+  any capability, need in instance.needs {
+    not need.is_late
+      and wiring.bindings.get((consumer, capability)) is some(binding)
+      and binding.provider == provider
   }
 }
