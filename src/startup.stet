@@ -28,7 +28,15 @@ pub fn schedule(take wiring: Wiring) -> Deployment {
   claim if succeeds { identical(result.wiring, old wiring) }
   claim never fails Mistakes { messages: [] }
 
-  stage_of = assign_stages(waits_in(wiring)) catch Cycle(cycle) {
+  // It fails only if some services really wait for each other.
+  claim if fails { has_cycle(old wiring) }
+
+  waits = waits_in(wiring)
+  stage_of = assign_stages(waits) catch Cycle(cycle) {
+    prove every names: List<Name> {
+      if are_stuck(waits, names) { wait_for_each_other(wiring, names) }
+    }
+
     chain = (cycle.names + [cycle.names[0]]).join(" -> ")
     advice = "Mark one of those needs \"late\": true"
     fail Mistakes {
@@ -97,6 +105,11 @@ fn waits_in(wiring: Wiring) -> Waits {
 data Cycle { names: List<Name> }
 
 fn assign_stages(waits: Waits) -> Map<Name, Int> {
+  proved require is_closed(waits)
+  claim if fails {
+    any names: List<Name> { are_stuck(waits, names) }
+  }
+
   claim if succeeds {
     every name: Name { result.has(name) == waits.has(name) }
   }
@@ -111,10 +124,13 @@ fn assign_stages(waits: Waits) -> Map<Name, Int> {
       stage_of.has(name) or not is_ready(providers, stage_of, stage - 1) or stage == 1
     }
 
+    spec before = stage_of
     size_before = stage_of.size
     for name, providers in waits {
       invariant is_in_order(waits, stage_of) and is_earliest(waits, stage_of)
       invariant every _, earlier in stage_of { earlier <= stage }
+      invariant stage_of.size >= size_before
+      invariant if stage_of.size == size_before { identical(stage_of, before) }
       invariant every other, its_providers in waits {
         stage_of.has(other) or not is_ready(its_providers, stage_of, stage - 1) or stage == 1
       }
@@ -129,7 +145,24 @@ fn assign_stages(waits: Waits) -> Map<Name, Int> {
       }
     }
 
-    if stage_of.size == size_before { fail find_cycle(waits) }
+    if stage_of.size == size_before {
+      spec stuck = waits.keys().filter(name => not stage_of.has(name))
+      prove every name: Name {
+        stuck.has(name) == (waits.has(name) and not stage_of.has(name))
+      }
+
+      prove every name in stuck {
+        any provider in waits[name] { not stage_of.has(provider) }
+      }
+
+      prove every name in stuck {
+        any provider in waits[name] { stuck.has(provider) }
+      }
+
+      prove are_stuck(waits, stuck)
+      fail find_cycle(waits)
+    }
+
     stage += 1
   }
 
@@ -142,6 +175,18 @@ fn find_cycle(waits: Waits) -> Cycle {
   :cycle(names) = graph.dependency_order(waits.keys(), edges)
     else panic("services that can never start are behind a cycle")
   Cycle { names }
+}
+
+spec fn is_closed(waits: Waits) -> Bool {
+  every _, providers in waits {
+    every provider in providers { waits.has(provider) }
+  }
+}
+
+spec fn are_stuck(waits: Waits, names: [Name]) -> Bool {
+  names.size > 0 and every name in names {
+    waits.get(name) is some(providers) and any provider in providers { names.has(provider) }
+  }
 }
 
 spec fn is_in_order(waits: Waits, stage_of: Map<Name, Int>) -> Bool {
@@ -172,5 +217,16 @@ pub spec fn waits_for(wiring: Wiring, consumer: Name, provider: Name) -> Bool {
     not need.is_late
       and wiring.bindings.get((consumer, capability)) is some(binding)
       and binding.provider == provider
+  }
+}
+
+// Each of some services waits for another of them, so none of them could ever start.
+pub spec fn has_cycle(wiring: Wiring) -> Bool {
+  any names: List<Name> { wait_for_each_other(wiring, names) }
+}
+
+spec fn wait_for_each_other(wiring: Wiring, names: [Name]) -> Bool {
+  names.size > 0 and every name in names {
+    any other in names { waits_for(wiring, name, other) }
   }
 }

@@ -1,4 +1,4 @@
-import ./declarations { Declarations, Need }
+import ./declarations { Declarations, Need, Service }
 import ./environments
 import ./fixtures { declare, setup }
 import ./wiring as wirings
@@ -33,4 +33,46 @@ test "a cycle is named, and a late need breaks it" {
 
   declared.services["pg"].needs["http"] = Need { is_late: true }
   expect stages_of(declared) == [["pg"], ["pool"], ["api"]]
+}
+
+test "a cycle is named without the services that only wait for it, or that it waits for" {
+  var declared = dev(through_pool.replace(`"pg"]`, `"pg", "smtp"]`))
+  declared.services["pg"].needs["db"] = Need {}
+  declared.services["pg"].needs["mail"] = Need {}
+  expect stages_of(declared) fails Mistakes {
+    messages: [
+      `dev: services wait for each other: pool -> pg -> pool. Mark one of those needs "late": true`,
+    ],
+  }
+}
+
+type Member = a | b | c | d | e
+
+test "the cycle that's named is one of needs that aren't late" (
+  needs: List<(Member, Member, Bool)>,
+) {
+  var declared = dev(`"local": ["a", "b", "c", "d", "e"]`)
+  for member in Member.all {
+    var service = Service {}
+    service.offers[member.name] = 80
+    for (consumer, provider, is_late) in needs {
+      if consumer == member and provider != member {
+        service.needs[provider.name] = Need { is_late }
+      }
+    }
+
+    declared.services[member.name] = service
+  }
+
+  _ = stages_of(declared) catch mistakes {
+    chain = mistakes.messages[0].trim_prefix("dev: services wait for each other: ").cut('.').0
+    names = chain.split_text(" -> ").list()
+    expect names.size >= 3 and names[0] == names[names.size - 1]
+    expect Set.of(names).size == names.size - 1
+    for at in 1..names.size {
+      expect declared.services[names[at - 1]].needs.get(names[at]) == Need { is_late: false }
+    }
+
+    return
+  }
 }
