@@ -4,7 +4,7 @@ import ./declarations { Mistakes }
 import ./environments { Environment }
 import ./matching { Request }
 import ./startup { Deployment }
-import ./wiring
+import ./wiring { Wiring }
 
 pub type Plan { pub readonly deployments: List<Deployment> }
   claim every deployment in @deployments {
@@ -18,8 +18,12 @@ pub fn make_plan(environments: [Environment]) -> Plan {
   // No environment is left out.
   claim if succeeds { identical(environments_of(result.deployments), environments) }
 
+  // It fails only if one of the rules is broken.
+  claim if fails { breaks_a_rule(environments) }
+
   var deployments = List<Deployment>(), messages = List<Text>()
   for at, environment in environments {
+    invariant messages.is_empty() or any done in environments { cannot_be_deployed(done) }
     invariant if messages.is_empty() { identical(environments_of(deployments), environments[..at]) }
     invariant if messages.is_empty() {
       every done in deployments {
@@ -32,6 +36,7 @@ pub fn make_plan(environments: [Environment]) -> Plan {
       continue
     }
 
+    prove if is_flawed(wired) { cannot_be_deployed(environment) }
     messages.extend(conflicts.clashes(wired))
     messages.extend(conflicts.unreachable_providers(wired))
     deployment = startup.schedule(wired) catch mistakes {
@@ -67,6 +72,24 @@ fn production_overlaps(environments: [Environment]) -> List<Text> {
   }
 
   messages
+}
+
+pub spec fn breaks_a_rule(environments: [Environment]) -> Bool {
+  not is_production_isolated(environments)
+    or any environment in environments { cannot_be_deployed(environment) }
+}
+
+// Wiring's claims leave an environment just one set of bindings, so there's no luckier one to try.
+spec fn cannot_be_deployed(environment: Environment) -> Bool {
+  wiring.has_unsettled_need(environment) or any wired: Wiring {
+    identical(wired.environment, environment) and is_flawed(wired)
+  }
+}
+
+spec fn is_flawed(wired: Wiring) -> Bool {
+  not conflicts.has_no_clash(wired)
+    or not conflicts.reaches_every_provider(wired)
+    or startup.has_cycle(wired)
 }
 
 // If the environment at `index` is production, it's isolated from the first `count` others.
@@ -133,4 +156,11 @@ pub proof fn production_reaches_no_other_environment(
   prove identical(environments[other_index], outside.environment)
   prove stands_apart(environments, index, environments.size)
   prove conflicts.is_isolated(production.environment, outside.environment)
+}
+
+// An environment can be wired in only one way.
+pub proof fn an_environment_has_one_wiring(first: Wiring, second: Wiring) {
+  require identical(first.environment, second.environment)
+
+  claim every need, binding in first.bindings { second.bindings.get(need) == binding }
 }

@@ -28,18 +28,30 @@ pub fn wire(environment: Environment) -> Wiring {
   claim never fails Mistakes { messages: [] }
 
   // It fails only because of a need that has no clear winner and can't go without.
-  claim if fails {
-    any consumer, instance in environment.instances {
-      any capability, need in instance.needs {
-        not has_clear_winner(environment, consumer, capability)
-          and not may_go_without(environment, consumer, capability, need)
-      }
-    }
-  }
+  claim if fails { has_unsettled_need(environment) }
 
   var bindings: Bindings = Map(), messages = List<Text>()
   for consumer, instance in environment.instances {
+    invariant messages.is_empty() or has_unsettled_need(environment)
+    invariant every key, binding in bindings { is_right(environment, key.0, key.1, binding) }
+    invariant every done, _ in environment.instances {
+      _rest.has(done) or not messages.is_empty() or is_served(environment, bindings, done)
+    }
+
+    spec before = bindings
+    spec was_empty = messages.is_empty()
     for capability, need in instance.needs {
+      invariant messages.is_empty() or has_unsettled_need(environment)
+      invariant every key, binding in bindings { is_right(environment, key.0, key.1, binding) }
+      invariant (was_empty or not messages.is_empty())
+        and every key, _ in before { bindings.has(key) }
+      invariant every done, its_need in instance.needs {
+        _rest.has(done)
+          or not messages.is_empty()
+          or bindings.has((consumer, done))
+          or may_go_without(environment, consumer, done, its_need)
+      }
+
       request = Request { consumer, capability, picked: instance.providers.get(capability) }
       match matching.choose(environment, request) {
         :one(provider) => {
@@ -96,6 +108,22 @@ pub spec fn Wiring.is_started(self, name: Name) -> Bool {
 
 pub spec fn Wiring.is_shared(self, name: Name) -> Bool {
   @environment.instances.get(name) is some(instance) and instance.origin is :hosted | :borrowed(_)
+}
+
+pub spec fn has_unsettled_need(environment: Environment) -> Bool {
+  any consumer, instance in environment.instances {
+    any capability, need in instance.needs {
+      not has_clear_winner(environment, consumer, capability)
+        and not may_go_without(environment, consumer, capability, need)
+    }
+  }
+}
+
+spec fn is_served(environment: Environment, bindings: Bindings, consumer: Name) -> Bool {
+  instance = environment.instances.get(consumer) else return false
+  every capability, need in instance.needs {
+    bindings.has((consumer, capability)) or may_go_without(environment, consumer, capability, need)
+  }
 }
 
 spec fn has_clear_winner(environment: Environment, consumer: Name, capability: Name) -> Bool {
