@@ -69,7 +69,11 @@ pub fn Address.is_same(self, other: Address) -> Bool {
   @port == other.port and @host.is_same(other.host)
 }
 
-pub fn Address.text(self) -> Text { addr.join_host_port(@host.text, u16(@port)) }
+pub fn Address.text(self) -> Text {
+  claim result == @written()
+
+  addr.join_host_port(@host.text, u16(@port))
+}
 
 // The rest says what the claims mean, and deliberately shares nothing with the code above.
 
@@ -109,6 +113,11 @@ pub spec fn is_loopback_host(spelling: [u8]) -> Bool {
 pub spec fn usual_form(spelling: [u8]) -> [u8] {
   text = lowered(spelling)
   if addr.parse_spec(text) is some(ip) { addr.text_of(ip.unmapped()) } else { text }
+}
+
+pub spec fn Address.written(self) -> [u8] {
+  port = signed_decimal(@port)
+  if @host.text.has(':') { "[" + @host.text + "]:" + port } else { @host.text + ":" + port }
 }
 
 // The host that a spelling in lower case stands for.

@@ -5,10 +5,12 @@ import ./declarations { Name }
 import ./diagram
 import ./planning { Plan }
 import ./startup { Deployment }
-import ./wiring { Wiring }
+import ./wiring { Binding, Wiring }
 
 // The path is relative to the output folder.
 pub data Document { path: Text, text: Text }
+
+const startup_advice = "# Start each stage once the one before it is up.\n"
 
 pub fn render(plan: Plan) -> List<Document> {
   claim every deployment in plan.deployments { describes(result, deployment) }
@@ -28,6 +30,7 @@ fn render_environment(deployment: Deployment) -> List<Document> {
   ]
 
   for name, _ in deployment.stage_of {
+    invariant has_startup_file(documents, deployment)
     invariant every done, _ in deployment.stage_of {
       _rest.has(done) or has_settings_file(documents, wiring, done)
     }
@@ -95,28 +98,109 @@ fn variables(role: Str, capability: Name, address: Address) -> Text {
 }
 
 fn startup_list(deployment: Deployment) -> Text {
-  var text = "# Start each stage once the one before it is up.\n"
+  claim lists_startup(result, deployment)
+
+  var text: Text = startup_advice
   shared = deployment.already_running()
   if not shared.is_empty() { text.add("already running: {shared.join(" ")}\n") }
-  for index, names in deployment.stages() { text.add("stage {index + 1}: {names.join(" ")}\n") }
+  stages = deployment.stages()
+  spec top = text
+  for index, names in stages {
+    invariant text == top + stage_lines(stages[..index])
+
+    text.add("stage {index + 1}: {names.join(" ")}\n")
+  }
+
+  prove text.ends_with(startup_lines(shared, stages))
   text
 }
 
 fn stand_in_list(wiring: Wiring) -> Text {
-  var rows: List<List<Text>> = [["# stand-in", "fakes", "for", "at"]]
+  rows = stand_in_rows(wiring)
+  if rows.is_empty() { return "# Nothing is faked.\n" }
+  heading: List<List<Text>> = [["# stand-in", "fakes", "for", "at"]]
+  unicode.format_table(heading + rows, [])
+}
+
+fn stand_in_rows(wiring: Wiring) -> List<List<Text>> {
+  // There's a row for each need that's faked, and for no other.
+  claim every need, binding in wiring.bindings {
+    if is_faked(wiring, binding) {
+      any row in result { is_row_for(row, need, binding) }
+    }
+  }
+
+  claim every row in result {
+    any need, binding in wiring.bindings {
+      is_faked(wiring, binding) and is_row_for(row, need, binding)
+    }
+  }
+
+  var rows = List<List<Text>>()
   for (consumer, capability), binding in wiring.bindings {
+    invariant every need, done in wiring.bindings {
+      if not _rest.has(need) and is_faked(wiring, done) {
+        any row in rows { is_row_for(row, need, done) }
+      }
+    }
+
+    invariant every row in rows {
+      any need, done in wiring.bindings { is_faked(wiring, done) and is_row_for(row, need, done) }
+    }
+
     if wiring.environment.instances[binding.provider].origin is :stand_in {
       rows.push([binding.provider, capability, consumer, binding.address.text()])
     }
   }
 
-  if rows.size == 1 { "# Nothing is faked.\n" } else { unicode.format_table(rows, []) }
+  rows
 }
 
 // The rest says what the claims mean, and deliberately shares nothing with the code above.
 
 pub spec fn describes(documents: [Document], deployment: Deployment) -> Bool {
-  every name, _ in deployment.stage_of { has_settings_file(documents, deployment.wiring, name) }
+  has_startup_file(documents, deployment) and every name, _ in deployment.stage_of {
+    has_settings_file(documents, deployment.wiring, name)
+  }
+}
+
+spec fn has_startup_file(documents: [Document], deployment: Deployment) -> Bool {
+  any file in documents {
+    file.path == deployment.wiring.environment.name + "/startup.txt"
+      and lists_startup(file.text, deployment)
+  }
+}
+
+spec fn lists_startup(text: [u8], deployment: Deployment) -> Bool {
+  any shared: List<Name> {
+    any stages: List<List<Name>> {
+      every name: Name { shared.has(name) == deployment.wiring.is_shared(name) }
+        and deployment.is_listed_in(stages)
+        and text.ends_with(startup_lines(shared, stages))
+    }
+  }
+}
+
+spec fn startup_lines(shared: [Name], stages: [List<Name>]) -> [u8] {
+  running = if shared.is_empty() { "" } else { "already running: " + shared.join(" ") + "\n" }
+  startup_advice + running + stage_lines(stages)
+}
+
+spec fn stage_lines(stages: [List<Name>]) -> [u8] {
+  last = stages.last() else return []
+  line = "stage " + signed_decimal(stages.size) + ": " + last.join(" ") + "\n"
+  stage_lines(stages[..stages.size - 1]) + line
+}
+
+spec fn is_faked(wiring: Wiring, binding: Binding) -> Bool {
+  wiring.environment.instances.get(binding.provider) is some(provider)
+    and provider.origin is :stand_in
+}
+
+spec fn is_row_for(row: [Text], need: (Name, Name), binding: Binding) -> Bool {
+  row is [stand_in, capability, consumer, address]
+    and (stand_in, capability, consumer) == (binding.provider, need.1, need.0)
+    and address == binding.address.written()
 }
 
 spec fn settings_path(wiring: Wiring, name: Name) -> [u8] {

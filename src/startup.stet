@@ -49,13 +49,27 @@ pub fn schedule(take wiring: Wiring) -> Deployment {
 
 // The names in each stage, from the first to the last.
 pub fn Deployment.stages(self) -> List<List<Name>> {
+  claim @is_listed_in(result)
+
   var stages = List.filled(@stage_of.values().max() else 0, List<Name>())
-  for name, stage in @stage_of { stages[stage - 1].push(name) }
+  for name, stage in @stage_of {
+    invariant every _, its_stage in @stage_of { its_stage <= stages.size }
+    invariant every index, names in stages {
+      every listed: Name {
+        names.has(listed) == (@stage_of.get(listed) == index + 1 and not _rest.has(listed))
+      }
+    }
+
+    stages[stage - 1].push(name)
+  }
+
   stages
 }
 
 // The shared services, which have to be up before the first stage.
 pub fn Deployment.already_running(self) -> List<Name> {
+  claim every name: Name { result.has(name) == @wiring.is_shared(name) }
+
   @wiring.environment.instances.filter_map((name, instance) => {
     if instance.is_started_here() { none } else { name }
   })
@@ -175,6 +189,13 @@ fn find_cycle(waits: Waits) -> Cycle {
   :cycle(names) = graph.dependency_order(waits.keys(), edges)
     else panic("services that can never start are behind a cycle")
   Cycle { names }
+}
+
+// Each started service is listed under its own stage and no other, and nothing else is listed.
+pub spec fn Deployment.is_listed_in(self, stages: [List<Name>]) -> Bool {
+  every _, stage in @stage_of { 1 <= stage <= stages.size } and every index, names in stages {
+    every name: Name { names.has(name) == (@stage_of.get(name) == index + 1) }
+  }
 }
 
 spec fn is_closed(waits: Waits) -> Bool {
