@@ -31,7 +31,21 @@ pub fn save(folder: Path, generated: [Document]) {
 }
 
 fn refuse_foreign_files(folder: Path) {
-  for entry in io.walk(folder, enter: _ => true) {
+  // It passes only if everything that the walk lists is a folder, or a file that wire wrote.
+  claim if succeeds {
+    any io.walk(walked, _, _) returned entries {
+      walked == folder and every entry in entries {
+        entry.stat.kind is :folder or is_generated(entry) returned true
+      }
+    }
+  }
+
+  listed = io.walk(folder, enter: _ => true)
+  for at, entry in listed {
+    invariant every done in listed[..at] {
+      done.stat.kind is :folder or is_generated(done) returned true
+    }
+
     if entry.stat.kind is not :folder and not is_generated(entry) {
       fail ForeignFile { name: entry.name }
     }
@@ -39,7 +53,23 @@ fn refuse_foreign_files(folder: Path) {
 }
 
 fn is_generated(entry: io.WalkEntry) -> Bool {
+  claim never uses files except [files.read]
+  claim every contents: List<u8> {
+    if succeeds and io.holds(entry.path.display(), contents) {
+      result
+        == (entry.stat.kind is :file and has_first_line(contents, documents.header(entry.name)))
+    }
+  }
+
   if entry.stat.kind is not :file { return false }
   header = documents.header(entry.name)
-  io.open(entry.path).read_exact(0, header.size) is some(start) and start == header.bytes
+  file = io.open(entry.path)
+  start = file.read_exact(0, header.size) else return false
+
+  // Git may have turned the end of the line into CR LF.
+  start == header.bytes and file.read_exact(header.size, 1) is none | some(['\n' | '\r'])
+}
+
+spec fn has_first_line(contents: [u8], line: [u8]) -> Bool {
+  contents == line or contents.starts_with(line + "\n") or contents.starts_with(line + "\r")
 }
