@@ -1,7 +1,11 @@
 # Notes
 
 ## Open questions about the spec
-None.
+Is rule 6 meant to cover a file that's saved into the output folder while `write` is running? `write`
+looks for my files before it writes the new ones, and again afterward. One that's saved once the
+second search has begun, and before the folders are swapped, can still be deleted. To close that gap,
+`write` would have to keep the old folder beside the new one and search it there, which takes
+permission to edit more than the output folder. For now it keeps the narrower permission.
 
 ## Rules that must always hold
 1. Every required need gets exactly one provider, which really offers it.

@@ -1,6 +1,8 @@
 // These tests run the real main on a simulated machine.
+import sim
 import server/scenarios {
-  CommandResult, check_all_or_nothing, check_concurrent, read_file, run_command, write_file,
+  CommandResult, check_all_or_nothing, check_concurrent, main_host, read_file, remove_file,
+  run_command, write_file,
 }
 
 const shop: [u8] = embed "../example/shop.json"
@@ -261,6 +263,34 @@ test "someone's own file is never deleted, even if it's a copy of a generated on
     }
 
     expect read_file("out/dev/mine.env") == text
+  })
+}
+
+test "a file that's saved while the new ones are being written isn't deleted" with scenarios {
+  set_time_limit(120s)
+  with_output(() => {
+    for operation in 1..1000 {
+      (result, had_begun_last_file) = sim.pause_at_file_operation(
+        operation,
+        1m,
+        () => run_command("write next.json out"),
+        _ => {
+          write_file("out/dev/mine.env", "mine")
+          main_host().edit_disk(disk => {
+            disk.files.any((path, _) => not path.starts_with("out/") and path.ends_with("smtp.env"))
+          })
+        },
+      )
+
+      expect result == CommandResult {
+        exit_code: 2,
+        stderr: "wire: the output folder wasn't replaced, since wire didn't write dev/mine.env\n",
+      }
+
+      expect read_file("out/dev/mine.env") == "mine"
+      if had_begun_last_file == true { break }
+      remove_file("out/dev/mine.env")
+    }
   })
 }
 

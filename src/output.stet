@@ -27,6 +27,9 @@ pub fn save(folder: Path, generated: [Document]) {
     for document in generated {
       tree.add_file(document.path, fill: add => add(document.text))
     }
+
+    // Writing takes a while, and an editor doesn't ask for the lock before it saves a file there.
+    refuse_foreign_files(folder)
   })
 }
 
