@@ -4,6 +4,8 @@ import addr
 pub type Port = Int where 1 <= it <= 65535
 
 pub type Host { pub readonly text: Text, pub readonly is_loopback: Bool, identity: Identity }
+  // A host is compared, and counts as loopback, by what its text means.
+  claim @identity == meaning(@text) and @is_loopback == is_loopback_identity(@identity)
 
 // This is the same for all the spellings of one host.
 type Identity = localhost | ip(addr.Addr) | name(Text)
@@ -18,21 +20,18 @@ pub fn Host.parse(spelling: Str) -> Host? {
   claim (result is not none) == is_host(spelling)
   claim if result is some(host) { host.is_loopback == is_loopback_host(spelling) }
   claim if result is some(host) { host.identity == meaning(spelling.lower_ascii()) }
-
-  // The text that goes into the files means the host that was declared.
-  claim if result is some(host) {
-    host.text == usual_form(spelling) and meaning(host.text) == host.identity
-  }
+  claim if result is some(host) { host.text == usual_form(spelling) }
 
   text = spelling.lower_ascii()
-  if addr.parse(text) is some(ip) { return host_of_ip(ip.unmapped()) }
+  if addr.parse(text) is some(ip) { return host_of_ip(ip) }
   if not text.split('.').all(is_label) or ends_in_number(text) { return none }
 
   is_loopback = text == "localhost" or text.ends_with(".localhost")
   Host { text, is_loopback, identity: if is_loopback { :localhost } else { :name(text) } }
 }
 
-fn host_of_ip(ip: addr.Addr) -> Host? {
+fn host_of_ip(written: addr.Addr) -> Host? {
+  ip = written.unmapped()
   if ip.scope() is :unspecified { return none }  // Nobody can connect to 0.0.0.0.
 
   identity: Identity = if ip is :v4(0x7f00_0001) | :v6(0, 1) { :localhost } else { :ip(ip) }
@@ -136,6 +135,10 @@ spec fn meaning(text: Str) -> Identity {
     :v6(_, _) => :ip(ip)
     :v4(number) => meaning_of_ipv4(number)
   }
+}
+
+spec fn is_loopback_identity(identity: Identity) -> Bool {
+  identity is :localhost or (identity is :ip(:v4(number)) and number >> 24 == 127)
 }
 
 spec fn meaning_of_ipv4(number: u32) -> Identity {

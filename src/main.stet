@@ -2,7 +2,7 @@ import cli
 import error
 import io
 import system
-import ./declarations { Mistakes }
+import ./declarations { Declarations, Mistakes }
 import ./documents
 import ./environments
 import ./output
@@ -18,8 +18,34 @@ type Command =
 
 Options is cli.Cli { command as "COMMAND" }
 
-fn read_plan(file: Path) -> Plan {
-  planning.make_plan(environments.resolve(declarations.parse(io.read_text(file))))
+// The only way that a file changes is that the output folder is saved.
+claim never uses files except [files.read, output.save]
+
+// What's saved describes a plan that was made from the declarations.
+claim before output.save(_, generated) {
+  any plan_for(_) returned plan {
+    every deployment in plan.deployments { documents.describes(generated, deployment) }
+  }
+}
+
+fn read_plan(file: Path) -> Plan { plan_for(declarations.parse(io.read_text(file))) }
+
+fn plan_for(declared: Declarations) -> Plan {
+  // The plan has every environment, as it's declared.
+  claim if succeeds {
+    result.deployments.map(deployment => deployment.wiring.environment.name)
+        == declared.environments.keys().sorted()
+      and every deployment in result.deployments {
+        environments.is_as_declared(declared, deployment.wiring.environment)
+      }
+  }
+
+  // Declarations are refused only if they break a rule.
+  claim if fails and environments.is_well_declared(declared) {
+    planning.breaks_a_rule(environments.resolve(declared))
+  }
+
+  planning.make_plan(environments.resolve(declared))
 }
 
 fn run(command: Command) {

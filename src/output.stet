@@ -11,6 +11,15 @@ pub fn save(folder: Path, generated: [Document]) {
   // The folder is replaced only after a search of it found nothing of the user's.
   claim before file_trees.save_tree_with(target, _, _) { refuse_foreign_files(target) returned _ }
 
+  // Nothing is removed or overwritten in any other way.
+  claim never uses files except [
+    files.read,
+    io.make_folders,
+    io.lock,
+    file_trees.save_tree_with,
+    file_trees.TreeWriter.add_file,
+  ]
+
   // Without the lock, another run could replace the folder in the middle of the search.
   io.make_folders(folder)
   _lock = io.lock("{folder}/")
