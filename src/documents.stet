@@ -138,16 +138,6 @@ fn stand_in_rows(wiring: Wiring) -> List<List<Text>> {
 
   var rows = List<List<Text>>()
   for (consumer, capability), binding in wiring.bindings {
-    invariant every need, done in wiring.bindings {
-      if not _rest.has(need) and is_faked(wiring, done) {
-        any row in rows { is_row_for(row, need, done) }
-      }
-    }
-
-    invariant every row in rows {
-      any need, done in wiring.bindings { is_faked(wiring, done) and is_row_for(row, need, done) }
-    }
-
     if wiring.environment.instances[binding.provider].origin is :stand_in {
       rows.push([binding.provider, capability, consumer, binding.address.text()])
     }

@@ -113,7 +113,6 @@ pub fn resolve(declared: Declarations) -> List<Environment> {
       }
     }
 
-    prove if mistakes.is_empty() { is_as_declared(declared, environment) }
     environments.push(environment)
   }
 

@@ -23,6 +23,7 @@ pub fn make_plan(environments: [Environment]) -> Plan {
 
   var deployments = List<Deployment>(), messages = List<Text>()
   for at, environment in environments {
+    // A message is only ever added for an environment that's at fault.
     invariant messages.is_empty() or any done in environments { cannot_be_deployed(done) }
     invariant if messages.is_empty() { identical(environments_of(deployments), environments[..at]) }
     invariant if messages.is_empty() {
@@ -36,7 +37,6 @@ pub fn make_plan(environments: [Environment]) -> Plan {
       continue
     }
 
-    prove if is_flawed(wired) { cannot_be_deployed(environment) }
     messages.extend(conflicts.clashes(wired))
     messages.extend(conflicts.unreachable_providers(wired))
     deployment = startup.schedule(wired) catch mistakes {

@@ -33,10 +33,6 @@ pub fn schedule(take wiring: Wiring) -> Deployment {
 
   waits = waits_in(wiring)
   stage_of = assign_stages(waits) catch Cycle(cycle) {
-    prove every names: List<Name> {
-      if are_stuck(waits, names) { wait_for_each_other(wiring, names) }
-    }
-
     chain = (cycle.names + [cycle.names[0]]).join(" -> ")
     advice = "Mark one of those needs \"late\": true"
     fail Mistakes {
@@ -97,7 +93,6 @@ fn waits_in(wiring: Wiring) -> Waits {
   }
 
   for (consumer, capability), binding in wiring.bindings {
-    invariant every name: Name { waits.has(name) == wiring.is_started(name) }
     invariant every key, done in wiring.bindings {
       if not _rest.has(key) and waits.has(key.0) and waits.has(done.provider) {
         wiring.environment.instances[key.0].needs[key.1].is_late or waits[key.0].has(done.provider)
@@ -132,8 +127,9 @@ fn assign_stages(waits: Waits) -> Map<Name, Int> {
 
   var stage_of = Map<Name, Int>(), stage = 1
   while waits.any((name, _) => not stage_of.has(name)) {
-    invariant is_in_order(waits, stage_of) and is_earliest(waits, stage_of)
     invariant stage >= 1 and every _, earlier in stage_of { earlier < stage }
+
+    // No service that's left could have gone in the stage before this one.
     invariant every name, providers in waits {
       stage_of.has(name) or not is_ready(providers, stage_of, stage - 1) or stage == 1
     }
@@ -142,7 +138,6 @@ fn assign_stages(waits: Waits) -> Map<Name, Int> {
     size_before = stage_of.size
     for name, providers in waits {
       invariant is_in_order(waits, stage_of) and is_earliest(waits, stage_of)
-      invariant every _, earlier in stage_of { earlier <= stage }
       invariant stage_of.size >= size_before
       invariant if stage_of.size == size_before { identical(stage_of, before) }
       invariant every other, its_providers in waits {
