@@ -1,10 +1,10 @@
 # Notes
 
 ## Open questions about the spec
-Is rule 6 meant to cover a file that's saved into the output folder while `write` is running? `write`
-looks for my files before it writes the new ones, and again afterward. One that's saved once the
-second search has begun, and before the folders are swapped, can still be deleted. To close that gap,
-`write` would have to keep the old folder beside the new one and search it there, which takes
+Is rule 6 meant to cover a file that's saved into the output folder while `write` is running?
+`write` looks for my files before it writes the new ones, and again afterward. One that's saved once
+the second search has begun, and before the folders are swapped, can still be deleted. To close that
+gap, `write` would have to keep the old folder beside the new one and search it there, which takes
 permission to edit more than the output folder. For now it keeps the narrower permission.
 
 ## Rules that must always hold
@@ -35,6 +35,8 @@ permission to edit more than the output folder. For now it keeps the narrower pe
 - The loopback hosts are `localhost`, the names that end in `.localhost`, 127.0.0.0/8, with or
   without `::ffff:`, and `::1`.
 - A provider on a loopback address serves only consumers on one, and can't be lent.
+- Every stand-in is given a host in every environment, so a name that makes no valid host is a
+  mistake even where the stand-in can't be used.
 - An environment can't lend what it has borrowed.
 - `write` knows its own files by their first lines, and discards edits to them. Any other file in the
   output folder stops it. Empty folders there are removed.

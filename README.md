@@ -17,7 +17,9 @@ tmp/main write example/shop.json tmp/wiring   # replace that folder with the gen
 | `diagram.svg` | A card for each service, and an arrow from each need to its provider |
 
 It exits with 1 for mistakes in the declarations, and then writes nothing. It exits with 2 for a
-wrong command line, or a file that it can't read or replace.
+wrong command line, or a file that it can't read or replace. A file of your own in the output folder
+stops `write`, but don't save one there while it runs: one that arrives just before the new folder
+takes the old one's place is deleted with it.
 
 ## The declarations
 ```json
@@ -63,26 +65,53 @@ Two spellings of a host, such as `DB.example` and `db.example`, are one host. Bu
 looked up, so two DNS names for one machine count as two hosts, and so do a name and its IP address.
 
 ## What's proved, and what's only tested
-The proofs start from each environment's services and their addresses, and end at the plan that the
-files are written from. In that plan:
-- No environment is left out.
+The proofs start from the declarations once they've been read as JSON, and end at the text that's
+handed over to be saved. They're about runs that finish, and don't rule out a crash or a hang.
+
+**Placing**
+- Every environment is in the plan, with just the services that it declares and the stand-ins.
+- Each has the host, ports, origin and third-party mark that the declarations give, and a local one
+  has its needs and the providers that were picked for it.
+- A borrowed service is its lender's own, with the same host, ports and mark. Production neither
+  borrows nor lends.
+- Two spellings are one host just if they differ only in case, are the same IP address (with or
+  without `::ffff:`), or are each `localhost`, a name below it, `127.0.0.1` or `::1`. Only those and
+  the rest of 127.0.0.0/8 are loopback.
+
+**Wiring**
 - Every required need has exactly one provider, which offers it and beats every other that could.
   The need is bound to that provider's host and port.
 - Equally suitable providers are never chosen between, and the tie lists exactly the best ones.
-- Nothing that an environment starts has the same address as another of its services.
+- Nothing that an environment starts has the same address as another service that it starts or
+  shares.
 - Production is never bound to a stand-in or a borrowed service. Elsewhere, only what's in
   `may_fake` is faked.
 - None of production's services is on a host of another environment or of the stand-ins that it may
   use, and no need of production's is bound to one, apart from the two exceptions above.
-- A provider that's started is in an earlier stage than its consumer, unless the need is late.
+- A provider that's started is in an earlier stage than its consumer, unless the need is late, and
+  each service is in the earliest stage that allows that.
+- Declarations are refused only for a mistake in placing, a need with no clear provider, a clash of
+  addresses, a loopback provider that its consumer can't reach, services that really wait for each
+  other, or a host that production has in common.
 
-It's also proved that the output folder is replaced only after a search for your own files has
-passed. That the search finds them is only tested.
+**The files**
+- Each started service has a settings file, with the host and port of all that it offers and all
+  that it's bound to. So if both ends are started, their files give the same address. That a file
+  sets nothing else, and that there are no other files, is only tested.
+- The startup list names the shared services, and each started one under its own stage.
+- The stand-in list has a row for each faked need, with its address, and no others. Turning those
+  rows into the file is only tested.
+- No file is removed or overwritten except by replacing the output folder. That happens only after a
+  search has listed nothing there but folders, and plain files that have wire's first line for their
+  own path. That the search lists everything is only tested, and so is the second search, which
+  looks for what was saved while the new files were being written.
 
-These are only tested too:
-- reading every environment from the declarations, and working out which services it has, where they
-  are and which are a third party's
-- telling that two spellings are one host, or that a host is a loopback one
-- accepting a file that has no mistakes
-- the text of the errors and the generated files, and the diagram
+**Only tested**
+- reading the JSON
+- the text of the errors, including which cycle is named, what `check` prints, and the diagram
+- that each file's text reaches the disk under its name
 - that the output is all old or all new after a crash, a failing disk or two runs at once
+
+Thousands of drawn declarations, with and without mistakes, are compared with a plain model in
+src/model.tests, for the verdict and for the lines of each file. The scripts in test/ run the built
+program on a team of 300 services, and on an output folder that has pipes, links and odd names.
