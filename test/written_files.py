@@ -67,8 +67,13 @@ def meaningful_lines(path):
 
 
 assert wire("check", "team.json").count("->") == 2 * need_count
+os.umask(0o022)
 wire("write", "team.json", "out")
 wire("write", "team.json", "out")  # It has to recognize all of its own files.
+
+# A service may run as another user, who has to be able to read its settings.
+for path in [Path("out"), *Path("out").rglob("*")]:
+    assert path.stat().st_mode & 0o777 == (0o755 if path.is_dir() else 0o644), path
 
 
 def read_settings(name):
