@@ -1,11 +1,23 @@
 # Notes
 
 ## Open questions about the spec
-Is rule 6 meant to cover a file that's saved into the output folder while `write` is running?
-`write` looks for my files before it writes the new ones, and again afterward. One that's saved once
-the second search has begun, and before the folders are swapped, can still be deleted. To close that
-gap, `write` would have to keep the old folder beside the new one and search it there, which takes
-permission to edit more than the output folder. For now it keeps the narrower permission.
+1. **May `write` edit outside the output folder, so that rule 6 holds while it runs?** A file that's
+   saved into the output folder after `write`'s last search, and before the folders are swapped, is
+   deleted, and `write` exits with 0. That gap includes waiting for the disk, so it lasts
+   milliseconds on an idle machine, but can last seconds on a busy one. To close it, `write` would
+   have to keep the old folder beside the new one and search it there. The limits in package.stet
+   can't name just that place, so they'd have to say `may edit anything`. For now they stay narrow.
+2. **Should two environments outside production be refused the same host and port?** If qa and
+   staging both start `pg` at `test.example:5432`, that's accepted. Only one can listen there, and
+   both environments' services then use it. Likewise staging can list a shared service at the
+   address of qa's stand-in, whatever its own `may_fake` says. The alternative is to refuse an
+   address that another environment starts something at, unless that service is borrowed by `from`.
+3. **Should services in different environments be refused if they wait for each other?** If qa's `a`
+   needs staging's `b`, which needs qa's `a`, that's accepted. Each startup list then says that the
+   other's service has to be running already, so neither can begin. The alternative is to report it
+   like a cycle within one environment.
+4. **Should an optional need that no service or stand-in offers at all be a mistake?** Today it goes
+   without, so a misspelled `cahce` leaves production with no cache, and only shows as `(nothing)`.
 
 ## Rules that must always hold
 1. Every required need gets exactly one provider, which really offers it.
@@ -40,5 +52,12 @@ permission to edit more than the output folder. For now it keeps the narrower pe
 - An environment can't lend what it has borrowed.
 - `write` knows its own files by their first lines, and discards edits to them. Any other file in the
   output folder stops it. Empty folders there are removed.
-- The output folder is made if it's missing, and can't be a link or `.`.
+- The output folder is made if it's missing. It can't be a link, or be or hold the working folder.
+- `write` builds the new folder beside the old one, so it has to be able to write there. If it's
+  killed, it can leave `.partial-tree-of-NAME` there, which the next run removes.
+- Everything in the output folder gets the permissions of a new file or folder, so a `chmod` inside
+  it is undone by the next `write`. The folder itself stays private if it was, but loses any rights
+  that a new folder wouldn't have, such as its group's right to write.
+- `write` stops with "access is denied" if the output folder gives special rights to a group other
+  than the one that a new folder there would have.
 - If two runs write one folder at once, one may stop and say that it's busy.
