@@ -18,8 +18,8 @@ tmp/main write example/shop.json tmp/wiring   # replace that folder with the gen
 
 It exits with 1 for mistakes in the declarations, and then writes nothing. It exits with 2 for a
 wrong command line, or a file that it can't read or replace. A file of your own in the output folder
-stops `write`, but don't save one there while it runs: one that arrives just before the new folder
-takes the old one's place is deleted with it.
+stops `write`, but don't save one there while it runs: it may be deleted with the old folder, and
+you won't be told. On a busy disk, that risk lasts for most of the run.
 
 ## The declarations
 ```json
@@ -64,6 +64,9 @@ wired to it. There are two exceptions: a loopback host, and two services that bo
 Two spellings of a host, such as `DB.example` and `db.example`, are one host. But hosts aren't
 looked up, so two DNS names for one machine count as two hosts, and so do a name and its IP address.
 
+Environments outside production aren't checked against each other. Two of them can start services at
+the same host and port, or wait for services that they borrow from each other.
+
 ## What's proved, and what's only tested
 The proofs start from the declarations once they've been read as JSON, and end at the text that's
 handed over to be saved. They're about runs that finish, and don't rule out a crash or a hang.
@@ -81,11 +84,12 @@ handed over to be saved. They're about runs that finish, and don't rule out a cr
 **Wiring**
 - Every required need has exactly one provider, which offers it and beats every other that could.
   The need is bound to that provider's host and port.
-- Equally suitable providers are never chosen between, and the tie lists exactly the best ones.
+- Equally suitable providers are never chosen between. That the error names them is only tested.
 - Nothing that an environment starts has the same address as another service that it starts or
   shares.
 - Production is never bound to a stand-in or a borrowed service. Elsewhere, only what's in
-  `may_fake` is faked.
+  `may_fake` is faked. This goes by how a service is declared: one that's listed under `shared` with
+  a `host` counts as real, whatever is listening there.
 - None of production's services is on a host of another environment or of the stand-ins that it may
   use, and no need of production's is bound to one, apart from the two exceptions above.
 - A provider that's started is in an earlier stage than its consumer, unless the need is late, and
@@ -108,10 +112,12 @@ handed over to be saved. They're about runs that finish, and don't rule out a cr
 
 **Only tested**
 - reading the JSON
-- the text of the errors, including which cycle is named, what `check` prints, and the diagram
-- that each file's text reaches the disk under its name
+- the exit codes, and the text of the errors, including which cycle is named
+- what `check` prints, and the diagram
+- that `write` goes ahead when nothing is wrong, and that each file reaches the disk under its name
 - that the output is all old or all new after a crash, a failing disk or two runs at once
 
 Thousands of drawn declarations, with and without mistakes, are compared with a plain model in
 src/model.tests, for the verdict and for the lines of each file. The scripts in test/ run the built
-program on a team of 300 services, and on an output folder that has pipes, links and odd names.
+program on a team of 300 services, and on an output folder that has pipes, links and odd names. One
+reads the cards and arrows of 30 diagrams, and compares them with the declarations.
