@@ -65,18 +65,22 @@ test "the mistakes of every environment are reported together" with scenarios {
   })
 }
 
-// Both commands report just these hosts in common, and nothing is printed or written.
-fn expect_hosts_refused(declarations: [u8], places: [Str]) {
-  rule = `Production can have a host in common only if both say "third_party": true`
-  stderr = places.map(place => "wire: {place}. {rule}\n").join("")
+// Both commands report just these mistakes, and nothing is printed or written.
+fn expect_refused(declarations: [u8], messages: [Text]) {
+  stderr = messages.map(message => "wire: {message}\n").join("")
   with_shop(() => {
     write_file("team.json", declarations)
     for command in ["check team.json", "write team.json out"] {
       expect run_command(command) == CommandResult { exit_code: 1, stderr }
     }
 
-    expect read_file("out/production/startup.txt") is none
+    expect main_host().edit_disk(disk => disk.files.keys().sorted()) == ["shop.json", "team.json"]
   })
+}
+
+fn expect_hosts_refused(declarations: [u8], places: [Str]) {
+  rule = `Production can have a host in common only if both say "third_party": true`
+  expect_refused(declarations, places.map(place => "{place}. {rule}"))
 }
 
 fn expect_wiring(declarations: Str, stdout: Str) {
@@ -221,6 +225,22 @@ test "a loopback host is for everyone, and any host is for all outside productio
       api  db  -> pg  test.example:6432  local
 
     """)
+}
+
+test "two environments can't start services at one address" with scenarios {
+  (host, respelled, address) = each(
+    ("Test.Example", "test.example", "test.example:5432"),
+    ("10.0.0.7", "::ffff:10.0.0.7", "10.0.0.7:5432"),
+    ("fd00::7", "FD00:0::7", "[fd00::7]:5432"),  // It has no dot, but it isn't a name.
+  )
+  setups = `
+    "qa": {"production": false, "host": "FIRST", "local": ["api", "pg"]},
+    "staging": {"production": false, "host": "SECOND", "local": ["api", "pg"]}
+    `
+  rule = "Two environments can't start services at one address"
+  expect_refused(team(setups.replace("FIRST", host).replace("SECOND", respelled)), [
+    "staging: pg is at {address}, and so is qa's pg. {rule}",
+  ])
 }
 
 // Starts with the output of tiny.json in out/. Writing next.json changes a port and drops a
