@@ -109,6 +109,11 @@ pub spec fn is_loopback_host(spelling: [u8]) -> Bool {
   }
 }
 
+// Each machine has its own loopback, and each container network resolves a name with no dot.
+pub spec fn Host.differs_by_environment(self) -> Bool {
+  @is_loopback or (addr.parse_spec(@text) is none and not @text.has('.'))
+}
+
 pub spec fn usual_form(spelling: [u8]) -> [u8] {
   text = lowered(spelling)
   if addr.parse_spec(text) is some(ip) { addr.text_of(ip.unmapped()) } else { text }

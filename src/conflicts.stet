@@ -2,6 +2,7 @@
 import ./addresses { Address }
 import ./declarations { Name }
 import ./environments { Environment, Instance }
+import ./startup { Deployment }
 import ./wiring { Wiring }
 
 // Two services can't be at one address, unless both are run by someone else, who may have put a
@@ -107,6 +108,26 @@ pub spec fn has_no_clash(wiring: Wiring) -> Bool {
           and (contends_with(wiring, name, other_name) or contends_with(wiring, other_name, name)) {
         are_apart(instance, other)
       }
+    }
+  }
+}
+
+// What one environment starts is at no address where another starts something.
+pub spec fn keeps_off(ours: Wiring, theirs: Wiring) -> Bool {
+  every name, instance in ours.environment.instances {
+    every other_name, other in theirs.environment.instances {
+      if ours.is_started(name) and theirs.is_started(other_name) {
+        instance.host.differs_by_environment() or are_apart(instance, other)
+      }
+    }
+  }
+}
+
+pub spec fn has_no_trespass(deployments: [Deployment]) -> Bool {
+  every ours in deployments {
+    every theirs in deployments {
+      ours.wiring.environment.name == theirs.wiring.environment.name
+        or keeps_off(ours.wiring, theirs.wiring)
     }
   }
 }

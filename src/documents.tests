@@ -1,4 +1,4 @@
-import ./declarations { Mistakes }
+import ./declarations { Declarations, Mistakes }
 import ./environments
 import ./fixtures { declare, setup }
 import ./model { Site }
@@ -72,6 +72,8 @@ table variable_name(capability: Str) -> Str {
   "mail"      => "MAIL"
   "job-queue" => "JOB_QUEUE"
   "api"       => "API"
+  "fax"       => "FAX"
+  "telex"     => "TELEX"
   else        => "HTTP"
 }
 
@@ -136,8 +138,7 @@ fn expected_summary(site: Site) -> List<Text> {
 }
 
 // Returns the rule that the declarations break, if any.
-fn compare_with_model(seed: Int) -> model.Rule? {
-  declared = teams.draw(seed)
+fn compare_with_model(declared: Declarations) -> model.Rule? {
   sites = model.sites(declared) catch refusal {
     _ = planning.make_plan(environments.resolve(declared)) catch Mistakes(mistakes) {
       expect mistakes.messages.any(message => message.contains(refusal.words))
@@ -163,13 +164,19 @@ fn compare_with_model(seed: Int) -> model.Rule? {
 }
 
 test "the verdict and every file are as a plain model says" (seed: Int) {
-  _ = compare_with_model(seed)
+  _ = compare_with_model(teams.draw(seed))
+  _ = compare_with_model(teams.draw_neighbors(seed))
 }
 
 test "the drawn declarations are often right, and break each rule in turn" {
   set_time_limit(120s)
   var verdicts = List<model.Rule?>()
-  for seed in 0..3000 { verdicts.push(compare_with_model(seed)) }
+  for seed in 0..3000 { verdicts.push(compare_with_model(teams.draw(seed))) }
   expect verdicts.count(verdict => verdict is none) >= 500
+  for seed in 0..1500 {
+    verdicts.push(compare_with_model(teams.draw_neighbors(seed)))
+  }
+
+  expect verdicts[3000..].count(verdict => verdict is none) >= 250
   for rule in model.Rule.all { expect verdicts.count(verdict => verdict == rule) >= 20 }
 }

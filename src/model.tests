@@ -5,7 +5,15 @@ import ./declarations { Declarations, Name, Need, Override, Share }
 
 // One of the program's messages has to have these words.
 pub data Refusal { rule: Rule, words: Text = "" }
-pub type Rule = misplaced | unmet | tie | clash | unreachable | cycle | host_in_common
+pub type Rule =
+  | misplaced
+  | unmet
+  | tie
+  | clash
+  | unreachable
+  | cycle
+  | host_in_common
+  | started_twice
 
 pub type Kind = local | shared | stand_in
 
@@ -24,6 +32,12 @@ pub fn Member.machine(self) -> Str {
 }
 
 pub fn Member.is_loopback(self) -> Bool { @host == "localhost" or @host.starts_with("127.") }
+
+fn Member.is_bare_name(self) -> Bool { not @host.has('.') and not @host.has(':') }
+
+fn Member.address(self, port: Int) -> Text {
+  if @host.has(':') { "[{@host}]:{port}" } else { "{@host}:{port}" }
+}
 
 pub fn Member.origin(self) -> Text {
   if @lender is some(lender) { "shared from {lender}" } else { @kind.name.replace("_", "-") }
@@ -96,7 +110,7 @@ fn member(declared: Declarations, environment: Name, name: Name) -> Member {
 pub data Link { consumer: Member, capability: Name, provider: Member }
 
 pub fn Link.port(self) -> Int { @provider.ports[@capability] }
-pub fn Link.address(self) -> Text { "{@provider.host}:{@port()}" }
+pub fn Link.address(self) -> Text { @provider.address(@port()) }
 pub fn Link.is_late(self) -> Bool { @consumer.needs[@capability].is_late }
 
 // An environment once it's wired. Its members leave out the stand-ins that nothing is wired to.
@@ -114,7 +128,25 @@ pub fn sites(declared: Declarations) -> List<Site> {
     }
   }
 
-  names.map(name => site(declared, name))
+  wired = names.map(name => site(declared, name))
+  for at, ours in wired {
+    for theirs in wired[..at] { check_neighbors(ours, theirs) }
+  }
+
+  wired
+}
+
+fn check_neighbors(ours: Site, theirs: Site) {
+  for first in ours.members.filter(found => not found.is_loopback() and not found.is_bare_name()) {
+    for second in theirs.members.filter(found => found.machine() == first.machine()) {
+      port = first.ports.values().first_where(it => second.ports.values().has(it)) else continue
+      place = "{ours.name}: {first.name} is at {first.address(port)}"
+      words = "{place}, and so is {theirs.name}'s {second.name}"
+      if first.kind != :shared and second.kind != :shared {
+        fail Refusal { rule: :started_twice, words }
+      }
+    }
+  }
 }
 
 fn usable_members(declared: Declarations, environment: Name) -> List<Member> {

@@ -13,6 +13,7 @@ pub type Plan { pub readonly deployments: List<Deployment> }
   }
 
   claim is_production_isolated(environments_of(@deployments))
+  claim conflicts.has_no_trespass(@deployments)
 
 pub fn make_plan(environments: [Environment]) -> Plan {
   // No environment is left out.

@@ -135,3 +135,54 @@ fn Dice.slip(edit self, edit setup: Setup) {
     else => setup.may_fake.push(@pick(capabilities))
   }
 }
+
+// The rest draws three environments outside production, which have fewer mistakes of their own and
+// more to do with each other.
+
+const neighbor_names: List<Name> = ["qa", "dev", "demo"]
+
+const neighbor_hosts: List<Text> = [
+  "box.test", "BOX.test", "box", "fd00::7", "localhost", "trap.qa", "trap.dev",
+]
+
+pub fn draw_neighbors(seed: Int) -> Declarations {
+  var dice = Dice { rng: random.new(seed) }
+  var services = Map<Name, Service>(), environments = Map<Name, Setup>()
+  for name in neighbor_names { environments[name] = dice.neighbor(name) }
+  for index, name in service_names {
+    services[name] = dice.peer(index)
+    home = dice.pick(neighbor_names)
+    for environment, edit setup in environments {
+      if environment != home and not dice.one_in(3) {
+        setup.shared[name] = Share { lender: home }
+      } else if dice.one_in(4) {
+        setup.shared[name] = Share { host: dice.pick(neighbor_hosts), is_third_party: dice.one_in(2) }
+      } else {
+        setup.local.push(name)
+      }
+    }
+  }
+
+  offers = Map<Name, Port>.of_pairs([("fax", dice.pick([1, 9])), ("telex", dice.pick([2, 9]))])
+  Declarations { services, stand_ins: Map.of_pairs([("trap", StandIn { offers })]), environments }
+}
+
+fn Dice.neighbor(edit self, name: Name) -> Setup {
+  host: Text = if @one_in(2) { @pick(neighbor_hosts) } else { "\{service}.{name}" }
+  Setup { is_production: false, host, may_fake: if @one_in(4) { [] } else { ["fax"] } }
+}
+
+// A service that may need any other, and a fax, which only the stand-in offers.
+fn Dice.peer(edit self, index: Int) -> Service {
+  var service = Service {}
+  for at, capability in capabilities {
+    if at == index {
+      service.offers[capability] = if @one_in(10) { 1 } else { index + 1 }
+    } else if @one_in(4) {
+      service.needs[capability] = Need { is_optional: @one_in(2), is_late: @one_in(3) }
+    }
+  }
+
+  if @one_in(2) { service.needs["fax"] = Need { is_optional: true } }
+  service
+}
