@@ -7,11 +7,8 @@
    milliseconds on an idle machine, but can last seconds on a busy one. To close it, `write` would
    have to keep the old folder beside the new one and search it there. The limits in package.stet
    can't name just that place, so they'd have to say `may edit anything`. For now they stay narrow.
-2. **Should two environments outside production be refused the same host and port?** If qa and
-   staging both start `pg` at `test.example:5432`, that's accepted. Only one can listen there, and
-   both environments' services then use it. Likewise staging can list a shared service at the
-   address of qa's stand-in, whatever its own `may_fake` says. The alternative is to refuse an
-   address that another environment starts something at, unless that service is borrowed by `from`.
+2. **Should a shared service be refused at the address of another environment's stand-in?** Staging
+   can list one at the address of qa's stand-in, whatever its own `may_fake` says.
 3. **Should services in different environments be refused if they wait for each other?** If qa's `a`
    needs staging's `b`, which needs qa's `a`, that's accepted. Each startup list then says that the
    other's service has to be running already, so neither can begin. The alternative is to report it
@@ -31,6 +28,8 @@
    make room for it.
 7. Production is never on a host of another environment or of its fakes, whatever the ports, apart
    from a loopback host and two services that both say `third_party`.
+8. No two environments start services at one address, apart from a loopback host and a host name
+   with no dot.
 
 ## Other rules
 - A name is lower-case letters, digits and hyphens, and starts with a letter.
@@ -43,6 +42,9 @@
   to it.
 - If several of another environment's services are on the host of one of production's, the error
   names the first by name that may not be there.
+- If several environments start services at one address, each is reported against the first by name.
+- An environment with a need that has no clear provider, or with a cycle of its own, is compared
+  with the others only for production's hosts, until that's mended.
 - Two shared services may have the same address, as they do behind a gateway.
 - The loopback hosts are `localhost`, the names that end in `.localhost`, 127.0.0.0/8, with or
   without `::ffff:`, and `::1`.

@@ -64,8 +64,12 @@ wired to it. There are two exceptions: a loopback host, and two services that bo
 Two spellings of a host, such as `DB.example` and `db.example`, are one host. But hosts aren't
 looked up, so two DNS names for one machine count as two hosts, and so do a name and its IP address.
 
-Environments outside production aren't checked against each other. Two of them can start services at
-the same host and port, or wait for services that they borrow from each other.
+No two environments may start something at the same host and port, whether it's a local service or a
+stand-in that's wired to. This isn't checked for a loopback host, or for a host name with no dot,
+such as `postgres`, which each container network resolves for itself. Production's rule above has no
+exception for such names.
+
+Environments can wait for services that they borrow from each other.
 
 ## What's proved, and what's only tested
 The proofs start from the declarations once they've been read as JSON, and end at the text that's
@@ -87,6 +91,8 @@ handed over to be saved. They're about runs that finish, and don't rule out a cr
 - Equally suitable providers are never chosen between. That the error names them is only tested.
 - Nothing that an environment starts has the same address as another service that it starts or
   shares.
+- No two environments start services at one address, unless its host is loopback or a name with no
+  dot.
 - Production is never bound to a stand-in or a borrowed service. Elsewhere, only what's in
   `may_fake` is faked. This goes by how a service is declared: one that's listed under `shared` with
   a `host` counts as real, whatever is listening there.
@@ -96,7 +102,7 @@ handed over to be saved. They're about runs that finish, and don't rule out a cr
   each service is in the earliest stage that allows that.
 - Declarations are refused only for a mistake in placing, a need with no clear provider, a clash of
   addresses, a loopback provider that its consumer can't reach, services that really wait for each
-  other, or a host that production has in common.
+  other, a host that production has in common, or an address that two environments may not share.
 
 **The files**
 - Each started service has a settings file, with the host and port of all that it offers and all

@@ -8,7 +8,7 @@ pub type Host { pub readonly text: Text, pub readonly is_loopback: Bool, identit
   claim @identity == meaning(@text) and @is_loopback == is_loopback_identity(@identity)
 
 // This is the same for all the spellings of one host.
-type Identity = localhost | ip(addr.Addr) | name(Text)
+pub type Identity = localhost | ip(addr.Addr) | name(Text)
 
 pub data Address { host: Host, port: Port }
 
@@ -67,6 +67,16 @@ pub fn Host.is_same(self, other: Host) -> Bool { @identity == other.identity }
 pub fn Address.is_same(self, other: Address) -> Bool {
   @port == other.port and @host.is_same(other.host)
 }
+
+// Whether the host is the same machine for every environment.
+pub fn Host.is_global(self) -> Bool {
+  claim result == not @differs_by_environment()
+
+  not @is_loopback and (@identity is :ip(_) or @text.has('.'))
+}
+
+// Two addresses have equal keys just if they're the same.
+pub fn Address.key(self) -> (Identity, Port) { (@host.identity, @port) }
 
 pub fn Address.text(self) -> Text {
   claim result == @written()

@@ -69,6 +69,69 @@ pub fn overlaps(production: Environment, outside: Environment) -> List<Text> {
   messages
 }
 
+// A service that an environment starts, at one of its addresses.
+data Occupant { environment: Name, service: Name, address: Address }
+
+// Catches two environments starting services at one address, as when one is copied from the other.
+pub fn trespasses(deployments: [Deployment]) -> List<Text> {
+  claim result.is_empty() == has_no_trespass(deployments)
+
+  occupants = deployments.flat_map(deployment => occupants_of(deployment.wiring))
+  proof collisions_are_trespasses(deployments, occupants)
+  collisions(occupants)
+}
+
+fn occupants_of(wiring: Wiring) -> List<Occupant> {
+  claim every occupant: Occupant { result.has(occupant) == occupies(wiring, occupant) }
+
+  environment = wiring.environment.name
+  var occupants = List<Occupant>()
+  for service, instance in wiring.environment.instances {
+    invariant every occupant: Occupant {
+      occupants.has(occupant) == (occupies(wiring, occupant) and not _rest.has(occupant.service))
+    }
+
+    if instance.host.is_global() and instance.is_started_here() and wiring.is_in_use(service) {
+      occupants.extend(addresses_of(instance)
+        .map(address => Occupant { environment, service, address }))
+    }
+  }
+
+  occupants
+}
+
+fn addresses_of(instance: Instance) -> List<Address> {
+  claim every address: Address {
+    result.has(address)
+      == (address.host == instance.host and any _, port in instance.ports { port == address.port })
+  }
+
+  Set.of(instance.ports.values()).keys().map(port => Address { host: instance.host, port })
+}
+
+fn collisions(occupants: [Occupant]) -> List<Text> {
+  claim result.is_empty() == every ours in occupants { stands_clear(ours, occupants) }
+
+  occupants_at = occupants.group_by(occupant => occupant.address.key())
+  var messages = List<Text>()
+  for at, ours in occupants {
+    invariant messages.is_empty() == every done in occupants[..at] { stands_clear(done, occupants) }
+
+    neighbors = occupants_at[ours.address.key()]
+    prove every other: Occupant {
+      neighbors.has(other) == (occupants.has(other) and other.address.is_same(ours.address))
+    }
+
+    theirs = neighbors.first_where(other => other.environment < ours.environment) else continue
+    place = "{ours.service} is at {ours.address.text()}"
+    other = "{theirs.environment}'s {theirs.service}"
+    rule = "Two environments can't start services at one address"
+    messages.push("{ours.environment}: {place}, and so is {other}. {rule}")
+  }
+
+  messages
+}
+
 // Every environment has an instance of every stand-in, even of those that it isn't allowed to use.
 fn may_use(environment: Environment, instance: Instance) -> Bool {
   instance.origin is not :stand_in
@@ -123,6 +186,15 @@ pub spec fn keeps_off(ours: Wiring, theirs: Wiring) -> Bool {
   }
 }
 
+spec fn occupies(wiring: Wiring, occupant: Occupant) -> Bool {
+  instance = wiring.environment.instances.get(occupant.service) else return false
+  occupant.environment == wiring.environment.name
+    and wiring.is_started(occupant.service)
+    and occupant.address.host == instance.host
+    and not instance.host.differs_by_environment()
+    and any _, port in instance.ports { port == occupant.address.port }
+}
+
 pub spec fn has_no_trespass(deployments: [Deployment]) -> Bool {
   every ours in deployments {
     every theirs in deployments {
@@ -154,5 +226,76 @@ pub spec fn is_isolated(production: Environment, outside: Environment) -> Bool {
           or (instance.is_third_party and other.is_third_party)
       }
     }
+  }
+}
+
+spec fn stands_clear(ours: Occupant, occupants: [Occupant]) -> Bool {
+  every theirs in occupants {
+    not (theirs.address.is_same(ours.address) and theirs.environment < ours.environment)
+  }
+}
+
+proof fn collisions_are_trespasses(deployments: [Deployment], occupants: [Occupant]) {
+  require every occupant: Occupant {
+    occupants.has(occupant)
+      == any deployment in deployments { occupies(deployment.wiring, occupant) }
+  }
+
+  claim if has_no_trespass(deployments) {
+    every ours in occupants { stands_clear(ours, occupants) }
+  }
+
+  claim if every ours in occupants { stands_clear(ours, occupants) } {
+    has_no_trespass(deployments)
+  }
+
+  if every ours in occupants { stands_clear(ours, occupants) } {
+    prove every ours in deployments {
+      every theirs in deployments {
+        if ours.wiring.environment.name != theirs.wiring.environment.name {
+          keeps_off(ours.wiring, theirs.wiring)
+        }
+      }
+    } by {
+      clear_occupants_keep_off(ours.wiring, theirs.wiring, occupants)
+    }
+  }
+}
+
+proof fn clear_occupants_keep_off(ours: Wiring, theirs: Wiring, occupants: [Occupant]) {
+  require ours.environment.name != theirs.environment.name
+  require every occupant: Occupant {
+    if occupies(ours, occupant) or occupies(theirs, occupant) {
+      occupants.has(occupant) and stands_clear(occupant, occupants)
+    }
+  }
+
+  claim keeps_off(ours, theirs)
+
+  prove every name, instance in ours.environment.instances {
+    every other_name, other in theirs.environment.instances {
+      every _, port in instance.ports {
+        if ours.is_started(name)
+            and theirs.is_started(other_name)
+            and not instance.host.differs_by_environment() {
+          not is_at(other, Address { host: instance.host, port })
+        }
+      }
+    }
+  } by {
+    spec first = Occupant {
+      environment: ours.environment.name,
+      service: name,
+      address: Address { host: instance.host, port },
+    }
+
+    spec second = Occupant {
+      environment: theirs.environment.name,
+      service: other_name,
+      address: Address { host: other.host, port },
+    }
+
+    prove occupies(ours, first)
+    prove if is_at(other, first.address) { occupies(theirs, second) }
   }
 }

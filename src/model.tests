@@ -5,6 +5,7 @@ import ./declarations { Declarations, Name, Need, Override, Share }
 
 // One of the program's messages has to have these words.
 pub data Refusal { rule: Rule, words: Text = "" }
+
 pub type Rule =
   | misplaced
   | unmet

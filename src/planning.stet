@@ -49,6 +49,7 @@ pub fn make_plan(environments: [Environment]) -> Plan {
   }
 
   messages.extend(production_overlaps(environments))
+  messages.extend(conflicts.trespasses(deployments))
   if not messages.is_empty() { fail Mistakes { messages } }
   Plan { deployments }
 }
@@ -78,6 +79,10 @@ fn production_overlaps(environments: [Environment]) -> List<Text> {
 pub spec fn breaks_a_rule(environments: [Environment]) -> Bool {
   not is_production_isolated(environments)
     or any environment in environments { cannot_be_deployed(environment) }
+    or any deployments: List<Deployment> {
+      identical(environments_of(deployments), environments)
+        and not conflicts.has_no_trespass(deployments)
+    }
 }
 
 // Wiring's claims leave an environment just one set of bindings, so there's no luckier one to try.

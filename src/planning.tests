@@ -49,13 +49,32 @@ test "each environment has its own loopback, and those outside production may ov
   expect mistakes([with_pg_at("dev", "db"), with_pg_at("qa", "db")]) == []
 }
 
+test "an address is reported once for each later environment, however many offers are on it" {
+  on_box = `"local": ["pg"], "overrides": {"pg": {"host": "box.example"}}`
+  var declared = declare([setup("qa", on_box), setup("dev", on_box), setup("uat", on_box)])
+  declared.services["pg"].offers["admin"] = 5432
+  rule = "Two environments can't start services at one address"
+  expect make_plan(placing.resolve(declared)) fails Mistakes {
+    messages: [
+      "qa: pg is at box.example:5432, and so is dev's pg. {rule}",
+      "uat: pg is at box.example:5432, and so is dev's pg. {rule}",
+    ],
+  }
+}
+
+test "a name with no dot is each environment's own, but never production's too" {
+  on_box = `"local": ["pg"], "overrides": {"pg": {"host": "box"}}`
+  expect mistakes([setup("dev", on_box), setup("qa", on_box)]) == []
+  expect mistakes([setup("live", on_box), setup("qa", on_box)]).size == 1
+}
+
 test "an address that only has a loopback one inside it is no exception" {
   host = each("64:ff9b::127.0.0.1", "2002:7f00:1::1")
   expect mistakes([with_pg_at("live", host), with_pg_at("qa", host)]).size == 1
 }
 
 // The rest draws whole files, and compares the plan's mistakes with a plain model of who may be on
-// which host. The files have no mistakes of any other kind.
+// which host, and at which address. The files have no mistakes of any other kind.
 
 table Machine | spelling: Str | other_spelling: Str {
   named       | "box.example" | "BOX.Example"
@@ -78,7 +97,12 @@ data Draft { cron: Listing, pg: Listing, smtp: Listing, fake_db: Fake, fake_mail
 
 fn Draft.listings(self) -> List<(Text, Listing)> { [("cron", @cron), ("pg", @pg), ("smtp", @smtp)] }
 
-data Occupant { service: Text, machine: Machine, is_third_party: Bool = false }
+data Occupant {
+  service: Text,
+  machine: Machine,
+  is_third_party: Bool = false,
+  is_local: Bool = false,
+}
 
 // An environment as the file declares it, and what the model takes to be on its hosts.
 data Site { name: Text, setup: Text, occupants: List<Occupant> }
@@ -94,7 +118,7 @@ fn Draft.site(self, name: Str, lendable: [Occupant]) -> Site {
       :local(spot) => {
         local.push(key)
         overrides.push("{key}: \{{spot.member()}}")
-        occupants.push(Occupant { service, machine: spot.machine })
+        occupants.push(Occupant { service, machine: spot.machine, is_local: true })
       }
       :hosted(spot) | :third_party(spot) => {
         is_third_party = listing is :third_party(_)
@@ -103,7 +127,7 @@ fn Draft.site(self, name: Str, lendable: [Occupant]) -> Site {
       }
       :from_qa => if lendable.first_where(lent => lent.service == service) is some(lent) {
         shared.push("{key}: \{\"from\": \"qa\"}")
-        occupants.push(lent)
+        occupants.push(Occupant { ..lent, is_local: false })
       }
     }
   }
@@ -141,7 +165,17 @@ fn hosts_in_common(production: Site, outside: Site) -> List<Text> {
   })
 }
 
-test "a file is refused just where production has another environment's host" (
+// Each service has a port of its own, so it can meet only itself in an earlier environment.
+fn addresses_in_common(site: Site, earlier: [Site]) -> List<Text> {
+  site.occupants.filter(ours => ours.is_local and ours.machine != :loopback).filter_map(ours => {
+    port = try Map.of_pairs([("pg", 5432), ("smtp", 25)]).get(ours.service)
+    other = try earlier.first_where(other => other.occupants.has(ours))
+    place = "{ours.service} is at {ours.machine.spelling}:{port}"
+    "{site.name}: {place}, and so is {other.name}'s {ours.service}"
+  })
+}
+
+test "a file is refused just where production shares a host, or any two start at one address" (
   dev: Draft,
   eu: Draft,
   us: Draft,
@@ -157,6 +191,7 @@ test "a file is refused just where production has another environment's host" (
     }
   }
 
+  for at, site in sites { expected.extend(addresses_in_common(site, sites[..at])) }
   expect mistakes(sites.map(site => site.setup)).map(message => "{message.cut_text(". ").0}")
     == expected
 }

@@ -156,7 +156,10 @@ pub fn draw_neighbors(seed: Int) -> Declarations {
       if environment != home and not dice.one_in(3) {
         setup.shared[name] = Share { lender: home }
       } else if dice.one_in(4) {
-        setup.shared[name] = Share { host: dice.pick(neighbor_hosts), is_third_party: dice.one_in(2) }
+        setup.shared[name] = Share {
+          host: dice.pick(neighbor_hosts),
+          is_third_party: dice.one_in(2),
+        }
       } else {
         setup.local.push(name)
       }
