@@ -243,6 +243,55 @@ test "two environments can't start services at one address" with scenarios {
   ])
 }
 
+fn mail_team(setups: Str) -> Text {
+  services = `"services": {"api": {"needs": {"mail": {}}}, "relay": {"offers": {"mail": 587}}}`
+  stand_ins = `"stand_ins": {"mailpit": {"offers": {"mail": 1025}}}`
+  "\{{services}, {stand_ins}, \"environments\": \{{setups}}}"
+}
+
+test "a shared service can't be another environment's fake, even if it may fake" with scenarios {
+  setups = `
+    "qa": {"production": false, "host": "{service}.qa.internal", "local": ["api"], "may_fake": FAKES,
+           "shared": {"relay": {"host": "mailpit.staging.internal", "ports": {"mail": 1025}}}},
+    "staging": {"production": false, "host": "{service}.staging.internal", "local": ["api"],
+                "may_fake": ["mail"]}
+    `
+  rule = "A shared service can't be at the address of another environment's stand-in"
+  expect_refused(mail_team(setups.replace("FAKES", each(`[]`, `["mail"]`))), [
+    "qa: relay is at mailpit.staging.internal:1025, and so is staging's mailpit. {rule}",
+  ])
+}
+
+test "environments may have a bare name, a real service or an unused fake in common"
+    with scenarios {
+  setups = `
+    "ci": {"production": false, "host": "{service}", "local": ["api"], "may_fake": ["mail"]},
+    "compose": {"production": false, "host": "{service}", "local": ["api"], "may_fake": ["mail"]},
+    "demo": {"production": false, "host": "demo.example", "local": ["api"],
+             "shared": {"relay": {"host": "box.example"}}},
+    "qa": {"production": false, "host": "box.example", "local": ["api"], "may_fake": ["mail"]},
+    "staging": {"production": false, "host": "box.example", "local": ["api", "relay"],
+                "may_fake": ["mail"]}
+    `
+  expect_wiring(mail_team(setups), """
+    ci
+      api  mail  -> mailpit  mailpit:1025  stand-in
+
+    compose
+      api  mail  -> mailpit  mailpit:1025  stand-in
+
+    demo
+      api  mail  -> relay  box.example:587  shared
+
+    qa
+      api  mail  -> mailpit  box.example:1025  stand-in
+
+    staging
+      api  mail  -> relay  box.example:587  local
+
+    """)
+}
+
 // Starts with the output of tiny.json in out/. Writing next.json changes a port and drops a
 // service.
 fn with_output(scene: fn()) {
