@@ -175,11 +175,17 @@ pub spec fn has_no_clash(wiring: Wiring) -> Bool {
   }
 }
 
-// What one environment starts is at no address where another starts something.
-pub spec fn keeps_off(ours: Wiring, theirs: Wiring) -> Bool {
+// Only one service can listen at an address, and what's shared has to be real.
+spec fn must_avoid(ours: Wiring, name: Name, theirs: Wiring, other: Name) -> Bool {
+  instance = theirs.environment.instances.get(other) else return false
+  theirs.is_started(other)
+    and (ours.is_started(name) or (ours.is_shared(name) and instance.origin is :stand_in))
+}
+
+spec fn keeps_off(ours: Wiring, theirs: Wiring) -> Bool {
   every name, instance in ours.environment.instances {
     every other_name, other in theirs.environment.instances {
-      if ours.is_started(name) and theirs.is_started(other_name) {
+      if must_avoid(ours, name, theirs, other_name) {
         instance.host.differs_by_environment() or are_apart(instance, other)
       }
     }

@@ -14,7 +14,7 @@ pub type Rule =
   | unreachable
   | cycle
   | host_in_common
-  | started_twice
+  | started_twice | shared_fake
 
 pub type Kind = local | shared | stand_in
 
@@ -131,7 +131,9 @@ pub fn sites(declared: Declarations) -> List<Site> {
 
   wired = names.map(name => site(declared, name))
   for at, ours in wired {
-    for theirs in wired[..at] { check_neighbors(ours, theirs) }
+    for other_at, theirs in wired {
+      if other_at != at { check_neighbors(ours, theirs) }
+    }
   }
 
   wired
@@ -143,8 +145,12 @@ fn check_neighbors(ours: Site, theirs: Site) {
       port = first.ports.values().first_where(it => second.ports.values().has(it)) else continue
       place = "{ours.name}: {first.name} is at {first.address(port)}"
       words = "{place}, and so is {theirs.name}'s {second.name}"
-      if first.kind != :shared and second.kind != :shared {
+      if first.kind != :shared and second.kind != :shared and theirs.name < ours.name {
         fail Refusal { rule: :started_twice, words }
+      }
+
+      if first.kind == :shared and second.kind == :stand_in {
+        fail Refusal { rule: :shared_fake, words }
       }
     }
   }
