@@ -7,13 +7,11 @@
    milliseconds on an idle machine, but can last seconds on a busy one. To close it, `write` would
    have to keep the old folder beside the new one and search it there. The limits in package.stet
    can't name just that place, so they'd have to say `may edit anything`. For now they stay narrow.
-2. **Should a shared service be refused at the address of another environment's stand-in?** Staging
-   can list one at the address of qa's stand-in, whatever its own `may_fake` says.
-3. **Should services in different environments be refused if they wait for each other?** If qa's `a`
+2. **Should services in different environments be refused if they wait for each other?** If qa's `a`
    needs staging's `b`, which needs qa's `a`, that's accepted. Each startup list then says that the
    other's service has to be running already, so neither can begin. The alternative is to report it
    like a cycle within one environment.
-4. **Should an optional need that no service or stand-in offers at all be a mistake?** Today it goes
+3. **Should an optional need that no service or stand-in offers at all be a mistake?** Today it goes
    without, so a misspelled `cahce` leaves production with no cache, and only shows as `(nothing)`.
 
 ## Rules that must always hold
@@ -28,8 +26,8 @@
    make room for it.
 7. Production is never on a host of another environment or of its fakes, whatever the ports, apart
    from a loopback host and two services that both say `third_party`.
-8. No two environments start services at one address, apart from a loopback host and a host name
-   with no dot.
+8. No two environments start services at one address, and no shared service is at the address of
+   another environment's running fake, apart from a loopback host and a host name with no dot.
 
 ## Other rules
 - A name is lower-case letters, digits and hyphens, and starts with a letter.

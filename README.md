@@ -65,9 +65,12 @@ Two spellings of a host, such as `DB.example` and `db.example`, are one host. Bu
 looked up, so two DNS names for one machine count as two hosts, and so do a name and its IP address.
 
 No two environments may start something at the same host and port, whether it's a local service or a
-stand-in that's wired to. This isn't checked for a loopback host, or for a host name with no dot,
-such as `postgres`, which each container network resolves for itself. Production's rule above has no
-exception for such names.
+stand-in that's wired to. Nor may a shared service be at the address of a stand-in that another
+environment starts, whatever `may_fake` says. It may be at the address of another's real service,
+such as a gateway.
+
+Neither of those is checked for a loopback host, or for a host name with no dot, such as `postgres`,
+which each container network resolves for itself. Production's rule has no exception for such names.
 
 Environments can wait for services that they borrow from each other.
 
@@ -91,11 +94,11 @@ handed over to be saved. They're about runs that finish, and don't rule out a cr
 - Equally suitable providers are never chosen between. That the error names them is only tested.
 - Nothing that an environment starts has the same address as another service that it starts or
   shares.
-- No two environments start services at one address, unless its host is loopback or a name with no
-  dot.
+- No two environments start services at one address, and no shared service is at the address of a
+  stand-in that another starts, unless the host is loopback or a name with no dot.
 - Production is never bound to a stand-in or a borrowed service. Elsewhere, only what's in
   `may_fake` is faked. This goes by how a service is declared: one that's listed under `shared` with
-  a `host` counts as real, whatever is listening there.
+  a `host` counts as real, and a fake that isn't in the file could be listening there.
 - None of production's services is on a host of another environment or of the stand-ins that it may
   use, and no need of production's is bound to one, apart from the two exceptions above.
 - A provider that's started is in an earlier stage than its consumer, unless the need is late, and

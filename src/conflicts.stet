@@ -1,7 +1,7 @@
 // Finds addresses that would lead somewhere other than to the service that they're meant for.
 import ./addresses { Address }
 import ./declarations { Name }
-import ./environments { Environment, Instance }
+import ./environments { Environment, Instance, Origin }
 import ./startup { Deployment }
 import ./wiring { Wiring }
 
@@ -69,10 +69,11 @@ pub fn overlaps(production: Environment, outside: Environment) -> List<Text> {
   messages
 }
 
-// A service that an environment starts, at one of its addresses.
-data Occupant { environment: Name, service: Name, address: Address }
+// A service that an environment starts or shares, at one of its addresses.
+data Occupant { environment: Name, service: Name, origin: Origin, address: Address }
 
-// Catches two environments starting services at one address, as when one is copied from the other.
+// Catches two environments starting services at one address, as when one is copied from the other,
+// and a shared service that's really another environment's fake.
 pub fn trespasses(deployments: [Deployment]) -> List<Text> {
   claim result.is_empty() == has_no_trespass(deployments)
 
@@ -91,9 +92,10 @@ fn occupants_of(wiring: Wiring) -> List<Occupant> {
       occupants.has(occupant) == (occupies(wiring, occupant) and not _rest.has(occupant.service))
     }
 
-    if instance.host.is_global() and instance.is_started_here() and wiring.is_in_use(service) {
-      occupants.extend(addresses_of(instance)
-        .map(address => Occupant { environment, service, address }))
+    if instance.host.is_global() and wiring.is_in_use(service) {
+      addresses = addresses_of(instance)
+      origin = instance.origin
+      occupants.extend(addresses.map(address => Occupant { environment, service, origin, address }))
     }
   }
 
@@ -112,24 +114,38 @@ fn addresses_of(instance: Instance) -> List<Address> {
 fn collisions(occupants: [Occupant]) -> List<Text> {
   claim result.is_empty() == every ours in occupants { stands_clear(ours, occupants) }
 
-  occupants_at = occupants.group_by(occupant => occupant.address.key())
+  listeners_at = occupants.filter(Occupant.listens).group_by(listener => listener.address.key())
   var messages = List<Text>()
   for at, ours in occupants {
     invariant messages.is_empty() == every done in occupants[..at] { stands_clear(done, occupants) }
 
-    neighbors = occupants_at[ours.address.key()]
+    listeners = listeners_at.get(ours.address.key()) else continue
     prove every other: Occupant {
-      neighbors.has(other) == (occupants.has(other) and other.address.is_same(ours.address))
+      listeners.has(other)
+        == (occupants.has(other) and other.listens() and other.address.is_same(ours.address))
     }
 
-    theirs = neighbors.first_where(other => other.environment < ours.environment) else continue
+    theirs = listeners.first_where(listener => ours.intrudes_on(listener)) else continue
     place = "{ours.service} is at {ours.address.text()}"
     other = "{theirs.environment}'s {theirs.service}"
-    rule = "Two environments can't start services at one address"
+    rule = if ours.listens() {
+      "Two environments can't start services at one address"
+    } else {
+      "A shared service can't be at the address of another environment's stand-in"
+    }
+
     messages.push("{ours.environment}: {place}, and so is {other}. {rule}")
   }
 
   messages
+}
+
+fn Occupant.listens(self) -> Bool { @origin is :local | :stand_in }
+
+fn Occupant.intrudes_on(self, listener: Occupant) -> Bool {
+  // Of two that listen, only the later environment's is reported.
+  if @listens() { return listener.environment < @environment }
+  listener.environment != @environment and listener.origin is :stand_in
 }
 
 // Every environment has an instance of every stand-in, even of those that it isn't allowed to use.
@@ -195,7 +211,8 @@ spec fn keeps_off(ours: Wiring, theirs: Wiring) -> Bool {
 spec fn occupies(wiring: Wiring, occupant: Occupant) -> Bool {
   instance = wiring.environment.instances.get(occupant.service) else return false
   occupant.environment == wiring.environment.name
-    and wiring.is_started(occupant.service)
+    and (wiring.is_started(occupant.service) or wiring.is_shared(occupant.service))
+    and occupant.origin == instance.origin
     and occupant.address.host == instance.host
     and not instance.host.differs_by_environment()
     and any _, port in instance.ports { port == occupant.address.port }
@@ -237,7 +254,7 @@ pub spec fn is_isolated(production: Environment, outside: Environment) -> Bool {
 
 spec fn stands_clear(ours: Occupant, occupants: [Occupant]) -> Bool {
   every theirs in occupants {
-    not (theirs.address.is_same(ours.address) and theirs.environment < ours.environment)
+    not (theirs.listens() and theirs.address.is_same(ours.address) and ours.intrudes_on(theirs))
   }
 }
 
@@ -281,8 +298,7 @@ proof fn clear_occupants_keep_off(ours: Wiring, theirs: Wiring, occupants: [Occu
   prove every name, instance in ours.environment.instances {
     every other_name, other in theirs.environment.instances {
       every _, port in instance.ports {
-        if ours.is_started(name)
-            and theirs.is_started(other_name)
+        if must_avoid(ours, name, theirs, other_name)
             and not instance.host.differs_by_environment() {
           not is_at(other, Address { host: instance.host, port })
         }
@@ -292,12 +308,14 @@ proof fn clear_occupants_keep_off(ours: Wiring, theirs: Wiring, occupants: [Occu
     spec first = Occupant {
       environment: ours.environment.name,
       service: name,
+      origin: instance.origin,
       address: Address { host: instance.host, port },
     }
 
     spec second = Occupant {
       environment: theirs.environment.name,
       service: other_name,
+      origin: other.origin,
       address: Address { host: other.host, port },
     }
 

@@ -14,7 +14,8 @@ pub type Rule =
   | unreachable
   | cycle
   | host_in_common
-  | started_twice | shared_fake
+  | started_twice
+  | shared_fake
 
 pub type Kind = local | shared | stand_in
 

@@ -34,7 +34,11 @@ test "a host in common is reported even if an environment can't be wired" {
 
 test "production can't reach a fake by its address" {
   live = setup("live", `"shared": {"pg": {"host": "fake-db.qa", "ports": {"db": 1}}}`)
-  expect mistakes([live, setup("qa", `"local": ["api"], "may_fake": ["db"]`)]).size == 1
+  found = mistakes([live, setup("qa", `"local": ["api"], "may_fake": ["db"]`)])
+  expect found.map(message => "{message.cut_text(". ").0}") == [
+    "live: pg is at fake-db.qa, and so is qa's fake-db",
+    "live: pg is at fake-db.qa:1, and so is qa's fake-db",
+  ]
 }
 
 test "a third party can serve everyone, if both environments call it one" {

@@ -156,10 +156,9 @@ pub fn draw_neighbors(seed: Int) -> Declarations {
       if environment != home and not dice.one_in(3) {
         setup.shared[name] = Share { lender: home }
       } else if dice.one_in(4) {
-        setup.shared[name] = Share {
-          host: dice.pick(neighbor_hosts),
-          is_third_party: dice.one_in(2),
-        }
+        var share = Share { host: dice.pick(neighbor_hosts), is_third_party: dice.one_in(2) }
+        if dice.one_in(2) { share.ports[capabilities[index]] = 9 }  // The stand-in often has this.
+        setup.shared[name] = share
       } else {
         setup.local.push(name)
       }
