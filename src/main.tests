@@ -292,6 +292,48 @@ test "environments may have a bare name, a real service or an unused fake in com
     """)
 }
 
+const ring = `
+  {"services": {"a": {"offers": {"x": 8001}, "needs": {"y": {}}},
+                "b": {"offers": {"y": 8002}, "needs": {"z": {}}},
+                "c": {"offers": {"z": 8003}, "needs": {"x": {}}}},
+   "environments": {
+     "qa": {"production": false, "host": "qa.example", "local": ["a"],
+            "shared": {"b": {"from": "staging"}}},
+     "staging": {"production": false, "host": "staging.example", "local": ["b", "c"],
+                 "shared": {"a": {"from": "qa"}}}}}
+  `
+
+test "services can't wait for each other across environments" with scenarios {
+  chain = "qa's a -> staging's b -> staging's c -> qa's a"
+  expect_refused(ring, [
+    "services wait for each other: {chain}. Mark one of those needs \"late\": true",
+  ])
+}
+
+test "a late need breaks a cycle across environments" with scenarios {
+  expect_wiring(ring.replace(`{"z": {}}`, `{"z": {"late": true}}`), """
+    qa
+      a  y  -> b  staging.example:8002  shared from staging
+
+    staging
+      b  z  -> c  staging.example:8003  local
+      c  x  -> a  qa.example:8001       shared from qa
+
+    """)
+}
+
+test "a service that's shared by host waits for nothing" with scenarios {
+  expect_wiring(ring.replace(`{"from": "qa"}`, `{"host": "qa.example"}`), """
+    qa
+      a  y  -> b  staging.example:8002  shared from staging
+
+    staging
+      b  z  -> c  staging.example:8003  local
+      c  x  -> a  qa.example:8001       shared
+
+    """)
+}
+
 // Starts with the output of tiny.json in out/. Writing next.json changes a port and drops a
 // service.
 fn with_output(scene: fn()) {
