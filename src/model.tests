@@ -15,7 +15,7 @@ pub type Rule =
   | cycle
   | host_in_common
   | started_twice
-  | shared_fake
+  | shared_fake | cycle_across
 
 pub type Kind = local | shared | stand_in
 
@@ -137,7 +137,24 @@ pub fn sites(declared: Declarations) -> List<Site> {
     }
   }
 
+  for ours in wired {
+    for found in ours.members { follow_waits(wired, ours.name, found.name, []) }
+  }
+
   wired
+}
+
+// Follows every chain of waits that begins at this service, through whichever environments.
+fn follow_waits(wired: [Site], environment: Name, name: Name, waiting: [(Name, Name)]) {
+  if waiting.has((environment, name)) {
+    fail Refusal { rule: :cycle_across, words: "services wait for each other" }
+  }
+
+  home = wired.first_where(it => it.name == environment) else panic("it was placed")
+  for link in home.links.filter(link => link.consumer.name == name and not link.is_late()) {
+    owner = link.provider.lender else environment
+    follow_waits(wired, owner, link.provider.name, waiting + [(environment, name)])
+  }
 }
 
 fn check_neighbors(ours: Site, theirs: Site) {

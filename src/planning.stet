@@ -14,6 +14,7 @@ pub type Plan { pub readonly deployments: List<Deployment> }
 
   claim is_production_isolated(environments_of(@deployments))
   claim conflicts.has_no_trespass(@deployments)
+  claim not startup.has_cycle_across(@deployments)
 
 pub fn make_plan(environments: [Environment]) -> Plan {
   // No environment is left out.

@@ -71,6 +71,9 @@ pub fn Deployment.already_running(self) -> List<Name> {
   })
 }
 
+// A service, in the environment that starts it or says where it is.
+data Resident { environment: Name, service: Name }
+
 // For each service that's started here, the services that have to be up before it.
 type Waits = Map<Name, List<Name>>
 
@@ -245,4 +248,28 @@ spec fn wait_for_each_other(wiring: Wiring, names: [Name]) -> Bool {
   names.size > 0 and every name in names {
     any other in names { waits_for(wiring, name, other) }
   }
+}
+
+// The same, for services in any of the environments.
+pub spec fn has_cycle_across(deployments: [Deployment]) -> Bool {
+  any residents: List<Resident> { wait_across_for_each_other(deployments, residents) }
+}
+
+spec fn wait_across_for_each_other(deployments: [Deployment], residents: [Resident]) -> Bool {
+  residents.size > 0 and every resident in residents {
+    any other in residents {
+      any deployment in deployments { waits_across(deployment.wiring, resident, other) }
+    }
+  }
+}
+
+// The consumer is in this environment. To wait for a borrowed service is to wait for its lender's.
+spec fn waits_across(wiring: Wiring, consumer: Resident, provider: Resident) -> Bool {
+  instance = wiring.environment.instances.get(provider.service) else return false
+  consumer.environment == wiring.environment.name
+    and waits_for(wiring, consumer.service, provider.service)
+    and match instance.origin {
+      :borrowed(lender) => provider.environment == lender
+      :local | :hosted | :stand_in => provider.environment == consumer.environment
+    }
 }
