@@ -7,11 +7,7 @@
    milliseconds on an idle machine, but can last seconds on a busy one. To close it, `write` would
    have to keep the old folder beside the new one and search it there. The limits in package.stet
    can't name just that place, so they'd have to say `may edit anything`. For now they stay narrow.
-2. **Should services in different environments be refused if they wait for each other?** If qa's `a`
-   needs staging's `b`, which needs qa's `a`, that's accepted. Each startup list then says that the
-   other's service has to be running already, so neither can begin. The alternative is to report it
-   like a cycle within one environment.
-3. **Should an optional need that no service or stand-in offers at all be a mistake?** Today it goes
+2. **Should an optional need that no service or stand-in offers at all be a mistake?** Today it goes
    without, so a misspelled `cahce` leaves production with no cache, and only shows as `(nothing)`.
 
 ## Rules that must always hold
@@ -21,7 +17,8 @@
 3. Production is never wired to a fake or to another environment, and elsewhere only what the
    environment allows is faked.
 4. The tool never guesses: two equally suitable providers cause an error that names both.
-5. Nothing starts before the providers that it waits for.
+5. Nothing starts before the providers that it waits for, and no services wait for each other, in one
+   environment or across several.
 6. The output is all from one run, never half old and half new, and no file of mine is deleted to
    make room for it.
 7. Production is never on a host of another environment or of its fakes, whatever the ports, apart
@@ -43,6 +40,7 @@
 - If several environments start services at one address, each is reported against the first by name.
 - An environment with a need that has no clear provider, or with a cycle of its own, is compared
   with the others only for production's hosts, until that's mended.
+- One cycle at a time is named for each environment, and one for those that pass through several.
 - Two shared services may have the same address, as they do behind a gateway.
 - The loopback hosts are `localhost`, the names that end in `.localhost`, 127.0.0.0/8, with or
   without `::ffff:`, and `::1`.

@@ -72,7 +72,11 @@ such as a gateway.
 Neither of those is checked for a loopback host, or for a host name with no dot, such as `postgres`,
 which each container network resolves for itself. Production's rule has no exception for such names.
 
-Environments can wait for services that they borrow from each other.
+Services may not wait for each other, in one environment or across several. A borrowed service that
+its lender starts waits for whatever it waits for there, and one that's shared by `host` waits for
+nothing. Environments may borrow from each other if no services form a cycle. Each startup list then
+has the other's services as already running, so such environments may have to be started side by
+side.
 
 ## What's proved, and what's only tested
 The proofs start from the declarations once they've been read as JSON, and end at the text that's
@@ -103,6 +107,7 @@ handed over to be saved. They're about runs that finish, and don't rule out a cr
   use, and no need of production's is bound to one, apart from the two exceptions above.
 - A provider that's started is in an earlier stage than its consumer, unless the need is late, and
   each service is in the earliest stage that allows that.
+- No services wait for each other, however many environments the chain passes through.
 - Declarations are refused only for a mistake in placing, a need with no clear provider, a clash of
   addresses, a loopback provider that its consumer can't reach, services that really wait for each
   other, a host that production has in common, or an address that two environments may not share.

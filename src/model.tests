@@ -15,7 +15,8 @@ pub type Rule =
   | cycle
   | host_in_common
   | started_twice
-  | shared_fake | cycle_across
+  | shared_fake
+  | cycle_across
 
 pub type Kind = local | shared | stand_in
 

@@ -51,6 +51,7 @@ pub fn make_plan(environments: [Environment]) -> Plan {
 
   messages.extend(production_overlaps(environments))
   messages.extend(conflicts.trespasses(deployments))
+  if startup.cycle_across(deployments) is some(message) { messages.push(message) }
   if not messages.is_empty() { fail Mistakes { messages } }
   Plan { deployments }
 }
@@ -82,7 +83,7 @@ pub spec fn breaks_a_rule(environments: [Environment]) -> Bool {
     or any environment in environments { cannot_be_deployed(environment) }
     or any deployments: List<Deployment> {
       identical(environments_of(deployments), environments)
-        and not conflicts.has_no_trespass(deployments)
+        and (not conflicts.has_no_trespass(deployments) or startup.has_cycle_across(deployments))
     }
 }
 

@@ -1,4 +1,5 @@
-// Puts an environment's services in stages, so that each starts after what it waits for.
+// Puts an environment's services in stages, so that each starts after what it waits for, and finds
+// services that wait for each other.
 import graph
 import ./declarations { Mistakes, Name }
 import ./wiring { Wiring }
@@ -32,12 +33,9 @@ pub fn schedule(take wiring: Wiring) -> Deployment {
   claim if fails { has_cycle(old wiring) }
 
   waits = waits_in(wiring)
-  stage_of = assign_stages(waits) catch Cycle(cycle) {
-    chain = (cycle.names + [cycle.names[0]]).join(" -> ")
-    advice = "Mark one of those needs \"late\": true"
-    fail Mistakes {
-      messages: ["{wiring.environment.name}: services wait for each other: {chain}. {advice}"],
-    }
+  stage_of = assign_stages(waits) catch _ {
+    cycle = find_cycle(waits)
+    fail Mistakes { messages: ["{wiring.environment.name}: {cycle_message(cycle)}"] }
   }
 
   Deployment { wiring, stage_of }
@@ -71,13 +69,10 @@ pub fn Deployment.already_running(self) -> List<Name> {
   })
 }
 
-// A service, in the environment that starts it or says where it is.
-data Resident { environment: Name, service: Name }
+// For each service that's started, the services that have to be up before it.
+type Waits<S> = Map<S, List<S>>
 
-// For each service that's started here, the services that have to be up before it.
-type Waits = Map<Name, List<Name>>
-
-fn waits_in(wiring: Wiring) -> Waits {
+fn waits_in(wiring: Wiring) -> Waits<Name> {
   claim every name: Name { result.has(name) == wiring.is_started(name) }
   claim every (consumer, capability), binding in wiring.bindings {
     if result.has(consumer) and result.has(binding.provider) {
@@ -90,7 +85,7 @@ fn waits_in(wiring: Wiring) -> Waits {
     every provider in providers { result.has(provider) and waits_for(wiring, name, provider) }
   }
 
-  var waits: Waits = Map()
+  var waits: Waits<Name> = Map()
   for name, instance in wiring.environment.instances {
     if instance.is_started_here() and wiring.is_in_use(name) { waits[name] = [] }
   }
@@ -113,22 +108,87 @@ fn waits_in(wiring: Wiring) -> Waits {
   waits
 }
 
-// Each of these waits for the next, and the last for the first.
-data Cycle { names: List<Name> }
+// A service, in the environment that starts it or says where it is.
+data Resident { environment: Name, service: Name }
 
-fn assign_stages(waits: Waits) -> Map<Name, Int> {
-  proved require is_closed(waits)
-  claim if fails {
-    any names: List<Name> { are_stuck(waits, names) }
+// Each environment may have its stages, and yet wait for a lender that waits for it.
+pub fn cycle_across(deployments: [Deployment]) -> Text? {
+  claim (result is not none) == has_cycle_across(deployments)
+
+  waits = as_waits(deployments.flat_map(deployment => waiting_pairs(deployment.wiring)))
+  prove are_waits_across(deployments, waits)
+  proof stuck_services_are_a_cycle(deployments, waits)
+  _ = assign_stages(waits) catch _ {
+    return cycle_message(find_cycle(waits).map(it => "{it.environment}'s {it.service}"))
   }
 
+  none
+}
+
+// Each consumer in this environment, with each provider that it waits for.
+fn waiting_pairs(wiring: Wiring) -> List<(Resident, Resident)> {
+  claim every pair: (Resident, Resident) {
+    result.has(pair) == waits_across(wiring, pair.0, pair.1)
+  }
+
+  environment = wiring.environment
+  var pairs = List<(Resident, Resident)>()
+  for (consumer, capability), binding in wiring.bindings {
+    invariant every pair in pairs { waits_across(wiring, pair.0, pair.1) }
+    invariant every key, done in wiring.bindings {
+      _rest.has(key)
+        or environment.instances[key.0].needs[key.1].is_late
+        or every pair: (Resident, Resident) {
+          if pair.0.service == key.0
+              and pair.1.service == done.provider
+              and waits_across(wiring, pair.0, pair.1) {
+            pairs.has(pair)
+          }
+        }
+    }
+
+    if environment.instances[consumer].needs[capability].is_late { continue }
+    origin = environment.instances[binding.provider].origin
+    owner = if origin is :borrowed(lender) { lender } else { environment.name }
+    pairs.push(
+      (
+        Resident { environment: environment.name, service: consumer },
+        Resident { environment: owner, service: binding.provider },
+      )
+    )
+  }
+
+  pairs
+}
+
+fn as_waits(pairs: [(Resident, Resident)]) -> Waits<Resident> {
+  claim is_closed(result)
+  claim every pair: (Resident, Resident) {
+    pairs.has(pair) == (result.get(pair.0) is some(providers) and providers.has(pair.1))
+  }
+
+  var waits: Waits<Resident> = Map()
+  for (consumer, provider) in pairs {
+    waits.get_or_insert(consumer, []).push(provider)
+    if not waits.has(provider) { waits[provider] = [] }
+  }
+
+  waits
+}
+
+// Some of the services can never start.
+data Stuck {}
+
+fn assign_stages<S: Key + Copy + Owned>(waits: Waits<S>) -> Map<S, Int> {
+  proved require is_closed(waits)
+  claim fails == any names: List<S> { are_stuck(waits, names) }
   claim if succeeds {
-    every name: Name { result.has(name) == waits.has(name) }
+    every name: S { result.has(name) == waits.has(name) }
   }
 
   claim if succeeds { is_in_order(waits, result) and is_earliest(waits, result) }
 
-  var stage_of = Map<Name, Int>(), stage = 1
+  var stage_of = Map<S, Int>(), stage = 1
   while waits.any((name, _) => not stage_of.has(name)) {
     invariant stage >= 1 and every _, earlier in stage_of { earlier < stage }
 
@@ -159,7 +219,7 @@ fn assign_stages(waits: Waits) -> Map<Name, Int> {
 
     if stage_of.size == size_before {
       spec stuck = waits.keys().filter(name => not stage_of.has(name))
-      prove every name: Name {
+      prove every name: S {
         stuck.has(name) == (waits.has(name) and not stage_of.has(name))
       }
 
@@ -172,21 +232,31 @@ fn assign_stages(waits: Waits) -> Map<Name, Int> {
       }
 
       prove are_stuck(waits, stuck)
-      fail find_cycle(waits)
+      fail Stuck {}
     }
 
     stage += 1
   }
 
+  prove every names: List<S> { not are_stuck(waits, names) } by {
+    the_earliest_is_not_stuck(waits, stage_of, names)
+  }
+
   stage_of
 }
 
-fn find_cycle(waits: Waits) -> Cycle {
-  var edges = List<(Name, Name)>()
+// Each of these waits for the next, and the last for the first.
+fn find_cycle<S: Key + Copy + Owned>(waits: Waits<S>) -> List<S> {
+  var edges = List<(S, S)>()
   for name, providers in waits { edges.extend(providers.map(provider => (name, provider))) }
   :cycle(names) = graph.dependency_order(waits.keys(), edges)
     else panic("services that can never start are behind a cycle")
-  Cycle { names }
+  names
+}
+
+fn cycle_message(cycle: [Text]) -> Text {
+  chain = (cycle + [cycle[0]]).join(" -> ")
+  "services wait for each other: {chain}. Mark one of those needs \"late\": true"
 }
 
 // Each started service is listed under its own stage and no other, and nothing else is listed.
@@ -196,19 +266,19 @@ pub spec fn Deployment.is_listed_in(self, stages: [List<Name>]) -> Bool {
   }
 }
 
-spec fn is_closed(waits: Waits) -> Bool {
+spec fn is_closed<S: Key + Copy>(waits: Waits<S>) -> Bool {
   every _, providers in waits {
     every provider in providers { waits.has(provider) }
   }
 }
 
-spec fn are_stuck(waits: Waits, names: [Name]) -> Bool {
+spec fn are_stuck<S: Key + Copy>(waits: Waits<S>, names: [S]) -> Bool {
   names.size > 0 and every name in names {
     waits.get(name) is some(providers) and any provider in providers { names.has(provider) }
   }
 }
 
-spec fn is_in_order(waits: Waits, stage_of: Map<Name, Int>) -> Bool {
+spec fn is_in_order<S: Key + Copy>(waits: Waits<S>, stage_of: Map<S, Int>) -> Bool {
   every name, stage in stage_of {
     waits.has(name) and every provider in waits[name] {
       stage_of.get(provider) is some(earlier) and earlier < stage
@@ -216,11 +286,11 @@ spec fn is_in_order(waits: Waits, stage_of: Map<Name, Int>) -> Bool {
   }
 }
 
-spec fn is_ready(providers: [Name], stage_of: Map<Name, Int>, stage: Int) -> Bool {
+spec fn is_ready<S: Key + Copy>(providers: [S], stage_of: Map<S, Int>, stage: Int) -> Bool {
   every provider in providers { stage_of.get(provider) is some(earlier) and earlier < stage }
 }
 
-spec fn is_earliest(waits: Waits, stage_of: Map<Name, Int>) -> Bool {
+spec fn is_earliest<S: Key + Copy>(waits: Waits<S>, stage_of: Map<S, Int>) -> Bool {
   every name, stage in stage_of {
     stage == 1
       or (stage > 1 and waits.has(name) and any provider in waits[name] {
@@ -272,4 +342,34 @@ spec fn waits_across(wiring: Wiring, consumer: Resident, provider: Resident) -> 
       :borrowed(lender) => provider.environment == lender
       :local | :hosted | :stand_in => provider.environment == consumer.environment
     }
+}
+
+spec fn are_waits_across(deployments: [Deployment], waits: Waits<Resident>) -> Bool {
+  every pair: (Resident, Resident) {
+    (waits.get(pair.0) is some(providers) and providers.has(pair.1))
+      == any deployment in deployments { waits_across(deployment.wiring, pair.0, pair.1) }
+  }
+}
+
+proof fn stuck_services_are_a_cycle(deployments: [Deployment], waits: Waits<Resident>) {
+  require are_waits_across(deployments, waits)
+
+  claim every residents: List<Resident> {
+    are_stuck(waits, residents) == wait_across_for_each_other(deployments, residents)
+  }
+}
+
+// Of any services that have stages, the one with the earliest waits for none of the others.
+proof fn the_earliest_is_not_stuck<S: Key + Copy>(
+  waits: Waits<S>,
+  stage_of: Map<S, Int>,
+  names: List<S>,
+) {
+  require is_in_order(waits, stage_of), every name, _ in waits { stage_of.has(name) }
+
+  claim not are_stuck(waits, names)
+
+  if are_stuck(waits, names) and names.min_by(name => stage_of.get(name) else 0) is some(earliest) {
+    prove every provider in waits[earliest] { not names.has(provider) }
+  }
 }

@@ -1,4 +1,4 @@
-import ./declarations { Declarations, Need, Service }
+import ./declarations { Declarations, Need, Service, Share }
 import ./environments
 import ./fixtures { declare, setup }
 import ./wiring as wirings
@@ -48,31 +48,67 @@ test "a cycle is named without the services that only wait for it, or that it wa
 
 type Member = a | b | c | d | e
 
+fn service_for(member: Member, needs: [(Member, Member, Bool)]) -> Service {
+  var service = Service {}
+  service.offers[member.name] = 80
+  for (consumer, provider, is_late) in needs {
+    if consumer == member and provider != member { service.needs[provider.name] = Need { is_late } }
+  }
+
+  service
+}
+
+fn expect_cycle(declared: Declarations, names: [Text]) {
+  expect names.size >= 3 and names[0] == names[names.size - 1]
+  expect Set.of(names).size == names.size - 1
+  for at in 1..names.size {
+    expect declared.services[names[at - 1]].needs.get(names[at]) == Need { is_late: false }
+  }
+}
+
 test "the cycle that's named is one of needs that aren't late" (
   needs: List<(Member, Member, Bool)>,
 ) {
   var declared = dev(`"local": ["a", "b", "c", "d", "e"]`)
-  for member in Member.all {
-    var service = Service {}
-    service.offers[member.name] = 80
-    for (consumer, provider, is_late) in needs {
-      if consumer == member and provider != member {
-        service.needs[provider.name] = Need { is_late }
-      }
-    }
-
-    declared.services[member.name] = service
-  }
-
+  for member in Member.all { declared.services[member.name] = service_for(member, needs) }
   _ = stages_of(declared) catch mistakes {
     chain = mistakes.messages[0].trim_prefix("dev: services wait for each other: ").cut('.').0
-    names = chain.split_text(" -> ").list()
-    expect names.size >= 3 and names[0] == names[names.size - 1]
-    expect Set.of(names).size == names.size - 1
-    for at in 1..names.size {
-      expect declared.services[names[at - 1]].needs.get(names[at]) == Need { is_late: false }
-    }
-
+    expect_cycle(declared, chain.split_text(" -> ").map(name => "{name}"))
     return
   }
+}
+
+type Home = dev | qa | uat
+
+// Each member is local in its home, and the other environments borrow it.
+test "the cycle that's named across environments is a real one" (
+  homes: [Home; 5],
+  needs: List<(Member, Member, Bool)>,
+) {
+  var declared = declare(Home.all.map(home => setup(home.name, `"local": []`)))
+  for member in Member.all {
+    declared.services[member.name] = service_for(member, needs)
+    lender = homes[Int(member)].name
+    for name, edit environment in declared.environments {
+      if name == lender {
+        environment.local.push(member.name)
+      } else {
+        environment.shared[member.name] = Share { lender }
+      }
+    }
+  }
+
+  deployments = environments.resolve(declared).map(it => schedule(wirings.wire(it))) catch _ {
+    return  // The test above has the cycles within one environment.
+  }
+
+  message = cycle_across(deployments) else return
+  chain = message.trim_prefix("services wait for each other: ").cut('.').0
+  names = chain.split_text(" -> ").map(resident => {
+    (environment, some(name)) = resident.cut_text("'s ") else panic("it has no environment")
+    expect declared.environments[environment].local.has(name)
+    "{name}"
+  })
+
+  expect_cycle(declared, names)
 }
