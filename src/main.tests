@@ -334,6 +334,29 @@ test "a service that's shared by host waits for nothing" with scenarios {
     """)
 }
 
+test "a misspelled optional need is reported once, and doesn't just go without" with scenarios {
+  expect_refused(shop.replace(`"cache": {"optional"`, `"cahce": {"optional"`), [
+    "catalog has an optional need for cahce, which no other service or stand-in offers",
+  ])
+}
+
+test "an optional need goes without if its provider is only somewhere else" with scenarios {
+  // No environment starts the last service, so nobody has to offer what it needs.
+  declarations = `
+    {"services": {"api": {"needs": {"cache": {"optional": true}, "mail": {"optional": true}}},
+                  "redis": {"offers": {"cache": 6379}},
+                  "NAME": {"needs": {"fax": {"optional": true}}}},
+     "stand_ins": {"mailpit": {"offers": {"mail": 1025}}},
+     "environments": {"laptop": {"production": false, "host": "127.0.0.1", "local": ["api"]}}}
+    `
+  expect_wiring(declarations.replace("NAME", "s".repeat(63)), """
+    laptop
+      api  cache  (nothing)
+      api  mail   (nothing)
+
+    """)
+}
+
 // Starts with the output of tiny.json in out/. Writing next.json changes a port and drops a
 // service.
 fn with_output(scene: fn()) {
