@@ -16,7 +16,7 @@ pub type Rule =
   | host_in_common
   | started_twice
   | shared_fake
-  | cycle_across
+  | cycle_across | never_offered
 
 pub type Kind = local | shared | stand_in
 
@@ -61,7 +61,23 @@ pub fn members(declared: Declarations, environment: Name) -> List<Member> {
 
   names = (started + setup.shared.keys()).sorted()
   check_placing(Set.of(names).size == names.size)
-  names.map(name => member(declared, environment, name))
+  found = names.map(name => member(declared, environment, name))
+  for consumer in found { check_optional_needs(declared, consumer) }
+  found
+}
+
+fn check_optional_needs(declared: Declarations, consumer: Member) {
+  var offered = declared.stand_ins.values().flat_map(stand_in => stand_in.offers.keys())
+  for name, service in declared.services {
+    if name != consumer.name { offered.extend(service.offers.keys()) }
+  }
+
+  for capability, need in consumer.needs {
+    if need.is_optional and not offered.has(capability) {
+      words = "{consumer.name} has an optional need for {capability}"
+      fail Refusal { rule: :never_offered, words }
+    }
+  }
 }
 
 fn check_placing(is_right: Bool) {

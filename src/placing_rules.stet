@@ -82,11 +82,28 @@ spec fn picked_provider(setup: Setup, name: Name, capability: Name) -> Name? {
 
 pub spec fn is_well_declared(declared: Declarations) -> Bool {
   has_distinct_names(declared)
+    and offers_every_optional_need(declared)
     and every name, _ in declared.environments { is_well_set_up(declared, name) }
 }
 
 spec fn has_distinct_names(declared: Declarations) -> Bool {
   every name, _ in declared.stand_ins { not declared.services.has(name) }
+}
+
+// Going without is for a provider that an environment lacks, and not for one that doesn't exist.
+spec fn offers_every_optional_need(declared: Declarations) -> Bool {
+  every name, service in declared.services {
+    every capability, need in service.needs {
+      if need.is_optional and any _, setup in declared.environments { setup.local.has(name) } {
+        has_provider(declared, name, capability)
+      }
+    }
+  }
+}
+
+spec fn has_provider(declared: Declarations, consumer: Name, capability: Name) -> Bool {
+  any name, service in declared.services { name != consumer and service.offers.has(capability) }
+    or any _, stand_in in declared.stand_ins { stand_in.offers.has(capability) }
 }
 
 spec fn is_well_set_up(declared: Declarations, name: Name) -> Bool {
