@@ -7,8 +7,6 @@
    milliseconds on an idle machine, but can last seconds on a busy one. To close it, `write` would
    have to keep the old folder beside the new one and search it there. The limits in package.stet
    can't name just that place, so they'd have to say `may edit anything`. For now they stay narrow.
-2. **Should an optional need that no service or stand-in offers at all be a mistake?** Today it goes
-   without, so a misspelled `cahce` leaves production with no cache, and only shows as `(nothing)`.
 
 ## Rules that must always hold
 1. Every required need gets exactly one provider, which really offers it.

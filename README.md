@@ -41,7 +41,9 @@ you won't be told. On a busy disk, that risk lasts for most of the run.
 }
 ```
 A service offers capabilities, each on a port, and needs others. An `optional` need may go without a
-provider. A `late` one doesn't hold up the service's start, which is how to break a cycle.
+provider. But if the service is local in any environment, some other service or stand-in in the file
+has to offer it, which catches a misspelling. A `late` need doesn't hold up the service's start,
+which is how to break a cycle.
 
 | In an environment | Meaning |
 |-|-|
@@ -86,6 +88,7 @@ handed over to be saved. They're about runs that finish, and don't rule out a cr
 - Every environment is in the plan, with just the services that it declares and the stand-ins.
 - Each has the host, ports, origin and third-party mark that the declarations give, and a local one
   has its needs and the providers that were picked for it.
+- Each optional need of a service that's local anywhere is offered by another service or a stand-in.
 - A borrowed service is its lender's own, with the same host, ports and mark. Production neither
   borrows nor lends.
 - Two spellings are one host just if they differ only in case, are the same IP address (with or
@@ -108,9 +111,10 @@ handed over to be saved. They're about runs that finish, and don't rule out a cr
 - A provider that's started is in an earlier stage than its consumer, unless the need is late, and
   each service is in the earliest stage that allows that.
 - No services wait for each other, however many environments the chain passes through.
-- Declarations are refused only for a mistake in placing, a need with no clear provider, a clash of
-  addresses, a loopback provider that its consumer can't reach, services that really wait for each
-  other, a host that production has in common, or an address that two environments may not share.
+- Declarations are refused only for a mistake in placing, an optional need that nothing offers, a
+  need with no clear provider, a clash of addresses within an environment or between two, a loopback
+  provider that its consumer can't reach, services that really wait for each other, or a host that
+  production has in common.
 
 **The files**
 - Each started service has a settings file, with the host and port of all that it offers and all

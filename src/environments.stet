@@ -62,10 +62,12 @@ pub fn resolve(declared: Declarations) -> List<Environment> {
     if declared.services.has(name) { messages.push("{name} is both a service and a stand-in") }
   }
 
+  messages.extend(unoffered_needs(declared))
   names = declared.environments.keys().sorted()
   for at, name in names {
     invariant messages.is_empty()
       == (has_distinct_names(declared)
+        and offers_every_optional_need(declared)
         and every done in names[..at] { is_well_set_up(declared, done) })
 
     invariant environments.map(done => done.name) == names[..at]
@@ -118,6 +120,31 @@ pub fn resolve(declared: Declarations) -> List<Environment> {
 
   if not messages.is_empty() { fail Mistakes { messages } }
   environments
+}
+
+// An optional need that nothing in the file offers is probably misspelled. A required one is
+// reported when it's wired.
+fn unoffered_needs(declared: Declarations) -> List<Text> {
+  claim result.is_empty() == offers_every_optional_need(declared)
+
+  var messages = List<Text>()
+  for name, service in declared.services {
+    for capability, need in service.needs {
+      if need.is_optional
+          and not is_offered_to(declared, name, capability)
+          and declared.environments.any((_, setup) => setup.local.has(name)) {
+        problem = "{name} has an optional need for {capability}"
+        messages.push("{problem}, which no other service or stand-in offers")
+      }
+    }
+  }
+
+  messages.sorted()
+}
+
+fn is_offered_to(declared: Declarations, consumer: Name, capability: Name) -> Bool {
+  declared.services.any((name, service) => name != consumer and service.offers.has(capability))
+    or declared.stand_ins.any((_, stand_in) => stand_in.offers.has(capability))
 }
 
 fn members(declared: Declarations, setup: Setup) -> List<Name> {

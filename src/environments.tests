@@ -43,6 +43,18 @@ test "every misspelled name is reported" {
     == "dev: pg is given a provider of db, which it doesn't need"
 }
 
+test "a service's own offer doesn't count for its optional need" {
+  var declared = declare([setup("dev", `"local": ["api"]`)])
+  declared.services["api"].needs["http"] = Need { is_optional: true }
+  expect resolve(declared) fails Mistakes {
+    messages: ["api has an optional need for http, which no other service or stand-in offers"],
+  }
+
+  declared.environments["dev"].local = []
+  declared.environments["dev"].shared["api"] = Share { host: "a" }
+  expect resolve(declared).size == 1  // What's only shared has no needs.
+}
+
 test "a service is in exactly one place" {
   expect mistakes_in_dev(
     each(`"local": ["pg", "pg"]`, `"local": ["pg"], "shared": {"pg": {"host": "a"}}`)

@@ -27,6 +27,7 @@ test "a mistake exits with 1, and a file that can't be read with 2" with scenari
 
 const tiny = `
   {"services": {"api": {"needs": {"mail": {}, "cache": {"optional": true}}},
+                "redis": {"offers": {"cache": 6379}},
                 "smtp": {"offers": {"mail": 25}}},
    "stand_ins": {"trap": {"offers": {"mail": 1025}}},
    "environments": {

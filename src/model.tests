@@ -16,7 +16,8 @@ pub type Rule =
   | host_in_common
   | started_twice
   | shared_fake
-  | cycle_across | never_offered
+  | cycle_across
+  | never_offered
 
 pub type Kind = local | shared | stand_in
 

@@ -29,6 +29,7 @@ services["smtp"] = {"offers": {"mail": 25}, "needs": {}}
 # The hub has every kind of need and provider, and its environments move things about.
 services["pg"] = {"offers": {"sql": 5432, "sql-admin": 5433}, "needs": {}}
 services["search"] = {"offers": {"search": 9200}, "needs": {}}
+services["redis"] = {"offers": {"cache": 6379}, "needs": {}}  # No environment has it.
 services["hub"] = {
     "offers": {"hub-api": 80},
     "needs": {"sql": {}, "search": {}, "c0": {"optional": True}, "cache": {"optional": True}},
