@@ -358,6 +358,17 @@ test "an optional need goes without if its provider is only somewhere else" with
     """)
 }
 
+test "a name that's too long is a mistake in the declarations" with scenarios {
+  (name, shown) = each(("s".repeat(300), "s".repeat(100) + "..."), ("s".repeat(64), "s".repeat(64)))
+  declarations = `
+    {"services": {"NAME": {}},
+     "environments": {"laptop": {"production": false, "host": "127.0.0.1", "local": ["NAME"]}}}
+    `
+  expect_refused(declarations.replace("NAME", name), [
+    "services.{shown}: its name must have at most 63 characters",
+  ])
+}
+
 // Starts with the output of tiny.json in out/. Writing next.json changes a port and drops a
 // service.
 fn with_output(scene: fn()) {
