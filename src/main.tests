@@ -369,6 +369,23 @@ test "a name that's too long is a mistake in the declarations" with scenarios {
   ])
 }
 
+test "a name of any kind is written if it has up to 63 characters, or else refused" with scenarios {
+  short_name = each("api", "trap", "mail", "cache", "dev")
+  size = each(1, 62, 63, 64, 255, 256)
+  with_shop(() => {
+    write_file("team.json", tiny.replace("\"{short_name}\"", "\"{"n".repeat(size)}\""))
+    for command in ["check team.json", "write team.json out"] {
+      result = run_command(command)
+      if size <= 63 {
+        expect result.exit_code == 0
+      } else {
+        expect result.exit_code == 1 and result.stdout == ""
+        expect result.stderr.ends_with("must have at most 63 characters\n")
+      }
+    }
+  })
+}
+
 // Starts with the output of tiny.json in out/. Writing next.json changes a port and drops a
 // service.
 fn with_output(scene: fn()) {
