@@ -25,7 +25,8 @@
    another environment's running fake, apart from a loopback host and a host name with no dot.
 
 ## Other rules
-- A name is lower-case letters, digits and hyphens, and starts with a letter.
+- A name is lower-case letters, digits and hyphens, and starts with a letter. It has at most 63
+  characters.
 - An unknown or repeated key in the declarations is a mistake.
 - An environment that's named `production` or `prod` has to say that it's production.
 - A service is never its own provider. It may offer several capabilities on one port.

@@ -5,7 +5,8 @@ import ./addresses { Port }
 
 // Names go into file names, host names and variable names, and have to stay distinct in each.
 pub type Name = Text
-  where is_name(it), "must be lower-case letters, digits and hyphens, starting with a letter"
+  where is_name(it), "must be lower-case letters, digits and hyphens, starting with a letter",
+    it.size <= 63, "must have at most 63 characters"
 
 fn is_name(text: Str) -> Bool {
   text.bytes.first() is some('a'..='z')
