@@ -1,12 +1,7 @@
 # Notes
 
 ## Open questions about the spec
-1. **May `write` edit outside the output folder, so that rule 6 holds while it runs?** A file that's
-   saved into the output folder after `write`'s last search, and before the folders are swapped, is
-   deleted, and `write` exits with 0. That gap includes waiting for the disk, so it lasts
-   milliseconds on an idle machine, but can last seconds on a busy one. To close it, `write` would
-   have to keep the old folder beside the new one and search it there. The limits in package.stet
-   can't name just that place, so they'd have to say `may edit anything`. For now they stay narrow.
+None.
 
 ## Rules that must always hold
 1. Every required need gets exactly one provider, which really offers it.
@@ -17,8 +12,8 @@
 4. The tool never guesses: two equally suitable providers cause an error that names both.
 5. Nothing starts before the providers that it waits for, and no services wait for each other, in one
    environment or across several.
-6. The output is all from one run, never half old and half new, and no file of mine is deleted to
-   make room for it.
+6. The output is all from one run, never half old and half new, and no file of mine that's in the
+   output folder when `write` begins is deleted to make room for it.
 7. Production is never on a host of another environment or of its fakes, whatever the ports, apart
    from a loopback host and two services that both say `third_party`.
 8. No two environments start services at one address, and no shared service is at the address of
@@ -49,6 +44,8 @@
 - An environment can't lend what it has borrowed.
 - `write` knows its own files by their first lines, and discards edits to them. Any other file in the
   output folder stops it. Empty folders there are removed.
+- `write` searches the output folder again once the new files are written. A file that's saved there
+  after that is lost, since keeping it would take wider limits than package.stet gives.
 - The output folder is made if it's missing. It can't be a link, or be or hold the working folder.
 - `write` builds the new folder beside the old one, so it has to be able to write there. If it's
   killed, it can leave `.partial-tree-of-NAME` there, which the next run removes.
