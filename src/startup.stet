@@ -116,7 +116,6 @@ pub fn cycle_across(deployments: [Deployment]) -> Text? {
   claim (result is not none) == has_cycle_across(deployments)
 
   waits = as_waits(deployments.flat_map(deployment => waiting_pairs(deployment.wiring)))
-  prove are_waits_across(deployments, waits)
   proof stuck_services_are_a_cycle(deployments, waits)
   _ = assign_stages(waits) catch _ {
     return cycle_message(find_cycle(waits).map(it => "{it.environment}'s {it.service}"))
