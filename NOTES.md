@@ -1,7 +1,12 @@
 # Notes
 
 ## Open questions about the spec
-None.
+1. **Should the stages allow for waits in other environments?** Say qa's `a` needs staging's `b`,
+   which needs qa's `d`, which needs qa's `e`. That's no cycle, so it's accepted. But qa's list has
+   `a` in stage 1 and `d` in stage 2, so someone who waits for all of stage 1 never starts `d`. For
+   now each list goes by its own environment alone.
+2. **Should lending a service at a host name with no dot be a mistake, as it is for loopback?** If qa
+   borrows ci's `pg`, whose host is `pg`, qa's own network resolves that name. It's accepted.
 
 ## Rules that must always hold
 1. Every required need gets exactly one provider, which really offers it.

@@ -78,7 +78,8 @@ Services may not wait for each other, in one environment or across several. A bo
 its lender starts waits for whatever it waits for there, and one that's shared by `host` waits for
 nothing. Environments may borrow from each other if no services form a cycle. Each startup list then
 has the other's services as already running, so such environments may have to be started side by
-side.
+side. The stages ignore waits in other environments, so don't hold up a stage for a service that's
+still waiting for a borrowed one.
 
 ## What's proved, and what's only tested
 The proofs start from the declarations once they've been read as JSON, and end at the text that's
@@ -105,7 +106,7 @@ handed over to be saved. They're about runs that finish, and don't rule out a cr
   stand-in that another starts, unless the host is loopback or a name with no dot.
 - Production is never bound to a stand-in or a borrowed service. Elsewhere, only what's in
   `may_fake` is faked. This goes by how a service is declared: one that's listed under `shared` with
-  a `host` counts as real, and a fake that isn't in the file could be listening there.
+  a `host` counts as real, unless the rule above finds a stand-in at its address.
 - None of production's services is on a host of another environment or of the stand-ins that it may
   use, and no need of production's is bound to one, apart from the two exceptions above.
 - A provider that's started is in an earlier stage than its consumer, unless the need is late, and
@@ -129,7 +130,7 @@ handed over to be saved. They're about runs that finish, and don't rule out a cr
   looks for what was saved while the new files were being written.
 
 **Only tested**
-- reading the JSON
+- reading the JSON, including the limit of 63 characters on a name
 - the exit codes, and the text of the errors, including which cycle is named
 - what `check` prints, and the diagram
 - that `write` goes ahead when nothing is wrong, and that each file reaches the disk under its name
