@@ -1,12 +1,11 @@
 # Notes
 
 ## Open questions about the spec
-1. **Should the stages allow for waits in other environments?** Say qa's `a` needs staging's `b`,
-   which needs qa's `d`, which needs qa's `e`. That's no cycle, so it's accepted. But qa's list has
-   `a` in stage 1 and `d` in stage 2, so someone who waits for all of stage 1 never starts `d`. For
-   now each list goes by its own environment alone.
-2. **Should lending a service at a host name with no dot be a mistake, as it is for loopback?** If qa
-   borrows ci's `pg`, whose host is `pg`, qa's own network resolves that name. It's accepted.
+1. **Should a setting be refused if its name is one that a shell keeps for itself?** The rule on names
+   allows `OPTIND`, `UID`, `PPID` and `RANDOM`, but then no quoting can keep rule 9. dash stops at an
+   `OPTIND` that isn't a number. bash stops at `UID` and `PPID`, and works out `OPTIND` and `RANDOM`
+   as arithmetic, which can run a command. Each shell has its own list, and a service that no shell
+   starts may really read `UID`, so for now they're accepted, and README.md warns of it.
 
 ## Rules that must always hold
 1. Every required need gets exactly one provider, which really offers it.
@@ -23,6 +22,14 @@
    from a loopback host and two services that both say `third_party`.
 8. No two environments start services at one address, and no shared service is at the address of
    another environment's running fake, apart from a loopback host and a host name with no dot.
+9. A POSIX shell that reads a settings file gets each variable once, with exactly its value, and runs
+   nothing.
+10. A placeholder gives the very host, port and scheme of the provider or offer that it describes, so
+    both ends agree.
+11. No setting that's written names a host of another environment, if either is production, apart
+    from a loopback host, a name with no dot and a host that its own environment also has.
+12. Settings and schemes change nothing for declarations that have none, and schemes play no part in
+    choosing providers or comparing addresses.
 
 ## Other rules
 - A name is lower-case letters, digits and hyphens, and starts with a letter. It has at most 63
@@ -47,6 +54,16 @@
 - Every stand-in is given a host in every environment, so a name that makes no valid host is a
   mistake even where the stand-in can't be used.
 - An environment can't lend what it has borrowed.
+- A scheme for something that the service doesn't offer is a mistake, even if no environment has the
+  service.
+- The control characters are U+0000 to U+001F and U+007F to U+009F, so a tab is one.
+- A setting's name and value have no limit on their length.
+- If an override's setting is left out, the one that it replaced doesn't come back.
+- A setting that's left out, or that belongs to a stand-in that isn't started, needs no scheme and
+  isn't searched for hosts.
+- A host in a setting is reported against each other environment that has it, and `third_party`
+  doesn't excuse it.
+- `settings` reports mistakes in the declarations before it looks for the environment or the service.
 - `write` knows its own files by their first lines, and discards edits to them. Any other file in the
   output folder stops it. Empty folders there are removed.
 - `write` searches the output folder again once the new files are written. A file that's saved there

@@ -73,6 +73,7 @@ such as a gateway.
 
 Neither of those is checked for a loopback host, or for a host name with no dot, such as `postgres`,
 which each container network resolves for itself. Production's rule has no exception for such names.
+A service at one may be lent, but the borrower must be able to resolve that name.
 
 Services may not wait for each other, in one environment or across several. A borrowed service that
 its lender starts waits for whatever it waits for there, and one that's shared by `host` waits for
