@@ -5,8 +5,9 @@ service's settings, a staged startup list, a list of stand-ins and a diagram of 
 
 ```sh
 stet build
-tmp/main check example/shop.json              # print who is wired to whom
-tmp/main write example/shop.json tmp/wiring   # replace that folder with the generated files
+tmp/main check example/shop.json                    # print who is wired to whom
+tmp/main write example/shop.json tmp/wiring         # replace that folder with the generated files
+tmp/main settings example/shop.json laptop orders   # print the variables in one settings file
 ```
 
 | In each environment's folder | What it holds |
@@ -16,8 +17,9 @@ tmp/main write example/shop.json tmp/wiring   # replace that folder with the gen
 | `stand-ins.txt` | What's faked, for whom and where |
 | `diagram.svg` | A card for each service, and an arrow from each need to its provider |
 
-It exits with 1 for mistakes in the declarations, and then writes nothing. It exits with 2 for a
-wrong command line, or a file that it can't read or replace. A file of your own in the output folder
+It exits with 1 for mistakes anywhere in the declarations, and then writes nothing. It exits with 2
+for a wrong command line, for a file that it can't read or replace, and if `settings` is given an
+environment that doesn't exist or doesn't start that service. A file of your own in the output folder
 stops `write`, but don't save one there while it runs: it may be deleted with the old folder, and
 you won't be told. On a busy disk, that risk lasts for most of the run.
 

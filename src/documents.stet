@@ -52,6 +52,22 @@ pub fn header(path: Str) -> Text {
   if path.ends_with(".svg") { "<?wire {notice}?>" } else { "# {notice}" }
 }
 
+pub data NoSettingsFile { reason: Text }
+
+// A service's settings file, without its comments and blank lines.
+pub fn variable_lines(plan: Plan, environment: Str, service: Str) -> Text {
+  deployment = plan.deployments.first_where(it => it.wiring.environment.name == environment)
+    else fail NoSettingsFile { reason: "there's no environment named \"{environment}\"" }
+  started = deployment.stage_of.keys()
+  name = started.first_where(it => it == service)
+    else fail NoSettingsFile { reason: "{environment} doesn't start \"{service}\"" }
+
+  text = settings(deployment.wiring, name)
+  text.split_inclusive('\n')
+    .filter(line => not line.is_blank() and not line.starts_with("#"))
+    .join("")
+}
+
 fn settings(wiring: Wiring, name: Name) -> Text {
   claim has_settings(result, wiring, name)
 

@@ -160,6 +160,13 @@ fn compare_with_model(declared: Declarations) -> model.Rule? {
   expect files.size == generated.size
   expect files == expected_files(sites)
   expect content(summary.render(plan)) == sites.flat_map(expected_summary)
+  for site in sites {
+    for member in site.members.filter(member => member.kind != :shared) {
+      expect variable_lines(plan, site.name, member.name)
+        == expected_settings(site, member).join("\n") + "\n"
+    }
+  }
+
   none
 }
 

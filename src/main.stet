@@ -13,8 +13,9 @@ import ./summary
 data Options { command: Command }
 
 type Command =
-  | check(file: cli.File)                    // print who is wired to whom, and write no files
+  | check(file: cli.File)  // print who is wired to whom, and write no files
   | write(file: cli.File, folder: cli.File)  // replace FOLDER with every environment's files
+  | settings(file: cli.File, environment: Text, service: Text)  // print one service's variables
 
 Options is cli.Cli { command as "COMMAND" }
 
@@ -49,9 +50,14 @@ fn plan_for(declared: Declarations) -> Plan {
 }
 
 fn run(command: Command) {
+  claim if command is not :write(_, _) { output.save never called }
+
   match command {
     :check(file) => io.write_stdout(summary.render(read_plan(file.path())))
     :write(file, folder) => output.save(folder.path(), documents.render(read_plan(file.path())))
+    :settings(file, environment, service) => {
+      io.write_stdout(documents.variable_lines(read_plan(file.path()), environment, service))
+    }
   }
 }
 
@@ -67,6 +73,7 @@ fn main() -> u8 {
         for message in mistakes.messages { _ = report(1, message) }
         return 1
       }
+      documents.NoSettingsFile(missing) => return report(2, missing.reason)
       output.ForeignFile(foreign) => {
         return report(
           2,

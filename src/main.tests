@@ -66,12 +66,44 @@ test "the mistakes of every environment are reported together" with scenarios {
   })
 }
 
-// Both commands report just these mistakes, and nothing is printed or written.
+test "settings prints a service's variables, and writes nothing" with scenarios {
+  with_shop(() => {
+    write_file("tiny.json", tiny)
+    expect run_command("settings tiny.json dev api") == CommandResult {
+      stdout: """
+        WIRE_ENVIRONMENT=dev
+        WIRE_SERVICE=api
+        NEED_MAIL_HOST=localhost
+        NEED_MAIL_PORT=1025
+
+        """,
+    }
+
+    expect main_host().edit_disk(disk => disk.files.keys().sorted()) == ["shop.json", "tiny.json"]
+  })
+}
+
+test "settings exits with 2 for what isn't started, and says which name is wrong" with scenarios {
+  (operands, message) = each(
+    ("qa orders", `there's no environment named "qa"`),
+    ("Staging orders", `there's no environment named "Staging"`),
+    ("staging odrers", `staging doesn't start "odrers"`),
+    ("laptop redis", `laptop doesn't start "redis"`),
+    ("laptop opensearch", `laptop doesn't start "opensearch"`),    // It's shared.
+    ("staging fake-cards", `staging doesn't start "fake-cards"`),  // Nothing is wired to it.
+  )
+  with_shop(() => {
+    expect run_command("settings shop.json {operands}")
+      == CommandResult { exit_code: 2, stderr: "wire: {message}\n" }
+  })
+}
+
+// Every command reports just these mistakes, and nothing is printed or written.
 fn expect_refused(declarations: [u8], messages: [Text]) {
   stderr = messages.map(message => "wire: {message}\n").join("")
   with_shop(() => {
     write_file("team.json", declarations)
-    for command in ["check team.json", "write team.json out"] {
+    for command in ["check team.json", "write team.json out", "settings team.json laptop orders"] {
       expect run_command(command) == CommandResult { exit_code: 1, stderr }
     }
 
