@@ -13,21 +13,36 @@ fn is_name(text: Str) -> Bool {
     and text.bytes.all(byte => byte is 'a'..='z' | '0'..='9' | '-')
 }
 
+// How a URL begins, such as "https".
+pub type Scheme = Text
+  where is_scheme(it), "must be lower-case letters, digits and any of +-., starting with a letter"
+
+fn is_scheme(text: Str) -> Bool {
+  text.bytes.first() is some('a'..='z')
+    and text.bytes.all(byte => byte is 'a'..='z' | '0'..='9' | '+' | '-' | '.')
+}
+
 pub data Declarations {
   services: Map<Name, Service>,
   stand_ins: Map<Name, StandIn> = Map(),
   environments: Map<Name, Setup>,
 } where not environments.is_empty(), "needs at least one environment"
 
-// Offers and needs are both keyed by a capability, such as "mail".
-pub data Service { offers: Map<Name, Port> = Map(), needs: Map<Name, Need> = Map() }
+// Offers, needs and schemes are all keyed by a capability, such as "mail".
+pub data Service {
+  offers: Map<Name, Port> = Map(),
+  needs: Map<Name, Need> = Map(),
+  schemes: Map<Name, Scheme> = Map(),
+}
 
 pub data Need {
   is_optional: Bool = false,
   is_late: Bool = false,  // the service can start before its provider does
 }
 
-pub data StandIn { offers: Map<Name, Port> }
+pub data StandIn { offers: Map<Name, Port>, schemes: Map<Name, Scheme> = Map() }
+
+pub fn StandIn.as_service(self) -> Service { Service { offers: @offers, schemes: @schemes } }
 
 // What one environment says about itself.
 pub data Setup {
@@ -44,12 +59,14 @@ pub data Share {
   lender: Name? = none,
   host: Text? = none,
   ports: Map<Name, Port> = Map(),
+  schemes: Map<Name, Scheme> = Map(),
   is_third_party: Bool = false,
 }
 
 pub data Override {
   host: Text? = none,
   ports: Map<Name, Port> = Map(),
+  schemes: Map<Name, Scheme> = Map(),
   providers: Map<Name, Name> = Map(),
 }
 

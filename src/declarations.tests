@@ -37,3 +37,13 @@ test "an environment has to say whether it's production" {
 test "there has to be an environment" {
   expect mistake_in(`{"services": {}, "environments": {}}`).contains("at least one environment")
 }
+
+test "a scheme is lower-case letters, digits, +, - and ., and starts with a letter" {
+  services = `{"api": {"offers": {"http": 80}, "schemes": {"http": "SCHEME"}}}`
+  good = each("h", "postgres+tls", "z39.50-r")
+  expect mistake_in_services(services.replace("SCHEME", good)) == "none"
+
+  bad = each("", "HTTP", "1a", "+a", "a_b", "a://")
+  expect mistake_in_services(services.replace("SCHEME", bad))
+    .starts_with("services.api.schemes.http: must be lower-case letters")
+}

@@ -173,6 +173,7 @@ fn compare_with_model(declared: Declarations) -> model.Rule? {
 test "the verdict and every file are as a plain model says" (seed: Int) {
   _ = compare_with_model(teams.draw(seed))
   _ = compare_with_model(teams.draw_neighbors(seed))
+  _ = compare_with_model(teams.draw_with_settings(seed))
 }
 
 test "the drawn declarations are often right, and break each rule in turn" {

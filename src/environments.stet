@@ -2,7 +2,9 @@
 part placing_rules
 
 import ./addresses { Address, Host, Port }
-import ./declarations { Declarations, Mistakes, Name, Need, Override, Service, Setup, Share }
+import ./declarations {
+  Declarations, Mistakes, Name, Need, Override, Scheme, Service, Setup, Share,
+}
 
 pub type Origin =
   | local           // started by this environment
@@ -15,6 +17,7 @@ pub data Instance {
   origin: Origin,
   host: Host,
   ports: Map<Name, Port>,  // for each capability that it offers
+  schemes: Map<Name, Scheme> = Map(),
   is_third_party: Bool = false,
   needs: Map<Name, Need> = Map(),      // empty unless it's local
   providers: Map<Name, Name> = Map(),  // those that were picked by hand, by capability
@@ -63,11 +66,13 @@ pub fn resolve(declared: Declarations) -> List<Environment> {
   }
 
   messages.extend(unoffered_needs(declared))
+  messages.extend(mistakes_in_services(declared))
   names = declared.environments.keys().sorted()
   for at, name in names {
     invariant messages.is_empty()
       == (has_distinct_names(declared)
         and offers_every_optional_need(declared)
+        and has_consistent_services(declared)
         and every done in names[..at] { is_well_set_up(declared, done) })
 
     invariant environments.map(done => done.name) == names[..at]
@@ -147,6 +152,30 @@ fn is_offered_to(declared: Declarations, consumer: Name, capability: Name) -> Bo
     or declared.stand_ins.any((_, stand_in) => stand_in.offers.has(capability))
 }
 
+// These count even for a service that no environment has.
+fn mistakes_in_services(declared: Declarations) -> List<Text> {
+  claim result.is_empty() == has_consistent_services(declared)
+
+  var messages = List<Text>()
+  for name, service in declared.services { messages.extend(mistakes_in_service(name, service)) }
+  for name, stand_in in declared.stand_ins {
+    messages.extend(mistakes_in_service(name, stand_in.as_service()))
+  }
+
+  messages.sorted()
+}
+
+fn mistakes_in_service(name: Name, service: Service) -> List<Text> {
+  var messages = List<Text>()
+  for capability, _ in service.schemes {
+    if not service.offers.has(capability) {
+      messages.push("{name} has a scheme for {capability}, which it doesn't offer")
+    }
+  }
+
+  messages
+}
+
 fn members(declared: Declarations, setup: Setup) -> List<Name> {
   claim every name: Name { result.has(name) == is_member(declared, setup, name) }
 
@@ -195,7 +224,7 @@ fn place(declared: Declarations, setup: Setup, name: Name) -> Instance {
       fail Misplaced { reason: "is a stand-in, so it can't be local or shared" }
     }
 
-    return place_here(setup, name, Service { offers: stand_in.offers }, :stand_in)
+    return place_here(setup, name, stand_in.as_service(), :stand_in)
   }
 
   service = declared.services.get(name) else fail Misplaced { reason: "isn't a declared service" }
@@ -206,6 +235,7 @@ fn place(declared: Declarations, setup: Setup, name: Name) -> Instance {
       origin: :hosted,
       host: host_for(host, name),
       ports: ports_for(service, share.ports),
+      schemes: schemes_for(service, share.schemes),
       is_third_party: share.is_third_party,
     }
     (none, some(lender)) => {
@@ -231,6 +261,7 @@ fn place_here(setup: Setup, name: Name, service: Service, origin: Origin) -> Ins
     origin,
     host: host_for(override.host else setup.host, name),
     ports: ports_for(service, override.ports),
+    schemes: schemes_for(service, override.schemes),
     needs: in_name_order(service.needs),
     providers: override.providers,
   }
@@ -295,6 +326,26 @@ fn ports_for(service: Service, changes: Map<Name, Port>) -> Map<Name, Port> {
   }
 
   ports
+}
+
+fn schemes_for(service: Service, changes: Map<Name, Scheme>) -> Map<Name, Scheme> {
+  claim succeeds == every capability, _ in changes { service.offers.has(capability) }
+  claim if succeeds {
+    every capability: Name {
+      result.get(capability) == (changes.get(capability) else service.schemes.get(capability))
+    }
+  }
+
+  var schemes = service.schemes
+  for capability, scheme in changes {
+    if not service.offers.has(capability) {
+      fail Misplaced { reason: "is given a scheme for {capability}, which it doesn't offer" }
+    }
+
+    schemes[capability] = scheme
+  }
+
+  schemes
 }
 
 fn in_name_order<V: Copy>(map: Map<Name, V>) -> Map<Name, V> {

@@ -103,6 +103,39 @@ test "production doesn't fake, borrow or lend" {
   expect mistakes([setup(each("production", "prod"), has_pg)]).ends_with(`"production": true`)
 }
 
+test "a scheme is changed wherever a port is, and a borrowed service keeps its lender's" {
+  environments = resolve(declare([
+    setup("dev", `"shared": {"pg": {"from": "qa"}}`),
+    setup("live", `"shared": {"pg": {"host": "db", "schemes": {"db": "postgres+tls"}}}`),
+    setup("qa", `"local": ["pg"], "overrides": {"pg": {"schemes": {"db": "postgresql"}}}`),
+    setup("uat", `"local": ["pg"], "overrides": {"fake-db": {"schemes": {"db": "added"}}}`),
+  ]))
+  expect environments.map(environment => environment.instances["pg"].schemes["db"])
+    == ["postgresql", "postgres+tls", "postgresql", "postgres"]
+  expect environments[3].instances["fake-db"].schemes["db"] == "added"
+}
+
+test "a scheme is only for what's offered, and can't be changed by a borrower" {
+  expect mistakes_in_dev(
+    each(
+      `"local": ["pg"], "overrides": {"pg": {"schemes": {"http": "a"}}}`,
+      `"shared": {"pg": {"host": "db", "schemes": {"http": "a"}}}`,
+    )
+  ) == "dev: pg is given a scheme for http, which it doesn't offer"
+  expect mistakes_in_dev(`"shared": {"pg": {"from": "qa", "schemes": {"db": "a"}}}`)
+    == "dev: pg is shared from qa, which alone says where it is"
+
+  var declared = declare([setup("dev", `"local": []`)])
+  declared.services["api"].schemes["db"] = "a"
+  declared.stand_ins["fake-db"].schemes["mail"] = "a"
+  expect resolve(declared) fails Mistakes {
+    messages: [
+      "api has a scheme for db, which it doesn't offer",
+      "fake-db has a scheme for mail, which it doesn't offer",
+    ],
+  }
+}
+
 fn as_member(name: Name, instance: Instance) -> Member {
   Member {
     name,
@@ -113,6 +146,7 @@ fn as_member(name: Name, instance: Instance) -> Member {
     },
     host: instance.host.text,
     ports: instance.ports,
+    schemes: instance.schemes,
     lender: if instance.origin is :borrowed(lender) { lender } else { none },
     is_third_party: instance.is_third_party,
     needs: instance.needs,
@@ -120,7 +154,7 @@ fn as_member(name: Name, instance: Instance) -> Member {
 }
 
 test "services are placed, or refused, as a plain model says" (seed: Int) {
-  declared = teams.draw(seed)
+  declared = each(teams.draw(seed), teams.draw_with_settings(seed))
   names = declared.environments.keys().sorted()
   expected = names.map(name => model.members(declared, name)) catch _ {
     expect resolve(declared) fails Mistakes { .. }

@@ -5,7 +5,7 @@ const services = `
   "services": {
     "api": {"offers": {"http": 80}, "needs": {"db": {}, "mail": {"optional": true}}},
     "cron": {},
-    "pg": {"offers": {"db": 5432}},
+    "pg": {"offers": {"db": 5432}, "schemes": {"db": "postgres"}},
     "mysql": {"offers": {"db": 3306}},
     "maria": {"offers": {"db": 3307}},
     "pool": {"offers": {"db": 6432}, "needs": {"db": {}}},

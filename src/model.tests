@@ -1,7 +1,7 @@
 // A slow, plain model of the rules in README.md and NOTES.md. It calls none of the program's code,
 // and knows only the hosts that teams.tests draws.
 import ./addresses { Port }
-import ./declarations { Declarations, Name, Need, Override, Share }
+import ./declarations { Declarations, Name, Need, Override, Scheme, Share }
 
 // One of the program's messages has to have these words.
 pub data Refusal { rule: Rule, words: Text = "" }
@@ -26,6 +26,7 @@ pub data Member {
   kind: Kind,
   host: Text,
   ports: Map<Name, Port>,
+  schemes: Map<Name, Scheme> = Map(),
   lender: Name? = none,
   is_third_party: Bool = false,
   needs: Map<Name, Need> = Map(),
@@ -59,6 +60,13 @@ pub fn members(declared: Declarations, environment: Name) -> List<Member> {
   started = setup.local + declared.stand_ins.keys()
   check_placing(setup.overrides.all((name, _) => started.has(name)))
   check_placing(declared.stand_ins.all((name, _) => not declared.services.has(name)))
+  for _, service in declared.services {
+    check_placing(service.schemes.all((capability, _) => service.offers.has(capability)))
+  }
+
+  for _, stand_in in declared.stand_ins {
+    check_placing(stand_in.schemes.all((capability, _) => stand_in.offers.has(capability)))
+  }
 
   names = (started + setup.shared.keys()).sorted()
   check_placing(Set.of(names).size == names.size)
@@ -90,6 +98,7 @@ fn member(declared: Declarations, environment: Name, name: Name) -> Member {
   share = setup.shared.get(name) else Share {}
   if share.lender is some(lender) {
     check_placing(share.host is none and share.ports.is_empty() and not share.is_third_party)
+    check_placing(share.schemes.is_empty())
     owner = declared.environments.get(lender) else fail Refusal { rule: :misplaced }
     check_placing(not setup.is_production and not owner.is_production)
     check_placing(owner.local.has(name) or owner.shared.has(name))
@@ -104,9 +113,11 @@ fn member(declared: Declarations, environment: Name, name: Name) -> Member {
   if declared.stand_ins.get(name) is some(stand_in) {
     found.kind = :stand_in
     found.ports = stand_in.offers
+    found.schemes = stand_in.schemes
   } else {
     service = declared.services.get(name) else fail Refusal { rule: :misplaced }
     found.ports = service.offers
+    found.schemes = service.schemes
     if setup.local.has(name) { found.needs = service.needs } else { found.kind = :shared }
   }
 
@@ -116,6 +127,13 @@ fn member(declared: Declarations, environment: Name, name: Name) -> Member {
     for capability, port in changes {
       check_placing(found.ports.has(capability))
       found.ports[capability] = port
+    }
+  }
+
+  for changes in [override.schemes, share.schemes] {
+    for capability, scheme in changes {
+      check_placing(found.ports.has(capability))
+      found.schemes[capability] = scheme
     }
   }
 

@@ -47,6 +47,7 @@ spec fn is_at_home(declared: Declarations, home: Setup, name: Name, instance: In
     and instance.is_third_party == (home.shared.get(name) is some(share) and share.is_third_party)
     and every capability: Name {
       instance.ports.get(capability) == declared_port(declared, home, name, capability)
+        and instance.schemes.get(capability) == declared_scheme(declared, home, name, capability)
     }
 }
 
@@ -76,6 +77,25 @@ spec fn usual_port(declared: Declarations, name: Name, capability: Name) -> Port
   (try declared.services.get(name)).offers.get(capability)
 }
 
+spec fn declared_scheme(
+  declared: Declarations,
+  home: Setup,
+  name: Name,
+  capability: Name,
+) -> Scheme? {
+  changed_scheme(home, name, capability) else usual_scheme(declared, name, capability)
+}
+
+spec fn changed_scheme(home: Setup, name: Name, capability: Name) -> Scheme? {
+  if home.shared.get(name) is some(share) { return share.schemes.get(capability) }
+  (try home.overrides.get(name)).schemes.get(capability)
+}
+
+spec fn usual_scheme(declared: Declarations, name: Name, capability: Name) -> Scheme? {
+  if declared.stand_ins.get(name) is some(stand_in) { return stand_in.schemes.get(capability) }
+  (try declared.services.get(name)).schemes.get(capability)
+}
+
 spec fn picked_provider(setup: Setup, name: Name, capability: Name) -> Name? {
   (try setup.overrides.get(name)).providers.get(capability)
 }
@@ -83,6 +103,7 @@ spec fn picked_provider(setup: Setup, name: Name, capability: Name) -> Name? {
 pub spec fn is_well_declared(declared: Declarations) -> Bool {
   has_distinct_names(declared)
     and offers_every_optional_need(declared)
+    and has_consistent_services(declared)
     and every name, _ in declared.environments { is_well_set_up(declared, name) }
 }
 
@@ -104,6 +125,16 @@ spec fn offers_every_optional_need(declared: Declarations) -> Bool {
 spec fn has_provider(declared: Declarations, consumer: Name, capability: Name) -> Bool {
   any name, service in declared.services { name != consumer and service.offers.has(capability) }
     or any _, stand_in in declared.stand_ins { stand_in.offers.has(capability) }
+}
+
+// A service or a stand-in has schemes only for what it offers.
+spec fn has_consistent_services(declared: Declarations) -> Bool {
+  every _, service in declared.services {
+    every capability, _ in service.schemes { service.offers.has(capability) }
+  }
+    and every _, stand_in in declared.stand_ins {
+      every capability, _ in stand_in.schemes { stand_in.offers.has(capability) }
+    }
 }
 
 spec fn is_well_set_up(declared: Declarations, name: Name) -> Bool {
@@ -130,6 +161,7 @@ spec fn can_be_placed(declared: Declarations, setup: Setup, name: Name) -> Bool 
   is_listed_rightly(declared, setup, name)
     and share.host is none
     and share.ports.is_empty()
+    and share.schemes.is_empty()
     and not share.is_third_party
     and can_lend(declared, setup, name, lender)
 }
@@ -146,7 +178,8 @@ spec fn is_settled_at_home(declared: Declarations, home: Setup, name: Name) -> B
     and (if home.shared.get(name) is some(share) { share.host is not none })
     and addresses.is_host(declared_host(home, name))
     and every capability: Name {
-      if changed_port(home, name, capability) is not none {
+      if changed_port(home, name, capability) is not none
+          or changed_scheme(home, name, capability) is not none {
         usual_port(declared, name, capability) is not none
       }
     }
@@ -189,5 +222,8 @@ pub proof fn a_borrowed_service_is_the_lenders_own(
       and own.host.text == borrowed.host.text
       and own.is_third_party == borrowed.is_third_party
       and every capability: Name { own.ports.get(capability) == borrowed.ports.get(capability) }
+      and every capability: Name {
+        own.schemes.get(capability) == borrowed.schemes.get(capability)
+      }
   }
 }

@@ -2,7 +2,7 @@
 // some have mistakes.
 import random
 import ./addresses { Port }
-import ./declarations { Declarations, Name, Need, Override, Service, Setup, Share, StandIn }
+import ./declarations { Declarations, Name, Need, Override, Scheme, Service, Setup, Share, StandIn }
 
 const service_names: List<Name> = ["pg", "smtp", "broker", "api", "web"]
 const capabilities: List<Name> = ["db", "mail", "job-queue", "api", "http"]
@@ -187,4 +187,41 @@ fn Dice.peer(edit self, index: Int) -> Service {
 
   if @one_in(2) { service.needs["fax"] = Need { is_optional: true } }
   service
+}
+
+// The rest adds schemes to declarations that have been drawn.
+
+pub fn draw_with_settings(seed: Int) -> Declarations {
+  var dice = Dice { rng: random.new(seed) }
+  var declared = draw(dice.rng.below(1_000_000_000))
+  for _, edit service in declared.services { service.schemes = dice.schemes(service.offers, 8) }
+  for _, edit stand_in in declared.stand_ins { stand_in.schemes = dice.schemes(stand_in.offers, 8) }
+
+  var services = copy declared.services
+  for name, stand_in in declared.stand_ins { services[name] = stand_in.as_service() }
+  for _, edit setup in declared.environments {
+    for name, edit override in setup.overrides {
+      service = services.get(name) else continue
+      override.schemes = dice.schemes(service.offers, 2)
+    }
+
+    for name, edit share in setup.shared {
+      service = services.get(name) else continue
+      if share.lender is none or dice.one_in(20) { share.schemes = dice.schemes(service.offers, 2) }
+    }
+  }
+
+  declared
+}
+
+// One offer in `odds` gets no scheme.
+fn Dice.schemes(edit self, offers: Map<Name, Port>, odds: Size) -> Map<Name, Scheme> {
+  var schemes = Map<Name, Scheme>()
+  for capability in capabilities {
+    if (offers.has(capability) and not @one_in(odds)) or @one_in(1000) {
+      schemes[capability] = @pick(["http", "https", "pg+tls"])
+    }
+  }
+
+  schemes
 }
