@@ -2,6 +2,7 @@
 import json { Json }
 import scan
 import ./addresses { Port }
+import ./templates { Template }
 
 // Names go into file names, host names and variable names, and have to stay distinct in each.
 pub type Name = Text
@@ -22,6 +23,20 @@ fn is_scheme(text: Str) -> Bool {
     and text.bytes.all(byte => byte is 'a'..='z' | '0'..='9' | '+' | '-' | '.')
 }
 
+// The name of a setting. The prefixes keep it apart from the variables that wire sets itself.
+pub type Variable = Text
+  where is_variable(it), "must be capitals, digits and underscores, starting with a capital",
+    not is_reserved(it), "can't begin with WIRE_, NEED_ or OFFER_"
+
+fn is_variable(text: Str) -> Bool {
+  text.bytes.first() is some('A'..='Z')
+    and text.bytes.all(byte => byte is 'A'..='Z' | '0'..='9' | '_')
+}
+
+fn is_reserved(text: Str) -> Bool {
+  text.starts_with("WIRE_") or text.starts_with("NEED_") or text.starts_with("OFFER_")
+}
+
 pub data Declarations {
   services: Map<Name, Service>,
   stand_ins: Map<Name, StandIn> = Map(),
@@ -33,6 +48,7 @@ pub data Service {
   offers: Map<Name, Port> = Map(),
   needs: Map<Name, Need> = Map(),
   schemes: Map<Name, Scheme> = Map(),
+  settings: Map<Variable, Template> = Map(),
 }
 
 pub data Need {
@@ -40,9 +56,15 @@ pub data Need {
   is_late: Bool = false,  // the service can start before its provider does
 }
 
-pub data StandIn { offers: Map<Name, Port>, schemes: Map<Name, Scheme> = Map() }
+pub data StandIn {
+  offers: Map<Name, Port>,
+  schemes: Map<Name, Scheme> = Map(),
+  settings: Map<Variable, Template> = Map(),
+}
 
-pub fn StandIn.as_service(self) -> Service { Service { offers: @offers, schemes: @schemes } }
+pub fn StandIn.as_service(self) -> Service {
+  Service { offers: @offers, schemes: @schemes, settings: @settings }
+}
 
 // What one environment says about itself.
 pub data Setup {
@@ -68,6 +90,7 @@ pub data Override {
   ports: Map<Name, Port> = Map(),
   schemes: Map<Name, Scheme> = Map(),
   providers: Map<Name, Name> = Map(),
+  settings: Map<Variable, Template> = Map(),
 }
 
 pub Declarations is Json

@@ -47,3 +47,40 @@ test "a scheme is lower-case letters, digits, +, - and ., and starts with a lett
   expect mistake_in_services(services.replace("SCHEME", bad))
     .starts_with("services.api.schemes.http: must be lower-case letters")
 }
+
+fn mistake_in_setting(name: Str, value: Str) -> Text {
+  mistake_in_services("\{\"api\": \{\"settings\": \{{json.quote(name)}: {json.quote(value)}}}}")
+}
+
+test "a setting's name is one that a shell can set, and that wire doesn't" {
+  for name in ["A", "DB_2", "WIRE", "NEEDS_", "MY_OFFER_", "A".repeat(300)] {
+    expect mistake_in_setting(name, "") == "none"
+  }
+
+  for name in ["", "port", "Port", "_A", "2A", "A-B", "A.B", "A B", "A=B", "É"] {
+    expect mistake_in_setting(name, "")
+      == "services.api.settings.{name}: "
+        + "its name must be capitals, digits and underscores, starting with a capital"
+  }
+
+  for name in ["WIRE_", "WIRE_SERVICE", "NEED_DB_HOST", "OFFER_X"] {
+    expect mistake_in_setting(name, "")
+      == "services.api.settings.{name}: its name can't begin with WIRE_, NEED_ or OFFER_"
+  }
+}
+
+test "a setting's value has no single quote, control character or stray brace" {
+  expect mistake_in_setting("A", "\"$(id)\" \\ é \u{a0}\u{2028}") == "none"
+  expect mistake_in_setting("A", "it's") == "services.api.settings.A: can't have a single quote"
+  for value in ["\u{0}", "a\tb", "a\nB=1", "a\r", "\u{1f}", "\u{7f}", "\u{85}", "\u{9f}"] {
+    expect mistake_in_setting("A", value)
+      == "services.api.settings.A: can't have a control character"
+  }
+
+  expect mistake_in_setting("A", `{port}`).starts_with("services.api.settings.A: has a brace that")
+}
+
+test "a setting can't be declared twice" {
+  expect mistake_in_services(`{"api": {"settings": {"A": "1", "A": "2"}}}`)
+    == "services.api.settings.A: appears twice"
+}
