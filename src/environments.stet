@@ -3,8 +3,9 @@ part placing_rules
 
 import ./addresses { Address, Host, Port }
 import ./declarations {
-  Declarations, Mistakes, Name, Need, Override, Scheme, Service, Setup, Share,
+  Declarations, Mistakes, Name, Need, Override, Scheme, Service, Setup, Share, Variable,
 }
+import ./templates { Template }
 
 pub type Origin =
   | local           // started by this environment
@@ -19,8 +20,9 @@ pub data Instance {
   ports: Map<Name, Port>,  // for each capability that it offers
   schemes: Map<Name, Scheme> = Map(),
   is_third_party: Bool = false,
-  needs: Map<Name, Need> = Map(),      // empty unless it's local
-  providers: Map<Name, Name> = Map(),  // those that were picked by hand, by capability
+  needs: Map<Name, Need> = Map(),             // empty unless it's local
+  providers: Map<Name, Name> = Map(),         // those that were picked by hand, by capability
+  settings: Map<Variable, Template> = Map(),  // empty if it's shared
 }
 
 pub data Environment {
@@ -45,8 +47,8 @@ pub fn Origin.describe(self) -> Text {
   }
 }
 
-// Returns the environments, with their instances, offers and needs, in order of their names. So the
-// order of the file affects nothing that follows.
+// Returns the environments, with their instances, offers, needs and settings, in order of their
+// names. So the order of the file affects nothing that follows.
 pub fn resolve(declared: Declarations) -> List<Environment> {
   // Every environment is there once, with just the services that it declares, as it declares them.
   claim if succeeds {
@@ -173,7 +175,31 @@ fn mistakes_in_service(name: Name, service: Service) -> List<Text> {
     }
   }
 
-  messages
+  messages + stray_mentions(service, service.settings).map(reason => "{name} {reason}")
+}
+
+// Finds the settings that mention a need or an offer that the service lacks. Each reason reads on
+// from the service's name.
+fn stray_mentions(service: Service, settings: Map<Variable, Template>) -> List<Text> {
+  claim result.is_empty() == mentions_only_its_own(service, settings)
+
+  var reasons = List<Text>()
+  for variable, template in settings {
+    for piece in template.pieces {
+      :endpoint(role, capability, _) = piece else continue
+      is_its_own = match role {
+        :need => service.needs.has(capability)
+        :offer => service.offers.has(capability)
+      }
+
+      if not is_its_own {
+        problem = "has a setting {variable} that mentions {capability}"
+        reasons.push_unique("{problem}, which it doesn't {role.name}")
+      }
+    }
+  }
+
+  reasons
 }
 
 fn members(declared: Declarations, setup: Setup) -> List<Name> {
@@ -264,6 +290,7 @@ fn place_here(setup: Setup, name: Name, service: Service, origin: Origin) -> Ins
     schemes: schemes_for(service, override.schemes),
     needs: in_name_order(service.needs),
     providers: override.providers,
+    settings: settings_for(service, override.settings),
   }
 }
 
@@ -273,6 +300,7 @@ fn borrow(declared: Declarations, borrower: Setup, name: Name, lender: Name) -> 
     result.origin == :borrowed(lender)
       and result.needs.is_empty()
       and result.providers.is_empty()
+      and result.settings.is_empty()
       and declared.environments.get(lender) is some(home)
       and is_at_home(declared, home, name, result)
   }
@@ -299,7 +327,7 @@ fn borrow(declared: Declarations, borrower: Setup, name: Name, lender: Name) -> 
     fail Misplaced { reason: "{refusal}: {lent.host.text} can't be reached from another machine" }
   }
 
-  Instance { ..lent, origin: :borrowed(lender), needs: Map(), providers: Map() }
+  Instance { ..lent, origin: :borrowed(lender), needs: Map(), providers: Map(), settings: Map() }
 }
 
 fn host_for(pattern: Str, name: Name) -> Host {
@@ -348,8 +376,22 @@ fn schemes_for(service: Service, changes: Map<Name, Scheme>) -> Map<Name, Scheme
   schemes
 }
 
-fn in_name_order<V: Copy>(map: Map<Name, V>) -> Map<Name, V> {
-  claim every name: Name { identical(result.get(name), map.get(name)) }
+fn settings_for(service: Service, changes: Map<Variable, Template>) -> Map<Variable, Template> {
+  claim succeeds == mentions_only_its_own(service, changes)
+  claim if succeeds {
+    every variable: Variable {
+      result.get(variable) == (changes.get(variable) else service.settings.get(variable))
+    }
+  }
+
+  if stray_mentions(service, changes).first() is some(reason) { fail Misplaced { reason } }
+  var settings = service.settings
+  for variable, template in changes { settings[variable] = template }
+  in_name_order(settings)
+}
+
+fn in_name_order<K: Key + Ordered + Copy, V: Copy>(map: Map<K, V>) -> Map<K, V> {
+  claim every name: K { identical(result.get(name), map.get(name)) }
 
   Map.of(map.keys().sorted(), name => (name, map[name]))
 }

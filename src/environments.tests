@@ -1,5 +1,5 @@
 import ./declarations
-import ./fixtures { declare, setup }
+import ./fixtures { declare, read_settings, setup }
 import ./model { Member }
 import ./teams
 
@@ -132,6 +132,39 @@ test "a scheme is only for what's offered, and can't be changed by a borrower" {
     messages: [
       "api has a scheme for db, which it doesn't offer",
       "fake-db has a scheme for mail, which it doesn't offer",
+    ],
+  }
+}
+
+test "an override adds settings or replaces them by name, for its own environment alone" {
+  overrides = `"overrides": {"pg": {"settings": {"B": "new", "A": "added"}}}`
+  var declared = declare([
+    setup("dev", `"shared": {"pg": {"from": "qa"}}`),
+    setup("qa", "\"local\": [\"pg\"], {overrides}"),
+    setup("uat", `"local": ["pg"]`),
+  ])
+  declared.services["pg"].settings = read_settings(`{"C": "kept", "B": "old"}`)
+  expect resolve(declared).map(environment => environment.instances["pg"].settings) == [
+    read_settings(`{}`),
+    read_settings(`{"A": "added", "B": "new", "C": "kept"}`),
+    read_settings(`{"B": "old", "C": "kept"}`),
+  ]
+}
+
+test "a setting mentions only the service's own needs and offers, even if it's never written" {
+  var declared = declare([
+    setup("dev", `"overrides": {"fake-mail": {"settings": {"C": "{offer.db.url}"}}}`),
+    setup("qa", `"local": ["pg"], "overrides": {"pg": {"settings": {"D": "replaced"}}}`),
+  ])
+  declared.services["api"].settings = read_settings(`{"A": "{offer.db.host}:{offer.db.port}"}`)
+  declared.stand_ins["fake-db"].settings = read_settings(`{"B": "{need.db.host}"}`)
+  declared.services["pg"].settings = read_settings(`{"D": "{need.db.port}"}`)
+  expect resolve(declared) fails Mistakes {
+    messages: [
+      "api has a setting A that mentions db, which it doesn't offer",
+      "fake-db has a setting B that mentions db, which it doesn't need",
+      "pg has a setting D that mentions db, which it doesn't need",
+      "dev: fake-mail has a setting C that mentions db, which it doesn't offer",
     ],
   }
 }

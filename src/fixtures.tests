@@ -1,5 +1,7 @@
 // A small set of services that the tests put in different environments.
-import ./declarations { Declarations }
+import json
+import ./declarations { Declarations, Variable }
+import ./templates { Template }
 
 const services = `
   "services": {
@@ -23,4 +25,8 @@ pub fn setup(name: Str, members: Str) -> Text {
 
 pub fn declare(setups: [Text]) -> Declarations {
   declarations.parse("\{{services}, \"environments\": \{{setups.join(", ")}}}")
+}
+
+pub fn read_settings(source: Str) -> Map<Variable, Template> {
+  json.decode<Map<Variable, Template>>(source)
 }

@@ -19,6 +19,9 @@ spec fn is_placed(declared: Declarations, setup: Setup, name: Name, instance: In
   home = home_of(declared, setup, name) else return false
   instance.origin == declared_origin(declared, setup, name)
     and is_at_home(declared, home, name, instance)
+    and every variable: Variable {
+      instance.settings.get(variable) == declared_setting(declared, setup, name, variable)
+    }
     and if instance.origin is :local {
       declared.services.get(name) is some(service) and every capability: Name {
         instance.needs.get(capability) == service.needs.get(capability)
@@ -96,6 +99,27 @@ spec fn usual_scheme(declared: Declarations, name: Name, capability: Name) -> Sc
   (try declared.services.get(name)).schemes.get(capability)
 }
 
+// An override's setting replaces the usual one of that name. A shared service has none.
+spec fn declared_setting(
+  declared: Declarations,
+  setup: Setup,
+  name: Name,
+  variable: Variable,
+) -> Template? {
+  if setup.shared.has(name) { return none }
+  if setup.overrides.get(name) is some(override) and override.settings.has(variable) {
+    return override.settings.get(variable)
+  }
+
+  (try declared_service(declared, name)).settings.get(variable)
+}
+
+// A stand-in counts as a service that has no needs.
+spec fn declared_service(declared: Declarations, name: Name) -> Service? {
+  stand_in = declared.stand_ins.get(name) else return declared.services.get(name)
+  stand_in.as_service()
+}
+
 spec fn picked_provider(setup: Setup, name: Name, capability: Name) -> Name? {
   (try setup.overrides.get(name)).providers.get(capability)
 }
@@ -127,14 +151,23 @@ spec fn has_provider(declared: Declarations, consumer: Name, capability: Name) -
     or any _, stand_in in declared.stand_ins { stand_in.offers.has(capability) }
 }
 
-// A service or a stand-in has schemes only for what it offers.
 spec fn has_consistent_services(declared: Declarations) -> Bool {
-  every _, service in declared.services {
-    every capability, _ in service.schemes { service.offers.has(capability) }
-  }
-    and every _, stand_in in declared.stand_ins {
-      every capability, _ in stand_in.schemes { stand_in.offers.has(capability) }
+  every _, service in declared.services { is_consistent(service) }
+    and every _, stand_in in declared.stand_ins { is_consistent(stand_in.as_service()) }
+}
+
+spec fn is_consistent(service: Service) -> Bool {
+  mentions_only_its_own(service, service.settings)
+    and every capability, _ in service.schemes { service.offers.has(capability) }
+}
+
+spec fn mentions_only_its_own(service: Service, settings: Map<Variable, Template>) -> Bool {
+  every _, template in settings {
+    every piece in template.pieces {
+      (if piece is :endpoint(:need, needed, _) { service.needs.has(needed) })
+        and (if piece is :endpoint(:offer, offered, _) { service.offers.has(offered) })
     }
+  }
 }
 
 spec fn is_well_set_up(declared: Declarations, name: Name) -> Bool {
@@ -189,6 +222,10 @@ spec fn is_settled_at_home(declared: Declarations, home: Setup, name: Name) -> B
           and declared.services.get(name) is some(service)
           and service.needs.has(capability)
       }
+    }
+    and if not home.shared.has(name) and home.overrides.get(name) is some(override) {
+      declared_service(declared, name) is some(service)
+        and mentions_only_its_own(service, override.settings)
     }
 }
 
