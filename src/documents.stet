@@ -1,16 +1,21 @@
 // The text of the files that are generated.
 import unicode
 import ./addresses { Address, Host }
-import ./declarations { Name }
+import ./declarations { Name, Variable }
 import ./diagram
+import ./filling
 import ./planning { Plan }
 import ./startup { Deployment }
+import ./templates { Quotable }
 import ./wiring { Binding, Wiring }
 
 // The path is relative to the output folder.
 pub data Document { path: Text, text: Text }
 
 const startup_advice = "# Start each stage once the one before it is up.\n"
+
+// A shell gives these no meaning in an assignment, where it doesn't expand patterns.
+const plain_punctuation = ascii_set("_-./:@,+=%?[]")
 
 pub fn render(plan: Plan) -> List<Document> {
   claim every deployment in plan.deployments { describes(result, deployment) }
@@ -71,6 +76,12 @@ pub fn variable_lines(plan: Plan, environment: Str, service: Str) -> Text {
 fn settings(wiring: Wiring, name: Name) -> Text {
   claim has_settings(result, wiring, name)
 
+  standard_settings(wiring, name) + declared_settings(wiring, name)
+}
+
+fn standard_settings(wiring: Wiring, name: Name) -> Text {
+  claim has_settings(result, wiring, name)
+
   instances = wiring.environment.instances
   instance = instances[name]
   var text = "WIRE_ENVIRONMENT={wiring.environment.name}\nWIRE_SERVICE={name}\n"
@@ -111,6 +122,25 @@ fn variables(role: Str, capability: Name, address: Address) -> Text {
 
   prefix = "{role}_{capability.upper_ascii().replace("-", "_")}"
   "{prefix}_HOST={address.host.text}\n{prefix}_PORT={address.port}\n"
+}
+
+fn declared_settings(wiring: Wiring, name: Name) -> Text {
+  var text = ""
+  for variable, template in wiring.environment.instances[name].settings {
+    match filling.fill(wiring, name, template) {
+      :written(value) => text.add(assignment(variable, value))
+      :left_out => {}
+      :lacks_scheme(_, _) => panic("a plan has every scheme that it needs")
+    }
+  }
+
+  text
+}
+
+fn assignment(variable: Variable, value: Quotable) -> Text {
+  is_plain =
+    value.bytes.all(byte => byte.is_letter() or byte.is_digit() or plain_punctuation.has(byte))
+  if is_plain { "{variable}={value}\n" } else { "{variable}='{value}'\n" }
 }
 
 fn startup_list(deployment: Deployment) -> Text {

@@ -43,6 +43,27 @@ test "an optional need that isn't met has no variables" {
     .ends_with("NEED_DB_PORT=5432\n\n# Does without mail, which is optional\n")
 }
 
+test "the declared settings come last, in ASCII order" {
+  declared =
+    `{"DB_URL": "{need.db.url}", "SMTP": "{need.mail.host}", "DBA": "a b", "DB2": "", "DB": "#"}`
+  members = "\"local\": [\"api\", \"pg\"], \"overrides\": \{\"api\": \{\"settings\": {declared}}}"
+  expect generate(members)["dev/settings/api.env"]
+    == generate(`"local": ["api", "pg"]`)["dev/settings/api.env"] + """
+      DB='#'
+      DB2=
+      DBA='a b'
+      DB_URL=postgres://pg.dev:5432
+
+      """
+}
+
+test "a value is quoted just if it has a character that isn't plain" {
+  for plain in "azAZ09_-./:@,+=%?[]".chars { expect assignment("A", "x{plain}") == "A=x{plain}\n" }
+  for other in " !\"#$&()*;<>\\^`\{|}~éâ€".chars {
+    expect assignment("A", "x{other}") == "A='x{other}'\n"
+  }
+}
+
 test "the startup list has what's already running, and then the stages" {
   expect generate(with_fake_mail)["dev/startup.txt"].lines()[2..]
     == ["already running: pg", "stage 1: fake-mail", "stage 2: api"]

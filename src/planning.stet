@@ -2,6 +2,7 @@
 import ./conflicts
 import ./declarations { Mistakes }
 import ./environments { Environment }
+import ./filling
 import ./matching { Request }
 import ./startup { Deployment }
 import ./wiring { Wiring }
@@ -41,6 +42,7 @@ pub fn make_plan(environments: [Environment]) -> Plan {
 
     messages.extend(conflicts.clashes(wired))
     messages.extend(conflicts.unreachable_providers(wired))
+    messages.extend(filling.missing_schemes(wired))
     deployment = startup.schedule(wired) catch mistakes {
       messages.extend(mistakes.messages)
       continue

@@ -25,27 +25,14 @@ test "doubled braces are plain ones, reading from the left" {
 }
 
 test "any other brace is refused" {
-  expect reading(
-    each(
-      `{`,
-      `}`,
-      `{}`,
-      `{service`,
-      `{service}}`,
-      `{{service}`,
-      `{ser{{vice}`,
-      `{ service}`,
-      `{Service}`,
-      `{service.host}`,
-      `{need.db}`,
-      `{need..host}`,
-      `{need.DB.host}`,
-      `{need.db.scheme}`,
-      `{need.db.host.port}`,
-      `{needs.db.host}`,
-      `${HOME}`,
-    )
-  ) is none
+  unpaired = `{ } {service {service}} {{service} {ser{{vice}`
+  unknown = `{} {Service} {service.host} {needs.db.host} ${HOME}`
+  malformed = `{need.db} {need..host} {need.DB.host} {need.db.scheme} {need.db.host.port}`
+  for sources in [unpaired, unknown, malformed] {
+    for source in sources.words() { expect reading(source) is none }
+  }
+
+  expect reading(`{ service}`) is none
 }
 
 // Takes one thing at a time from the front, with no scanner.
