@@ -1,7 +1,8 @@
 // Finds addresses that would lead somewhere other than to the service that they're meant for.
 import ./addresses { Address }
-import ./declarations { Name }
+import ./declarations { Name, Variable }
 import ./environments { Environment, Instance, Origin }
+import ./filling
 import ./startup { Deployment }
 import ./wiring { Wiring }
 
@@ -67,6 +68,65 @@ pub fn overlaps(production: Environment, outside: Environment) -> List<Text> {
   }
 
   messages
+}
+
+// Catches a setting that spells out another environment's host, which would get round `overlaps`.
+pub fn named_hosts(wiring: Wiring, environments: [Environment]) -> List<Text> {
+  ours = wiring.environment
+  mentions = outside_mentions(wiring)
+  if mentions.is_empty() { return [] }
+
+  var messages = List<Text>()
+  for other in environments {
+    if not ours.is_production and not other.is_production { continue }
+    hosts = global_hosts(other)
+    for mention in mentions {
+      if not hosts.has(mention.word) { continue }
+      place = "{ours.name}: {mention.service}'s setting {mention.variable}"
+      problem = "names {mention.word.utf8_lossy()}, which is a host of {other.name}"
+      messages.push("{place} {problem}. Production is never wired to another environment")
+    }
+  }
+
+  messages
+}
+
+data Mention { service: Name, variable: Variable, word: List<u8> }
+
+// The words in the settings that are written, apart from the environment's own hosts.
+fn outside_mentions(wiring: Wiring) -> List<Mention> {
+  own = global_hosts(wiring.environment)
+  var mentions = List<Mention>()
+  for setting in filling.fill_all(wiring) {
+    :written(value) = setting.outcome else continue
+    for word in host_words(value) {
+      if not own.has(word) {
+        mentions.push(Mention { service: setting.service, variable: setting.variable, word })
+      }
+    }
+  }
+
+  mentions
+}
+
+// Each longest run of the characters that a host name can have, in lower case and without its final
+// dots. Only IPv6 addresses and loopback hosts have other spellings, so words can be compared as
+// text.
+fn host_words(value: Str) -> Set<List<u8>> {
+  lowered = value.lower_ascii()
+  runs = lowered.bytes.split_where(byte => byte is not 'a'..='z' | '0'..='9' | '.' | '-' | '_')
+  Set.of(runs.map(run => copy run.trim_end_chars(".")))
+}
+
+fn global_hosts(environment: Environment) -> Set<List<u8>> {
+  var hosts = Set<List<u8>>()
+  for _, instance in environment.instances {
+    if instance.host.is_global() and may_use(environment, instance) {
+      hosts.add(instance.host.text.bytes)
+    }
+  }
+
+  hosts
 }
 
 // A service that an environment starts or shares, at one of its addresses.

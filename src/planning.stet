@@ -43,6 +43,7 @@ pub fn make_plan(environments: [Environment]) -> Plan {
     messages.extend(conflicts.clashes(wired))
     messages.extend(conflicts.unreachable_providers(wired))
     messages.extend(filling.missing_schemes(wired))
+    messages.extend(conflicts.named_hosts(wired, environments))
     deployment = startup.schedule(wired) catch mistakes {
       messages.extend(mistakes.messages)
       continue
