@@ -77,10 +77,11 @@ test "the stand-in list says what's faked for whom" {
 
 // The rest draws whole declarations, and compares what comes out with what a plain model says.
 
-// The lines of a file that aren't comments, with one space between their words.
+// The lines of a file that aren't comments, with one space between their words, unless they're
+// quoted.
 fn content(text: Str) -> List<Text> {
   lines = text.lines().filter(line => not line.is_blank() and not line.starts_with("#"))
-  lines.map(line => line.words().list().join(" "))
+  lines.map(line => if line.has('\'') { "{line}" } else { line.words().list().join(" ") })
 }
 
 fn diagram_tips(text: Str) -> List<Text> {
@@ -108,6 +109,12 @@ fn expected_settings(site: Site, member: model.Member) -> List<Text> {
   for link in site.links.filter(link => link.consumer == member) {
     lines.push("NEED_{variable_name(link.capability)}_HOST={link.provider.host}")
     lines.push("NEED_{variable_name(link.capability)}_PORT={link.port()}")
+  }
+
+  for (variable, value) in site.values(member) {
+    plain = "abcdefghijklmnopqrstuvwxyz0123456789_-./:@,+=%?[]"
+    quote = if value.lower_ascii().bytes.all(byte => plain.has(byte)) { "" } else { "'" }
+    lines.push("{variable}={quote}{value}{quote}")
   }
 
   lines
@@ -207,5 +214,10 @@ test "the drawn declarations are often right, and break each rule in turn" {
   }
 
   expect verdicts[3000..].count(verdict => verdict is none) >= 250
+  for seed in 0..2000 {
+    verdicts.push(compare_with_model(teams.draw_with_settings(seed)))
+  }
+
+  expect verdicts[4500..].count(verdict => verdict is none) >= 250
   for rule in model.Rule.all { expect verdicts.count(verdict => verdict == rule) >= 20 }
 }

@@ -183,6 +183,7 @@ fn as_member(name: Name, instance: Instance) -> Member {
     lender: if instance.origin is :borrowed(lender) { lender } else { none },
     is_third_party: instance.is_third_party,
     needs: instance.needs,
+    settings: instance.settings,
   }
 }
 

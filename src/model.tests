@@ -1,7 +1,8 @@
 // A slow, plain model of the rules in README.md and NOTES.md. It calls none of the program's code,
 // and knows only the hosts that teams.tests draws.
 import ./addresses { Port }
-import ./declarations { Declarations, Name, Need, Override, Scheme, Share }
+import ./declarations { Declarations, Name, Need, Override, Scheme, Share, Variable }
+import ./templates { Template }
 
 // One of the program's messages has to have these words.
 pub data Refusal { rule: Rule, words: Text = "" }
@@ -18,6 +19,9 @@ pub type Rule =
   | shared_fake
   | cycle_across
   | never_offered
+  | stray_mention
+  | no_scheme
+  | named_host
 
 pub type Kind = local | shared | stand_in
 
@@ -30,6 +34,7 @@ pub data Member {
   lender: Name? = none,
   is_third_party: Bool = false,
   needs: Map<Name, Need> = Map(),
+  settings: Map<Variable, Template> = Map(),
 }
 
 pub fn Member.machine(self) -> Str {
@@ -60,12 +65,14 @@ pub fn members(declared: Declarations, environment: Name) -> List<Member> {
   started = setup.local + declared.stand_ins.keys()
   check_placing(setup.overrides.all((name, _) => started.has(name)))
   check_placing(declared.stand_ins.all((name, _) => not declared.services.has(name)))
-  for _, service in declared.services {
+  for name, service in declared.services {
     check_placing(service.schemes.all((capability, _) => service.offers.has(capability)))
+    check_mentions(name, service.settings, service.needs.keys(), service.offers.keys())
   }
 
-  for _, stand_in in declared.stand_ins {
+  for name, stand_in in declared.stand_ins {
     check_placing(stand_in.schemes.all((capability, _) => stand_in.offers.has(capability)))
+    check_mentions(name, stand_in.settings, [], stand_in.offers.keys())
   }
 
   names = (started + setup.shared.keys()).sorted()
@@ -89,6 +96,20 @@ fn check_optional_needs(declared: Declarations, consumer: Member) {
   }
 }
 
+// The text of a setting, with its plain braces as < and >, which teams.tests doesn't draw.
+fn source(template: Template) -> Text { template.stand_in().replace(`{{`, "<").replace(`}}`, ">") }
+
+fn check_mentions(name: Name, settings: Map<Variable, Template>, needs: [Name], offers: [Name]) {
+  for _, template in settings {
+    var rest = source(template)
+    for needed in needs { rest = rest.replace("\{need.{needed}.", "") }
+    for offered in offers { rest = rest.replace("\{offer.{offered}.", "") }
+    if rest.contains(`{need.`) or rest.contains(`{offer.`) {
+      fail Refusal { rule: :stray_mention, words: "{name} has a setting " }
+    }
+  }
+}
+
 fn check_placing(is_right: Bool) {
   if not is_right { fail Refusal { rule: :misplaced } }
 }
@@ -106,7 +127,7 @@ fn member(declared: Declarations, environment: Name, name: Name) -> Member {
 
     lent = member(declared, lender, name)
     check_placing(not lent.is_loopback())
-    return Member { ..lent, kind: :shared, lender, needs: Map() }
+    return Member { ..lent, kind: :shared, lender, needs: Map(), settings: Map() }
   }
 
   var found = Member { name, kind: :local, host: setup.host, ports: Map() }
@@ -114,11 +135,17 @@ fn member(declared: Declarations, environment: Name, name: Name) -> Member {
     found.kind = :stand_in
     found.ports = stand_in.offers
     found.schemes = stand_in.schemes
+    found.settings = stand_in.settings
   } else {
     service = declared.services.get(name) else fail Refusal { rule: :misplaced }
     found.ports = service.offers
     found.schemes = service.schemes
-    if setup.local.has(name) { found.needs = service.needs } else { found.kind = :shared }
+    if setup.local.has(name) {
+      found.needs = service.needs
+      found.settings = service.settings
+    } else {
+      found.kind = :shared
+    }
   }
 
   override = setup.overrides.get(name) else Override {}
@@ -135,6 +162,11 @@ fn member(declared: Declarations, environment: Name, name: Name) -> Member {
       check_placing(found.ports.has(capability))
       found.schemes[capability] = scheme
     }
+  }
+
+  if found.kind != :shared {
+    check_mentions(name, override.settings, found.needs.keys(), found.ports.keys())
+    for variable, template in override.settings { found.settings[variable] = template }
   }
 
   check_placing((share.host is not none) == setup.shared.has(name))
@@ -177,8 +209,79 @@ pub fn sites(declared: Declarations) -> List<Site> {
     for found in ours.members { follow_waits(wired, ours.name, found.name, []) }
   }
 
+  for ours in wired {
+    for found in ours.members { check_named_hosts(declared, ours, found) }
+  }
+
   wired
 }
+
+// The settings that are written for a member, in order of their names.
+pub fn Site.values(self, found: Member) -> List<(Variable, Text)> {
+  links = @links.filter(link => link.consumer.name == found.name)
+  unmet = found.needs.keys().filter(needed => not links.any(link => link.capability == needed))
+  var values = List<(Variable, Text)>()
+  for variable in found.settings.keys().sorted() {
+    var value = source(found.settings[variable])
+    if unmet.any(needed => value.contains("\{need.{needed}.")) { continue }
+
+    setting = "{@name}: {found.name}'s setting {variable}"
+    for offered, _ in found.ports { value = described(value, "offer", offered, found, setting) }
+    for link in links {
+      value = described(value, "need", link.capability, link.provider, setting)
+    }
+
+    value = value.replace(`{environment}`, @name).replace(`{service}`, found.name)
+    values.push((variable, value.replace("<", `{`).replace(">", `}`)))
+  }
+
+  values
+}
+
+fn described(value: Str, role: Str, capability: Name, provider: Member, setting: Str) -> Text {
+  start = "\{{role}.{capability}"
+  port = provider.ports[capability]
+  text = value
+    .replace("{start}.host}", provider.host)
+    .replace("{start}.port}", "{port}")
+    .replace("{start}.address}", provider.address(port))
+  if not text.contains("{start}.url}") { return text }
+
+  scheme = provider.schemes.get(capability)
+    else fail Refusal { rule: :no_scheme, words: "{setting} needs a scheme for " }
+  text.replace("{start}.url}", "{scheme}://{provider.address(port)}")
+}
+
+// Looks for each host in the value, where the program looks up each of the value's words.
+fn check_named_hosts(declared: Declarations, ours: Site, found: Member) {
+  own = usable_members(declared, ours.name).map(it => it.host)
+  for (variable, value) in ours.values(found) {
+    for other, setup in declared.environments {
+      if not setup.is_production and not declared.environments[ours.name].is_production { continue }
+      for theirs in usable_members(declared, other) {
+        if theirs.is_loopback() or not theirs.host.has('.') or own.has(theirs.host) { continue }
+        if spells_out(" {value.lower_ascii()} ", theirs.host) {
+          setting = "{ours.name}: {found.name}'s setting {variable}"
+          words = "{setting} names {theirs.host}, which is a host of {other}"
+          fail Refusal { rule: :named_host, words }
+        }
+      }
+    }
+  }
+}
+
+fn spells_out(padded: [u8], host: [u8]) -> Bool {
+  for start in 1..padded.size {
+    if is_in_run(padded[start - 1]) or not padded[start..].starts_with(host) { continue }
+    var end = start + host.size
+    while padded[end] == '.' { end += 1 }
+    if not is_in_run(padded[end]) { return true }
+  }
+
+  false
+}
+
+fn is_in_run(byte: u8) -> Bool { byte.is_letter() or byte.is_digit() or ".-_".has(byte) }
 
 // Follows every chain of waits that begins at this service, through whichever environments.
 fn follow_waits(wired: [Site], environment: Name, name: Name, waiting: [(Name, Name)]) {

@@ -2,7 +2,10 @@
 // some have mistakes.
 import random
 import ./addresses { Port }
-import ./declarations { Declarations, Name, Need, Override, Scheme, Service, Setup, Share, StandIn }
+import ./declarations {
+  Declarations, Name, Need, Override, Scheme, Service, Setup, Share, StandIn, Variable,
+}
+import ./templates { Template }
 
 const service_names: List<Name> = ["pg", "smtp", "broker", "api", "web"]
 const capabilities: List<Name> = ["db", "mail", "job-queue", "api", "http"]
@@ -189,13 +192,20 @@ fn Dice.peer(edit self, index: Int) -> Service {
   service
 }
 
-// The rest adds schemes to declarations that have been drawn.
+// The rest adds schemes and settings to declarations that have been drawn.
 
 pub fn draw_with_settings(seed: Int) -> Declarations {
   var dice = Dice { rng: random.new(seed) }
   var declared = draw(dice.rng.below(1_000_000_000))
-  for _, edit service in declared.services { service.schemes = dice.schemes(service.offers, 8) }
-  for _, edit stand_in in declared.stand_ins { stand_in.schemes = dice.schemes(stand_in.offers, 8) }
+  for _, edit service in declared.services {
+    service.schemes = dice.schemes(service.offers, 8)
+    service.settings = dice.settings(service)
+  }
+
+  for _, edit stand_in in declared.stand_ins {
+    stand_in.schemes = dice.schemes(stand_in.offers, 8)
+    stand_in.settings = dice.settings(stand_in.as_service())
+  }
 
   var services = copy declared.services
   for name, stand_in in declared.stand_ins { services[name] = stand_in.as_service() }
@@ -203,6 +213,7 @@ pub fn draw_with_settings(seed: Int) -> Declarations {
     for name, edit override in setup.overrides {
       service = services.get(name) else continue
       override.schemes = dice.schemes(service.offers, 2)
+      override.settings = dice.settings(service)
     }
 
     for name, edit share in setup.shared {
@@ -224,4 +235,37 @@ fn Dice.schemes(edit self, offers: Map<Name, Port>, odds: Size) -> Map<Name, Sch
   }
 
   schemes
+}
+
+const variables: List<Variable> = ["URL", "DB_2", "DB2", "DBA"]
+const fillers: List<Text> = [`{environment}`, `{service}`, "/", "@", " ", "$x", "é", "?a=[1]", "."]
+
+const near_hosts: List<Text> = [
+  "pg.qa", "PG.Live.", "trap.qa", "dummy.dev", "vendor.test", "127.0.0.2", "api.live", "xpg.qa",
+]
+
+fn Dice.settings(edit self, service: Service) -> Map<Variable, Template> {
+  var settings = Map<Variable, Template>()
+  for _ in 0..@rng.below(3) {
+    var source = ""
+    for _ in 0..@rng.below(5) { source.add(@piece(service)) }
+    settings[@pick(variables)] = Template.parse(source) else panic("its braces are right")
+  }
+
+  settings
+}
+
+fn Dice.piece(edit self, service: Service) -> Text {
+  if @one_in(5) { return @pick(near_hosts) }
+  if @one_in(12) { return ` {{service}} ` }
+
+  is_need = @one_in(2)
+  own = if is_need { service.needs.keys() } else { service.offers.keys() }
+  choices = if @one_in(100) { capabilities } else { own }
+  if choices.is_empty() or @one_in(3) { return @pick(fillers) }
+
+  role = if is_need { "need" } else { "offer" }
+  capability = @pick(choices)
+  part = @pick(["host", "port", "address", "url"])
+  "\{{role}.{capability}.{part}}"
 }
