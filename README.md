@@ -12,7 +12,7 @@ tmp/main settings example/shop.json laptop orders   # print the variables in one
 
 | In each environment's folder | What it holds |
 |-|-|
-| `settings/SERVICE.env` | Where to listen, as in `OFFER_MAIL_HOST` and `OFFER_MAIL_PORT`, and where to connect, as in `NEED_MAIL_HOST` and `NEED_MAIL_PORT` |
+| `settings/SERVICE.env` | Where to listen, as in `OFFER_MAIL_HOST` and `OFFER_MAIL_PORT`, and where to connect, as in `NEED_MAIL_HOST` and `NEED_MAIL_PORT`. Then the service's own [settings](#settings-and-schemes) |
 | `startup.txt` | What has to be running already, and what to start in each stage |
 | `stand-ins.txt` | What's faked, for whom and where |
 | `diagram.svg` | A card for each service, and an arrow from each need to its provider |
@@ -52,9 +52,9 @@ which is how to break a cycle.
 | `production` | Required. Production can't fake, borrow or lend anything. |
 | `host` | Required. Where its local services and stand-ins run. `{service}` stands for each one's name. |
 | `local` | The services that it starts. |
-| `shared` | The services that already run: either `{"from": ENVIRONMENT}`, or a `host` with optional `ports` and `third_party`. |
+| `shared` | The services that already run: either `{"from": ENVIRONMENT}`, or a `host` with optional `ports`, `schemes` and `third_party`. |
 | `may_fake` | The capabilities that a stand-in may provide. |
-| `overrides` | For a local service or a stand-in: another `host`, other `ports`, or a provider picked by hand, as in `"use": {"database": "postgres"}`. |
+| `overrides` | For a local service or a stand-in: another `host`, other `ports`, `schemes` or `settings`, or a provider picked by hand, as in `"use": {"database": "postgres"}`. |
 
 A local provider beats a shared one, which beats a stand-in. A tie is an error that names the
 providers, and `use` settles it.
@@ -83,6 +83,46 @@ nothing. Environments may borrow from each other if no services form a cycle. Ea
 has the other's services as already running, so such environments may have to be started side by
 side. The stages ignore waits in other environments, so don't hold up a stage for a service that's
 still waiting for a borrowed one.
+
+## Settings and schemes
+A service or a stand-in may have `settings`, which are the variables that it really reads, and
+`schemes` for what it offers.
+```json
+"orders": {
+  "offers": {"http": 8080},
+  "needs": {"database": {}},
+  "settings": {"PORT": "{offer.http.port}", "DATABASE_URL": "{need.database.url}/orders"}
+},
+"postgres": {"offers": {"database": 5432}, "schemes": {"database": "postgres"}}
+```
+
+| In a value | Stands for |
+|-|-|
+| `{environment}`, `{service}` | Their names |
+| `{need.CAPABILITY.PART}` | The provider that the need is bound to |
+| `{offer.CAPABILITY.PART}` | The service's own offer |
+| `{{`, `}}` | Plain braces, reading from the left |
+
+PART is `host`, `port`, `address` or `url`, as in `::1`, `5432`, `[::1]:5432` and
+`postgres://[::1]:5432`. A setting that mentions an optional need that goes without is left out. If
+one that's written has a `url`, the provider needs a scheme. A scheme is lower-case letters, digits,
+`+`, `-` and `.`, and starts with a letter. An environment's `settings` and `schemes` add to the usual
+ones or replace them by name, and a borrowed service keeps its lender's schemes.
+
+A setting's name is capitals, digits and underscores, starts with a capital, and doesn't begin with
+`WIRE_`, `NEED_` or `OFFER_`. Its value can't have any other brace, a need or an offer that the
+service lacks, a single quote or a control character, even if it's never written.
+
+The settings come last in the file, in ASCII order. A value is in single quotes if it has anything but
+ASCII letters, digits and `_-./:@,+=%?[]`, so a POSIX shell can read the file. But don't give a shell a
+setting whose name it keeps for itself, such as `OPTIND`, or bash's `UID` and `RANDOM`. It may refuse
+the value, change it or work it out as arithmetic, which in bash can run a command.
+
+Text can't get round production's rule on hosts. Each longest run of ASCII letters, digits, dots,
+hyphens and underscores in a finished value is looked at, ignoring case and final dots. It's a mistake
+if it's another environment's host and either environment is production, unless it's a loopback host,
+a name with no dot or a host that the setting's own environment also has. Other ways of writing a host
+aren't caught, such as an IPv6 address, percent-encoding, an IP address as one number or a DNS alias.
 
 ## What's proved, and what's only tested
 The proofs start from the declarations once they've been read as JSON, and end at the text that's

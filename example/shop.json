@@ -2,36 +2,84 @@
   "services": {
     "web": {
       "offers": {"storefront": 8080},
-      "needs": {"accounts-api": {}, "catalog-api": {}, "orders-api": {}}
+      "needs": {"accounts-api": {}, "catalog-api": {}, "orders-api": {}},
+      "settings": {
+        "PORT": "{offer.storefront.port}",
+        "ACCOUNTS_URL": "{need.accounts-api.url}",
+        "CATALOG_URL": "{need.catalog-api.url}",
+        "ORDERS_URL": "{need.orders-api.url}"
+      }
     },
     "accounts": {
       "offers": {"accounts-api": 8080},
-      "needs": {"database": {}, "mail": {}}
+      "schemes": {"accounts-api": "http"},
+      "needs": {"database": {}, "mail": {}},
+      "settings": {
+        "PORT": "{offer.accounts-api.port}",
+        "DATABASE_URL": "{need.database.url}/{service}",
+        "SMTP_SERVER": "{need.mail.address}"
+      }
     },
     "catalog": {
       "offers": {"catalog-api": 8080},
-      "needs": {"database": {}, "search": {}, "cache": {"optional": true}}
+      "schemes": {"catalog-api": "http"},
+      "needs": {"database": {}, "search": {}, "cache": {"optional": true}},
+      "settings": {
+        "PORT": "{offer.catalog-api.port}",
+        "DATABASE_URL": "{need.database.url}/{service}",
+        "SEARCH_URL": "{need.search.url}",
+        "REDIS_URL": "{need.cache.url}/0"
+      }
     },
     "orders": {
       "offers": {"orders-api": 8080},
-      "needs": {"database": {}, "billing-api": {}, "queue": {}}
+      "schemes": {"orders-api": "http"},
+      "needs": {"database": {}, "billing-api": {}, "queue": {}},
+      "settings": {
+        "PORT": "{offer.orders-api.port}",
+        "DATABASE_URL": "{need.database.url}/{service}",
+        "BILLING_URL": "{need.billing-api.url}",
+        "AMQP_URL": "{need.queue.url}"
+      }
     },
     "billing": {
       "offers": {"billing-api": 8080},
-      "needs": {"database": {}, "payments": {}, "orders-api": {"late": true}}
+      "schemes": {"billing-api": "http"},
+      "needs": {"database": {}, "payments": {}, "orders-api": {"late": true}},
+      "settings": {
+        "PORT": "{offer.billing-api.port}",
+        "DATABASE_URL": "{need.database.url}/{service}",
+        "CARDS_URL": "{need.payments.url}/v1",
+        "ORDERS_URL": "{need.orders-api.url}"
+      }
     },
-    "notifier": {"needs": {"queue": {}, "mail": {}}},
-    "postgres": {"offers": {"database": 5432}},
-    "ledger-db": {"offers": {"database": 5432}},
-    "rabbitmq": {"offers": {"queue": 5672}},
-    "redis": {"offers": {"cache": 6379}},
-    "opensearch": {"offers": {"search": 9200}},
+    "notifier": {
+      "needs": {"queue": {}, "mail": {}},
+      "settings": {
+        "AMQP_URL": "{need.queue.url}",
+        "SMTP_SERVER": "{need.mail.address}",
+        "MAIL_FROM": "The Shop ({environment}) <hello@shop.example>"
+      }
+    },
+    "postgres": {
+      "offers": {"database": 5432},
+      "schemes": {"database": "postgres"},
+      "settings": {"PGPORT": "{offer.database.port}"}
+    },
+    "ledger-db": {
+      "offers": {"database": 5432},
+      "schemes": {"database": "postgres"},
+      "settings": {"PGPORT": "{offer.database.port}"}
+    },
+    "rabbitmq": {"offers": {"queue": 5672}, "schemes": {"queue": "amqp"}},
+    "redis": {"offers": {"cache": 6379}, "schemes": {"cache": "redis"}},
+    "opensearch": {"offers": {"search": 9200}, "schemes": {"search": "http"}},
     "mail-relay": {"offers": {"mail": 587}},
-    "card-gateway": {"offers": {"payments": 443}}
+    "card-gateway": {"offers": {"payments": 443}, "schemes": {"payments": "https"}}
   },
   "stand_ins": {
-    "mailpit": {"offers": {"mail": 1025}},
-    "fake-cards": {"offers": {"payments": 12111}}
+    "mailpit": {"offers": {"mail": 1025}, "settings": {"MP_SMTP_BIND_ADDR": "{offer.mail.address}"}},
+    "fake-cards": {"offers": {"payments": 12111}, "schemes": {"payments": "http"}}
   },
   "environments": {
     "laptop": {
@@ -72,7 +120,9 @@
       "overrides": {
         "accounts": {"use": {"database": "postgres"}},
         "catalog": {"use": {"database": "postgres"}},
-        "orders": {"use": {"database": "postgres"}}
+        "orders": {"use": {"database": "postgres"}},
+        "notifier": {"settings": {"MAIL_FROM": "The Shop <hello@shop.example>"}},
+        "opensearch": {"schemes": {"search": "https"}}
       }
     }
   }

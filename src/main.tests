@@ -15,6 +15,15 @@ test "the example has no mistakes" with scenarios {
   with_shop(() => { expect run_command("check shop.json").exit_code == 0 })
 }
 
+test "the example's billing speaks https to the gateway, and http to its fake" with scenarios {
+  (environment, url) =
+    each(("laptop", "http://127.0.0.1:12111"), ("production", "https://api.cards.example:443"))
+  with_shop(() => {
+    expect run_command("settings shop.json {environment} billing").stdout
+      .contains("\nCARDS_URL={url}/v1\n")
+  })
+}
+
 test "a mistake exits with 1, and a file that can't be read with 2" with scenarios {
   with_shop(() => {
     write_file("bad.json", `{"services": {}}`)
@@ -368,7 +377,8 @@ test "a service that's shared by host waits for nothing" with scenarios {
 }
 
 test "a misspelled optional need is reported once, and doesn't just go without" with scenarios {
-  expect_refused(shop.replace(`"cache": {"optional"`, `"cahce": {"optional"`), [
+  misspelled = shop.replace(`"cache": {"optional"`, `"cahce": {"optional"`)
+  expect_refused(misspelled.replace("need.cache.", "need.cahce."), [
     "catalog has an optional need for cahce, which no other service or stand-in offers",
   ])
 }
