@@ -2,7 +2,7 @@
 import ./addresses { Address }
 import ./declarations { Name, Variable }
 import ./environments { Environment, Instance, Origin }
-import ./filling
+import ./filling { Filled }
 import ./startup { Deployment }
 import ./wiring { Wiring }
 
@@ -72,16 +72,21 @@ pub fn overlaps(production: Environment, outside: Environment) -> List<Text> {
 
 // Catches a setting that spells out another environment's host, which would get round `overlaps`.
 pub fn named_hosts(wiring: Wiring, environments: [Environment]) -> List<Text> {
+  claim result.is_empty() == names_no_other_host(wiring, environments)
+
   ours = wiring.environment
   mentions = outside_mentions(wiring)
   if mentions.is_empty() { return [] }
 
   var messages = List<Text>()
-  for other in environments {
+  for at, other in environments {
+    invariant messages.is_empty() == names_no_other_host(wiring, environments[..at])
+
     if not ours.is_production and not other.is_production { continue }
     hosts = global_hosts(other)
-    for mention in mentions {
-      if not hosts.has(mention.word) { continue }
+    found = mentions.filter(mention => hosts.has(mention.word))
+    prove found.is_empty() == names_no_host_of(wiring, other)
+    for mention in found {
       place = "{ours.name}: {mention.service}'s setting {mention.variable}"
       problem = "names {mention.word.utf8_lossy()}, which is a host of {other.name}"
       messages.push("{place} {problem}. Production is never wired to another environment")
@@ -95,30 +100,50 @@ data Mention { service: Name, variable: Variable, word: List<u8> }
 
 // The words in the settings that are written, apart from the environment's own hosts.
 fn outside_mentions(wiring: Wiring) -> List<Mention> {
-  own = global_hosts(wiring.environment)
-  var mentions = List<Mention>()
-  for setting in filling.fill_all(wiring) {
-    :written(value) = setting.outcome else continue
-    for word in host_words(value) {
-      if not own.has(word) {
-        mentions.push(Mention { service: setting.service, variable: setting.variable, word })
-      }
-    }
+  claim every word: List<u8> {
+    (any mention in result { mention.word == word })
+      == (writes_word(wiring, word) and not has_global_host(wiring.environment, word))
   }
 
-  mentions
+  own = global_hosts(wiring.environment)
+  settings = filling.fill_all(wiring)
+  prove every word: List<u8> {
+    writes_word(wiring, word) == any setting in settings { is_word_of(setting, word) }
+  }
+
+  mentions = settings.flat_map(mentions_in)
+  prove every word: List<u8> {
+    writes_word(wiring, word) == any mention in mentions { mention.word == word }
+  }
+
+  mentions.filter(mention => not own.has(mention.word))
+}
+
+fn mentions_in(setting: Filled) -> List<Mention> {
+  claim every word: List<u8> {
+    (any mention in result { mention.word == word }) == is_word_of(setting, word)
+  }
+
+  :written(value) = setting.outcome else return []
+  host_words(value)
+    .keys()
+    .map(word => Mention { service: setting.service, variable: setting.variable, word })
 }
 
 // Each longest run of the characters that a host name can have, in lower case and without its final
 // dots. Only IPv6 addresses and loopback hosts have other spellings, so words can be compared as
 // text.
 fn host_words(value: Str) -> Set<List<u8>> {
+  claim every word: List<u8> { result.has(word) == has_word(value, word) }
+
   lowered = value.lower_ascii()
   runs = lowered.bytes.split_where(byte => byte is not 'a'..='z' | '0'..='9' | '.' | '-' | '_')
   Set.of(runs.map(run => copy run.trim_end_chars(".")))
 }
 
 fn global_hosts(environment: Environment) -> Set<List<u8>> {
+  claim every word: List<u8> { result.has(word) == has_global_host(environment, word) }
+
   var hosts = Set<List<u8>>()
   for _, instance in environment.instances {
     if instance.host.is_global() and may_use(environment, instance) {
@@ -309,6 +334,48 @@ pub spec fn is_isolated(production: Environment, outside: Environment) -> Bool {
           or (instance.is_third_party and other.is_third_party)
       }
     }
+  }
+}
+
+spec fn has_global_host(environment: Environment, word: [u8]) -> Bool {
+  any _, instance in environment.instances {
+    has_host_of(environment, instance)
+      and not instance.host.differs_by_environment()
+      and instance.host.text == word
+  }
+}
+
+spec fn ends_a_run(byte: u8) -> Bool { byte is not 'a'..='z' | '0'..='9' | '.' | '-' | '_' }
+
+spec fn has_word(value: [u8], word: [u8]) -> Bool {
+  any run in value.lower_ascii().split_where(ends_a_run) { run.trim_end_chars(".") == word }
+}
+
+spec fn writes_word(wiring: Wiring, word: [u8]) -> Bool {
+  any name, instance in wiring.environment.instances {
+    any _, template in instance.settings {
+      wiring.is_started(name)
+        and filling.is_written(wiring, name, template)
+        and has_word(filling.value_of(wiring, name, template.pieces), word)
+    }
+  }
+}
+
+spec fn is_word_of(setting: Filled, word: [u8]) -> Bool {
+  setting.outcome is :written(value) and has_word(value, word)
+}
+
+spec fn names_no_host_of(wiring: Wiring, other: Environment) -> Bool {
+  every word: List<u8> {
+    if writes_word(wiring, word) and has_global_host(other, word) {
+      has_global_host(wiring.environment, word)
+    }
+  }
+}
+
+pub spec fn names_no_other_host(wiring: Wiring, environments: [Environment]) -> Bool {
+  every other in environments {
+    if wiring.environment.is_production or other.is_production { names_no_host_of(wiring, other) }
   }
 }
 

@@ -74,7 +74,7 @@ pub fn variable_lines(plan: Plan, environment: Str, service: Str) -> Text {
 }
 
 fn settings(wiring: Wiring, name: Name) -> Text {
-  claim has_settings(result, wiring, name)
+  claim has_settings(result, wiring, name) and ends_with_declared(result, wiring, name)
 
   standard_settings(wiring, name) + declared_settings(wiring, name)
 }
@@ -125,9 +125,15 @@ fn variables(role: Str, capability: Name, address: Address) -> Text {
 }
 
 fn declared_settings(wiring: Wiring, name: Name) -> Text {
+  claim result == declared_lines(wiring, name, wiring.environment.instances[name].settings.keys())
+
+  templates = wiring.environment.instances[name].settings
+  names = templates.keys()
   var text = ""
-  for variable, template in wiring.environment.instances[name].settings {
-    match filling.fill(wiring, name, template) {
+  for at, variable in names {
+    invariant text == declared_lines(wiring, name, names[..at])
+
+    match filling.fill(wiring, name, templates[variable]) {
       :written(value) => text.add(assignment(variable, value))
       :left_out => {}
       :lacks_scheme(_, _) => panic("a plan has every scheme that it needs")
@@ -138,6 +144,11 @@ fn declared_settings(wiring: Wiring, name: Name) -> Text {
 }
 
 fn assignment(variable: Variable, value: Quotable) -> Text {
+  claim result == variable + "=" + shell_word(value) + "\n"
+
+  // A shell takes the word as exactly the value.
+  claim shell_reading(shell_word(value)) is some(read) and read == value
+
   is_plain =
     value.bytes.all(byte => byte.is_letter() or byte.is_digit() or plain_punctuation.has(byte))
   if is_plain { "{variable}={value}\n" } else { "{variable}='{value}'\n" }
@@ -245,7 +256,9 @@ spec fn settings_path(wiring: Wiring, name: Name) -> [u8] {
 
 spec fn has_settings_file(documents: [Document], wiring: Wiring, name: Name) -> Bool {
   any file in documents {
-    file.path == settings_path(wiring, name) and has_settings(file.text, wiring, name)
+    file.path == settings_path(wiring, name)
+      and has_settings(file.text, wiring, name)
+      and ends_with_declared(file.text, wiring, name)
   }
 }
 
@@ -266,6 +279,43 @@ spec fn has_settings(text: [u8], wiring: Wiring, name: Name) -> Bool {
         tells(text, "NEED", capability, binding.address.host, binding.address.port)
       }
     }
+}
+
+spec fn ends_with_declared(text: [u8], wiring: Wiring, name: Name) -> Bool {
+  instance = wiring.environment.instances.get(name) else return false
+  text.ends_with(declared_lines(wiring, name, instance.settings.keys()))
+}
+
+spec fn declared_lines(wiring: Wiring, name: Name, names: [Variable]) -> [u8] {
+  last = names.last() else return []
+  declared_lines(wiring, name, names[..names.size - 1])
+    + (declared_line(wiring, name, last) else [])
+}
+
+spec fn declared_line(wiring: Wiring, name: Name, variable: Variable) -> [u8]? {
+  template = try (try wiring.environment.instances.get(name)).settings.get(variable)
+  if not filling.is_written(wiring, name, template) { return none }
+  variable + "=" + shell_word(filling.value_of(wiring, name, template.pieces)) + "\n"
+}
+
+spec fn shell_word(value: [u8]) -> [u8] {
+  is_plain = every byte in value {
+    byte is 'a'..='z' | 'A'..='Z' | '0'..='9' or "_-./:@,+=%?[]".has(byte)
+  }
+
+  if is_plain { value } else { "'" + value + "'" }
+}
+
+// What a POSIX shell assigns for the word after an equals sign. It's none if the shell might expand
+// any of it, or end the word early.
+spec fn shell_reading(word: [u8]) -> [u8]? {
+  if word.size >= 2 and word[0] == '\'' and word[word.size - 1] == '\'' {
+    inside = word[1..word.size - 1]
+    return if inside.has('\'') { none } else { inside }
+  }
+
+  is_literal = every byte in word { ' ' < byte < 0x7f and not "|&;<>()$`\\\"'~".has(byte) }
+  if is_literal { word } else { none }
 }
 
 // If both ends of a connection are started, the consumer's file tells it to connect where the

@@ -168,8 +168,13 @@ fn mistakes_in_services(declared: Declarations) -> List<Text> {
 }
 
 fn mistakes_in_service(name: Name, service: Service) -> List<Text> {
+  claim result.is_empty() == is_consistent(service)
+
   var messages = List<Text>()
   for capability, _ in service.schemes {
+    invariant messages.is_empty()
+      == every done, _ in service.schemes { _rest.has(done) or service.offers.has(done) }
+
     if not service.offers.has(capability) {
       messages.push("{name} has a scheme for {capability}, which it doesn't offer")
     }
@@ -386,7 +391,19 @@ fn settings_for(service: Service, changes: Map<Variable, Template>) -> Map<Varia
 
   if stray_mentions(service, changes).first() is some(reason) { fail Misplaced { reason } }
   var settings = service.settings
-  for variable, template in changes { settings[variable] = template }
+  for variable, template in changes {
+    invariant every other: Variable {
+      settings.get(other)
+        == if _rest.has(other) {
+          service.settings.get(other)
+        } else {
+          changes.get(other) else service.settings.get(other)
+        }
+    }
+
+    settings[variable] = template
+  }
+
   in_name_order(settings)
 }
 

@@ -11,6 +11,8 @@ pub type Plan { pub readonly deployments: List<Deployment> }
   claim every deployment in @deployments {
     conflicts.has_no_clash(deployment.wiring)
       and conflicts.reaches_every_provider(deployment.wiring)
+      and filling.has_every_scheme(deployment.wiring)
+      and conflicts.names_no_other_host(deployment.wiring, environments_of(@deployments))
   }
 
   claim is_production_isolated(environments_of(@deployments))
@@ -27,11 +29,15 @@ pub fn make_plan(environments: [Environment]) -> Plan {
   var deployments = List<Deployment>(), messages = List<Text>()
   for at, environment in environments {
     // A message is only ever added for an environment that's at fault.
-    invariant messages.is_empty() or any done in environments { cannot_be_deployed(done) }
+    invariant messages.is_empty()
+      or any done in environments { cannot_be_deployed(done, environments) }
     invariant if messages.is_empty() { identical(environments_of(deployments), environments[..at]) }
     invariant if messages.is_empty() {
       every done in deployments {
-        conflicts.has_no_clash(done.wiring) and conflicts.reaches_every_provider(done.wiring)
+        conflicts.has_no_clash(done.wiring)
+          and conflicts.reaches_every_provider(done.wiring)
+          and filling.has_every_scheme(done.wiring)
+          and conflicts.names_no_other_host(done.wiring, environments)
       }
     }
 
@@ -83,7 +89,7 @@ fn production_overlaps(environments: [Environment]) -> List<Text> {
 
 pub spec fn breaks_a_rule(environments: [Environment]) -> Bool {
   not is_production_isolated(environments)
-    or any environment in environments { cannot_be_deployed(environment) }
+    or any environment in environments { cannot_be_deployed(environment, environments) }
     or any deployments: List<Deployment> {
       identical(environments_of(deployments), environments)
         and (not conflicts.has_no_trespass(deployments) or startup.has_cycle_across(deployments))
@@ -91,15 +97,17 @@ pub spec fn breaks_a_rule(environments: [Environment]) -> Bool {
 }
 
 // Wiring's claims leave an environment just one set of bindings, so there's no luckier one to try.
-spec fn cannot_be_deployed(environment: Environment) -> Bool {
+spec fn cannot_be_deployed(environment: Environment, environments: [Environment]) -> Bool {
   wiring.has_unsettled_need(environment) or any wired: Wiring {
-    identical(wired.environment, environment) and is_flawed(wired)
+    identical(wired.environment, environment) and is_flawed(wired, environments)
   }
 }
 
-spec fn is_flawed(wired: Wiring) -> Bool {
+spec fn is_flawed(wired: Wiring, environments: [Environment]) -> Bool {
   not conflicts.has_no_clash(wired)
     or not conflicts.reaches_every_provider(wired)
+    or not filling.has_every_scheme(wired)
+    or not conflicts.names_no_other_host(wired, environments)
     or startup.has_cycle(wired)
 }
 
