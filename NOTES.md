@@ -61,6 +61,8 @@
 - If an override's setting is left out, the one that it replaced doesn't come back.
 - A setting that's left out, or that belongs to a stand-in that isn't started, needs no scheme and
   isn't searched for hosts.
+- An environment's settings are filled in and checked only once all its needs are settled. If a
+  setting lacks several schemes, the error names the first.
 - A host in a setting is reported against each other environment that has it, and `third_party`
   doesn't excuse it.
 - `settings` reports mistakes in the declarations before it looks for the environment or the service.

@@ -130,11 +130,14 @@ handed over to be saved. They're about runs that finish, and don't rule out a cr
 
 **Placing**
 - Every environment is in the plan, with just the services that it declares and the stand-ins.
-- Each has the host, ports, origin and third-party mark that the declarations give, and a local one
-  has its needs and the providers that were picked for it.
+- Each has the host, ports, schemes, origin and third-party mark that the declarations give, and a
+  local one has its needs and the providers that were picked for it. A local service or a stand-in
+  has its settings, with its overrides in place of those of the same name.
+- No service or stand-in has a scheme for what it doesn't offer, or a placeholder for a need or an
+  offer that it lacks, even in a setting that's never written.
 - Each optional need of a service that's local anywhere is offered by another service or a stand-in.
-- A borrowed service is its lender's own, with the same host, ports and mark. Production neither
-  borrows nor lends.
+- A borrowed service is its lender's own, with the same host, ports, schemes and mark. Production
+  neither borrows nor lends.
 - Two spellings are one host just if they differ only in case, are the same IP address (with or
   without `::ffff:`), or are each `localhost`, a name below it, `127.0.0.1` or `::1`. Only those and
   the rest of 127.0.0.0/8 are loopback.
@@ -157,13 +160,27 @@ handed over to be saved. They're about runs that finish, and don't rule out a cr
 - No services wait for each other, however many environments the chain passes through.
 - Declarations are refused only for a mistake in placing, an optional need that nothing offers, a
   need with no clear provider, a clash of addresses within an environment or between two, a loopback
-  provider that its consumer can't reach, services that really wait for each other, or a host that
-  production has in common.
+  provider that its consumer can't reach, services that really wait for each other, a host that
+  production has in common, a missing scheme, or a setting that names a host that it may not.
+
+**Settings**
+- A started service's setting is written unless it mentions a need that goes without. Its value is
+  its text, with the names and the bound provider's or its own host, port and scheme filled in. Telling
+  the placeholders from the text is only tested.
+- A consumer's placeholder for a need gives just what its provider's gives for that offer.
+- No run in a value that's written is another environment's host, if either is production, apart from
+  the three exceptions above. The claim splits a value into runs as the code does, so that part is
+  only tested.
+- A value is quoted just as described above, and what follows the `=` is exactly the value by a
+  shell's rules for quoting. That rests on its having no single quote or control character, which is
+  checked on every call.
 
 **The files**
 - Each started service has a settings file, with the host and port of all that it offers and all
-  that it's bound to. So if both ends are started, their files give the same address. That a file
-  sets nothing else, and that there are no other files, is only tested.
+  that it's bound to. So if both ends are started, their files give the same address. It ends with a
+  line for each setting that's written. That those are in ASCII order, that a file sets nothing else
+  and nothing twice, and that there are no other files, is only tested.
+- `check` and `settings` change no file.
 - The startup list names the shared services, and each started one under its own stage.
 - The stand-in list has a row for each faked need, with its address, and no others. Turning those
   rows into the file is only tested.
@@ -173,13 +190,15 @@ handed over to be saved. They're about runs that finish, and don't rule out a cr
   looks for what was saved while the new files were being written.
 
 **Only tested**
-- reading the JSON, including the limit of 63 characters on a name
+- reading the JSON, including the limit of 63 characters on a name, and what a scheme or a setting's
+  name may be
 - the exit codes, and the text of the errors, including which cycle is named
-- what `check` prints, and the diagram
+- what `check` and `settings` print, and the diagram
 - that `write` goes ahead when nothing is wrong, and that each file reaches the disk under its name
 - that the output is all old or all new after a crash, a failing disk or two runs at once
 
 Thousands of drawn declarations, with and without mistakes, are compared with a plain model in
 src/model.tests, for the verdict and for the lines of each file. The scripts in test/ run the built
 program on a team of 300 services, and on an output folder that has pipes, links and odd names. One
-reads the cards and arrows of 30 diagrams, and compares them with the declarations.
+reads the cards and arrows of 30 diagrams, and compares them with the declarations. Another has `sh`,
+and bash if it's there, read about 2,000 awkward values from a settings file.
