@@ -3,7 +3,7 @@ part placing_rules
 
 import ./addresses { Address, Host, Port }
 import ./declarations {
-  Declarations, Mistakes, Name, Need, Override, Scheme, Service, Setup, Share, Variable,
+  Declarations, Mistakes, Name, Need, Override, Scheme, Service, Setup, Share, StandIn, Variable,
 }
 import ./templates { Template }
 

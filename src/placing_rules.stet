@@ -115,9 +115,13 @@ spec fn declared_setting(
 }
 
 // A stand-in counts as a service that has no needs.
+spec fn service_of(stand_in: StandIn) -> Service {
+  Service { offers: stand_in.offers, schemes: stand_in.schemes, settings: stand_in.settings }
+}
+
 spec fn declared_service(declared: Declarations, name: Name) -> Service? {
   stand_in = declared.stand_ins.get(name) else return declared.services.get(name)
-  stand_in.as_service()
+  service_of(stand_in)
 }
 
 spec fn picked_provider(setup: Setup, name: Name, capability: Name) -> Name? {
@@ -153,7 +157,7 @@ spec fn has_provider(declared: Declarations, consumer: Name, capability: Name) -
 
 spec fn has_consistent_services(declared: Declarations) -> Bool {
   every _, service in declared.services { is_consistent(service) }
-    and every _, stand_in in declared.stand_ins { is_consistent(stand_in.as_service()) }
+    and every _, stand_in in declared.stand_ins { is_consistent(service_of(stand_in)) }
 }
 
 spec fn is_consistent(service: Service) -> Bool {
