@@ -1,11 +1,10 @@
 # Notes
 
 ## Open questions about the spec
-1. **Should a setting be refused if its name is one that a shell keeps for itself?** The rule on names
-   allows `OPTIND`, `UID`, `PPID` and `RANDOM`, but then no quoting can keep rule 9. dash stops at an
-   `OPTIND` that isn't a number. bash stops at `UID` and `PPID`, and works out `OPTIND` and `RANDOM`
-   as arithmetic, which can run a command. Each shell has its own list, and a service that no shell
-   starts may really read `UID`, so for now they're accepted, and README.md warns of it.
+1. **Should a port that moves keep clear of other environments on the same host?** It passes over
+   whatever its own environment starts or shares there, but doesn't look at other environments, so
+   that a change to qa can't renumber staging. If it lands where another one starts something, rule 8
+   refuses the file, and a port in `overrides` mends it.
 
 ## Rules that must always hold
 1. Every required need gets exactly one provider, which really offers it.
@@ -23,13 +22,17 @@
 8. No two environments start services at one address, and no shared service is at the address of
    another environment's running fake, apart from a loopback host and a host name with no dot.
 9. A POSIX shell that reads a settings file gets each variable once, with exactly its value, and runs
-   nothing.
+   nothing. So the names that dash and bash keep are refused. Other shells may keep others.
 10. A placeholder gives the very host, port and scheme of the provider or offer that it describes, so
     both ends agree.
 11. No setting that's written names a host of another environment, if either is production, apart
     from a loopback host, a name with no dot and a host that its own environment also has.
 12. Settings and schemes change nothing for declarations that have none, and schemes play no part in
     choosing providers or comparing addresses.
+13. A port that I gave in `overrides`, or that clashes with nothing, never moves.
+14. The ports don't depend on the order in which the declarations list things.
+15. Only local services move, and only in an environment that says `move_ports`, which production
+    can't. A borrower is told the port that the lender's service has moved to.
 
 ## Other rules
 - A name is lower-case letters, digits and hyphens, and starts with a letter. It has at most 63
@@ -47,6 +50,13 @@
 - An environment with a need that has no clear provider, or with a cycle of its own, is compared
   with the others only for production's hosts, until that's mended.
 - One cycle at a time is named for each environment, and one for those that pass through several.
+- A port isn't free to move to if a shared service, or a stand-in that's wired to, has it on that
+  host. A borrowed service counts at the port that it's declared with, before any move.
+- A local service doesn't move to make way for a stand-in or a shared service. That clash is a mistake
+  even with `move_ports`.
+- If `overrides` give a service a port, all that it offers on that port stays there.
+- Each port that has nowhere to move to is reported, once there's no mistake in placing. Needs and
+  addresses aren't checked until that's mended.
 - Two shared services may have the same address, as they do behind a gateway.
 - The loopback hosts are `localhost`, the names that end in `.localhost`, 127.0.0.0/8, with or
   without `::ffff:`, and `::1`.
