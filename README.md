@@ -114,9 +114,12 @@ A setting's name is capitals, digits and underscores, starts with a capital, and
 service lacks, a single quote or a control character, even if it's never written.
 
 The settings come last in the file, in ASCII order. A value is in single quotes if it has anything but
-ASCII letters, digits and `_-./:@,+=%?[]`, so a POSIX shell can read the file. But don't give a shell a
-setting whose name it keeps for itself, such as `OPTIND`, or bash's `UID` and `RANDOM`. It may refuse
-the value, change it or work it out as arithmetic, which in bash can run a command.
+ASCII letters, digits and `_-./:@,+=%?[]`, so a POSIX shell can read the file.
+
+A shell may refuse, change or run the value of a name that it keeps for itself. So those that dash and
+bash keep are refused: any that begins with `BASH_`, and `BASHOPTS`, `BASHPID`, `DIRSTACK`,
+`EPOCHREALTIME`, `EPOCHSECONDS`, `EUID`, `FUNCNAME`, `GROUPS`, `HISTCMD`, `LINENO`, `OPTIND`, `PPID`,
+`RANDOM`, `SECONDS`, `SHELLOPTS`, `SRANDOM` and `UID`. Other shells may keep others.
 
 Text can't get round production's rule on hosts. Each longest run of ASCII letters, digits, dots,
 hyphens and underscores in a finished value is looked at, ignoring case and final dots. It's a mistake

@@ -26,7 +26,8 @@ fn is_scheme(text: Str) -> Bool {
 // The name of a setting. The prefixes keep it apart from the variables that wire sets itself.
 pub type Variable = Text
   where is_variable(it), "must be capitals, digits and underscores, starting with a capital",
-    not is_reserved(it), "can't begin with WIRE_, NEED_ or OFFER_"
+    not is_reserved(it), "can't begin with WIRE_, NEED_ or OFFER_",
+    not is_kept_by_shell(it), "can't be one that dash or bash keeps for itself"
 
 fn is_variable(text: Str) -> Bool {
   text.bytes.first() is some('A'..='Z')
@@ -36,6 +37,14 @@ fn is_variable(text: Str) -> Bool {
 fn is_reserved(text: Str) -> Bool {
   text.starts_with("WIRE_") or text.starts_with("NEED_") or text.starts_with("OFFER_")
 }
+
+// A shell may refuse a value for one of these, change it or run it, however it's quoted.
+const shell_variables: List<Text> = [
+  "BASHOPTS", "BASHPID", "DIRSTACK", "EPOCHREALTIME", "EPOCHSECONDS", "EUID", "FUNCNAME", "GROUPS",
+  "HISTCMD", "LINENO", "OPTIND", "PPID", "RANDOM", "SECONDS", "SHELLOPTS", "SRANDOM", "UID",
+]
+
+fn is_kept_by_shell(text: Str) -> Bool { text.starts_with("BASH_") or shell_variables.has(text) }
 
 pub data Declarations {
   services: Map<Name, Service>,

@@ -69,6 +69,21 @@ test "a setting's name is one that a shell can set, and that wire doesn't" {
   }
 }
 
+test "a setting's name isn't one that dash or bash keeps" {
+  kept = """
+    BASH_ BASH_ENV BASH_ARGV0 BASHOPTS BASHPID DIRSTACK EPOCHREALTIME EPOCHSECONDS EUID FUNCNAME
+    GROUPS HISTCMD LINENO OPTIND PPID RANDOM SECONDS SHELLOPTS SRANDOM UID
+    """
+  for name in kept.words() {
+    expect mistake_in_setting(name, "1")
+      == "services.api.settings.{name}: its name can't be one that dash or bash keeps for itself"
+  }
+
+  for name in ["BASH", "BASHFUL", "MY_BASH_ENV", "UUID", "UID_MAP", "GID", "RANDOM_SEED", "PATH"] {
+    expect mistake_in_setting(name, "1") == "none"
+  }
+}
+
 test "a setting's value has no single quote, control character or stray brace" {
   expect mistake_in_setting("A", "\"$(id)\" \\ é \u{a0}\u{2028}") == "none"
   expect mistake_in_setting("A", "it's") == "services.api.settings.A: can't have a single quote"

@@ -597,6 +597,17 @@ test "a shared service can't be given settings" with scenarios {
   ])
 }
 
+test "a shell's own name is refused in a service, a stand-in or an override" with scenarios {
+  (neighbor, path) = each(
+    ("PGPORT", "services.postgres"),
+    ("BIND", "stand_ins.fake-cards"),
+    ("STATUS", "environments.production.overrides.orders"),
+  )
+  expect_refused(with_setting_before(neighbor, `"UID": "1000"`), [
+    "{path}.settings.UID: its name can't be one that dash or bash keeps for itself",
+  ])
+}
+
 // Starts with the output of tiny.json in out/. Writing next.json changes a port and drops a
 // service.
 fn with_output(scene: fn()) {
