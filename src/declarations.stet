@@ -83,6 +83,7 @@ pub data Setup {
   shared: Map<Name, Share> = Map(),
   may_fake: List<Name> = [],
   overrides: Map<Name, Override> = Map(),
+  moves_ports: Bool = false,
 }
 
 // A service that's already running, either in another environment or at a host.
@@ -109,7 +110,10 @@ pub Need is Json {
   is_late as "late"
 }
 
-pub Setup is Json { is_production as "production" }
+pub Setup is Json {
+  is_production as "production"
+  moves_ports as "move_ports"
+}
 
 pub Share is Json {
   lender as "from"

@@ -221,6 +221,10 @@ fn mistakes_in_setup(declared: Declarations, name: Name, setup: Setup) -> List<T
     mistakes.push("an environment with this name has to say \"production\": true")
   }
 
+  if setup.is_production and setup.moves_ports {
+    mistakes.push("production can't say \"move_ports\": true")
+  }
+
   for capability in setup.may_fake {
     if setup.is_production {
       mistakes.push("production can't fake {capability}")

@@ -103,6 +103,13 @@ test "production doesn't fake, borrow or lend" {
   expect mistakes([setup(each("production", "prod"), has_pg)]).ends_with(`"production": true`)
 }
 
+test "production can't move ports, even if none of them clash" {
+  expect mistakes([setup("live", `"move_ports": true`)])
+    == `live: production can't say "move_ports": true`
+  expect mistakes([setup("live", `"move_ports": false`), setup("qa", `"move_ports": true`)])
+    == "none"
+}
+
 test "a scheme is changed wherever a port is, and a borrowed service keeps its lender's" {
   environments = resolve(declare([
     setup("dev", `"shared": {"pg": {"from": "qa"}}`),

@@ -57,6 +57,7 @@ pub fn Member.origin(self) -> Text {
 pub fn members(declared: Declarations, environment: Name) -> List<Member> {
   setup = declared.environments[environment]
   check_placing(setup.is_production or environment != "prod")
+  check_placing(not setup.is_production or not setup.moves_ports)
   for capability in setup.may_fake {
     check_placing(not setup.is_production)
     check_placing(declared.stand_ins.any((_, stand_in) => stand_in.offers.has(capability)))
