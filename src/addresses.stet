@@ -64,6 +64,9 @@ fn ends_in_number(name: Str) -> Bool {
 
 pub fn Host.is_same(self, other: Host) -> Bool { @identity == other.identity }
 
+// Two hosts have equal keys just if they're the same.
+pub fn Host.key(self) -> Identity { @identity }
+
 pub fn Address.is_same(self, other: Address) -> Bool {
   @port == other.port and @host.is_same(other.host)
 }

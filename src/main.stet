@@ -5,6 +5,7 @@ import system
 import ./declarations { Declarations, Mistakes }
 import ./documents
 import ./environments
+import ./moving
 import ./output
 import ./planning { Plan }
 import ./summary
@@ -46,7 +47,7 @@ fn plan_for(declared: Declarations) -> Plan {
     planning.breaks_a_rule(environments.resolve(declared))
   }
 
-  planning.make_plan(environments.resolve(declared))
+  planning.make_plan(moving.move_ports(declared, environments.resolve(declared)))
 }
 
 fn run(command: Command) {
