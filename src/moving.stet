@@ -2,6 +2,7 @@
 import ./addresses { Address, Identity, Port }
 import ./declarations { Declarations, Mistakes, Name, Setup }
 import ./environments { Environment }
+import ./matching { Request }
 
 // The new port, by an environment, one of its local services and the port that's declared. So all
 // that a service offers on one port moves together.
@@ -81,15 +82,30 @@ fn Listener.yields_to(self, other: Listener) -> Bool {
   not @is_pinned and (other.is_pinned or other.service < @service)
 }
 
+// Moving onto a shared service or a stand-in that's started would only make another clash.
 fn occupied_ports(environment: Environment) -> Map<Identity, Set<Port>> {
+  providers = chosen_providers(environment)
   var occupied = Map<Identity, Set<Port>>()
-  for _, instance in environment.instances {
-    if instance.origin is :local {
+  for name, instance in environment.instances {
+    if instance.origin is not :stand_in or providers.has(name) {
       occupied.get_or_insert(instance.host.key(), Set()).extend(instance.ports.values())
     }
   }
 
   occupied
+}
+
+// Ports play no part in choosing, so these are the providers that are wired to after the moves.
+fn chosen_providers(environment: Environment) -> Set<Name> {
+  var providers = Set<Name>()
+  for consumer, instance in environment.instances {
+    for capability, _ in instance.needs {
+      request = Request { consumer, capability, picked: instance.providers.get(capability) }
+      if matching.choose(environment, request) is :one(provider) { providers.add(provider) }
+    }
+  }
+
+  providers
 }
 
 fn first_free_port(taken: Set<Port>, above: Port) -> Port? {

@@ -1,4 +1,4 @@
-import ./declarations
+import ./declarations { Need, StandIn }
 import ./environments as placing
 
 // Each environment is given as its name and its members. They all move ports, and have one host.
@@ -79,4 +79,38 @@ test "a borrowed service has the port that it moves to at its lender" {
   var declared = declare(trio, [("dev", dev), ("qa", `"local": ["a", "b", "c"]`)])
   declared.environments["dev"].moves_ports = each(false, true)
   expect ports(declared) == "b [81], c [80]"
+}
+
+test "a shared service's port isn't free, whether it's at a host or borrowed" {
+  share = each(`{"host": "Box.Example", "ports": {"z": 81}}`, `{"from": "qa"}`)
+  dev = "\"local\": [\"a\", \"b\"], \"shared\": \{\"c\": {share}}"
+  qa = `"local": ["c"], "overrides": {"c": {"ports": {"z": 81}}}`
+  expect ports(declare(trio, [("dev", dev), ("qa", qa)])) == "a [80], b [82], c [81]"
+}
+
+fn with_fake_at(port: Port) -> Declarations {
+  var declared = declare(trio, [("dev", `"local": ["a", "b"], "may_fake": ["mail"]`)])
+  declared.stand_ins["fake"] = StandIn { offers: Map.of_pairs([("mail", port)]) }
+  declared
+}
+
+test "a stand-in's port is free unless something is wired to it" {
+  var declared = with_fake_at(81)
+  expect ports(declared) == "a [80], b [81], fake [81]"
+
+  declared.services["a"].needs["mail"] = Need {}
+  expect ports(declared) == "a [80], b [82], fake [81]"
+
+  declared.services["b"].offers["mail"] = 25  // A real provider beats the stand-in.
+  expect ports(declared) == "a [80], b [25, 81], fake [81]"
+}
+
+test "only a clash between local services moves a port" {
+  var declared = with_fake_at(80)
+  declared.services["b"].needs["mail"] = Need {}
+  declared.environments["dev"].local = ["b"]
+  expect ports(declared) == "b [80], fake [80]"
+
+  dev = `"local": ["b"], "shared": {"a": {"host": "box.example"}, "c": {"host": "box.example"}}`
+  expect ports(declare(trio, [("dev", dev)])) == "a [80], b [80], c [80]"
 }
