@@ -2,11 +2,17 @@ import ./declarations { Declarations, Mistakes }
 import ./environments
 import ./fixtures { declare, setup }
 import ./model { Site }
+import ./moving
+import ./planning { Plan }
 import ./summary
 import ./teams
 
+fn plan_for(declared: Declarations) -> Plan {
+  planning.make_plan(moving.move_ports(declared, environments.resolve(declared)))
+}
+
 fn generate(members: Str) -> Map<Text, Text> {
-  plan = planning.make_plan(environments.resolve(declare([setup("dev", members)])))
+  plan = plan_for(declare([setup("dev", members)]))
   Map.of(render(plan), generated => (generated.path, generated.text))
 }
 
@@ -94,6 +100,7 @@ table variable_name(capability: Str) -> Str {
   "mail"      => "MAIL"
   "job-queue" => "JOB_QUEUE"
   "api"       => "API"
+  "admin"     => "ADMIN"
   "fax"       => "FAX"
   "telex"     => "TELEX"
   else        => "HTTP"
@@ -168,7 +175,7 @@ fn expected_summary(site: Site) -> List<Text> {
 // Returns the rule that the declarations break, if any.
 fn compare_with_model(declared: Declarations) -> model.Rule? {
   sites = model.sites(declared) catch refusal {
-    _ = planning.make_plan(environments.resolve(declared)) catch Mistakes(mistakes) {
+    _ = plan_for(declared) catch Mistakes(mistakes) {
       expect mistakes.messages.any(message => message.contains(refusal.words))
       return refusal.rule
     }
@@ -176,7 +183,7 @@ fn compare_with_model(declared: Declarations) -> model.Rule? {
     panic("it was accepted, though the model says {refusal}")
   }
 
-  plan = planning.make_plan(environments.resolve(declared))
+  plan = plan_for(declared)
   generated = render(plan)
   files = Map.of(generated, file => {
     (
@@ -202,6 +209,7 @@ test "the verdict and every file are as a plain model says" (seed: Int) {
   _ = compare_with_model(teams.draw(seed))
   _ = compare_with_model(teams.draw_neighbors(seed))
   _ = compare_with_model(teams.draw_with_settings(seed))
+  _ = compare_with_model(teams.draw_crowded(seed))
 }
 
 test "the drawn declarations are often right, and break each rule in turn" {
@@ -219,5 +227,26 @@ test "the drawn declarations are often right, and break each rule in turn" {
   }
 
   expect verdicts[4500..].count(verdict => verdict is none) >= 250
-  for rule in model.Rule.all { expect verdicts.count(verdict => verdict == rule) >= 20 }
+  for rule in model.Rule.all {
+    if rule != :no_free_port { expect verdicts.count(verdict => verdict == rule) >= 20 }
+  }
+}
+
+test "crowded declarations often move a port, or a borrowed one, and sometimes run out" {
+  set_time_limit(120s)
+  var moved = List<model.Kind>(), shortages = 0
+  for seed in 0..2000 {
+    declared = teams.draw_crowded(seed)
+    verdict = compare_with_model(declared)
+    if verdict == :no_free_port { shortages += 1 }
+    if verdict is not none { continue }
+    for site in model.sites(declared) {
+      placed = model.members(declared, site.name)
+      moved.extend(site.members.filter(member => not placed.has(member)).map(member => member.kind))
+    }
+  }
+
+  expect shortages >= 20
+  expect moved.count(kind => kind == :local) >= 200
+  expect moved.count(kind => kind == :shared) >= 50
 }

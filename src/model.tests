@@ -22,6 +22,7 @@ pub type Rule =
   | stray_mention
   | no_scheme
   | named_host
+  | no_free_port
 
 pub type Kind = local | shared | stand_in
 
@@ -178,6 +179,66 @@ fn member(declared: Declarations, environment: Name, name: Name) -> Member {
   found
 }
 
+// An environment's members, once its own local services have moved.
+fn after_moves(declared: Declarations, environment: Name) -> List<Member> {
+  setup = declared.environments[environment]
+  placed = members(declared, environment)
+  if not setup.moves_ports { return placed }
+
+  idle = placed.filter(it => it.kind == :stand_in and not is_wired_to(declared, environment, it))
+  var moved = copy placed
+  for at, mover in placed {
+    if mover.kind != :local { continue }
+    for port in Set.of(mover.ports.values()).keys().sorted() {
+      rivals = placed.filter(it => it.kind == :local and it.is_at(mover.machine(), port))
+      told = rivals.filter(
+        it => (setup.overrides.get(it.name) else Override {}).ports.values().has(port)
+      )
+      if told.has(mover) or (told.is_empty() and rivals[0] == mover) { continue }
+
+      present = (placed + moved).filter(it => not idle.has(it))
+      var free: Int = port
+      while present.any(it => it.is_at(mover.machine(), free)) { free += 1 }
+      if free > 65535 {
+        fail Refusal { rule: :no_free_port, words: "{environment}: {mover.name} has to move" }
+      }
+
+      for capability, usual in mover.ports {
+        if usual == port { moved[at].ports[capability] = free }
+      }
+    }
+  }
+
+  moved
+}
+
+fn Member.is_at(self, machine: Str, port: Int) -> Bool {
+  @machine() == machine and @ports.any((_, own) => own == port)
+}
+
+fn is_wired_to(declared: Declarations, environment: Name, provider: Member) -> Bool {
+  for consumer in members(declared, environment) {
+    for capability, _ in consumer.needs {
+      chosen = provider_for(declared, environment, consumer, capability) catch _ { continue }
+      if chosen == provider { return true }
+    }
+  }
+
+  false
+}
+
+// An environment's members, with the ports that each ends up with where it runs.
+fn final_members(declared: Declarations, environment: Name) -> List<Member> {
+  after_moves(declared, environment).map(found => {
+    lender = found.lender else return found
+    Member { ..found, ports: named(after_moves(declared, lender), found.name).ports }
+  })
+}
+
+fn named(all: [Member], name: Name) -> Member {
+  all.first_where(found => found.name == name) else panic("it was placed")
+}
+
 pub data Link { consumer: Member, capability: Name, provider: Member }
 
 pub fn Link.port(self) -> Int { @provider.ports[@capability] }
@@ -191,6 +252,7 @@ pub data Site { name: Name, members: List<Member>, links: List<Link>, stages: Ma
 pub fn sites(declared: Declarations) -> List<Site> {
   names = declared.environments.keys().sorted()
   for name in names { _ = members(declared, name) }
+  for name in names { _ = after_moves(declared, name) }
   for name in names {
     for other in names {
       if declared.environments[name].is_production and other != name {
@@ -333,12 +395,12 @@ fn check_hosts(declared: Declarations, production: Name, other: Name) {
 }
 
 fn site(declared: Declarations, name: Name) -> Site {
-  all = members(declared, name)
+  all = final_members(declared, name)
   var links = List<Link>()
   for consumer in all {
     for capability in consumer.needs.keys().sorted() {
       provider = provider_for(declared, name, consumer, capability) else continue
-      links.push(Link { consumer, capability, provider })
+      links.push(Link { consumer, capability, provider: named(all, provider.name) })
     }
   }
 

@@ -1,5 +1,6 @@
 import ./declarations { Need, StandIn }
 import ./environments as placing
+import ./teams
 
 // Each environment is given as its name and its members. They all move ports, and have one host.
 fn declare(services: Str, setups: [(Str, Str)]) -> Declarations {
@@ -113,4 +114,17 @@ test "only a clash between local services moves a port" {
 
   dev = `"local": ["b"], "shared": {"a": {"host": "box.example"}, "c": {"host": "box.example"}}`
   expect ports(declare(trio, [("dev", dev)])) == "a [80], b [80], c [80]"
+}
+
+// Every port of every environment, or none if there's a mistake.
+fn all_ports(declared: Declarations) -> List<Text>? {
+  moved = move_ports(declared, placing.resolve(declared)) catch _ { return none }
+  moved.flat_map(environment => {
+    environment.instances.map((name, instance) => "{environment.name} {name} {instance.ports}")
+  })
+}
+
+test "the ports don't depend on the order in which anything is listed" (seed: Int, order: Int) {
+  declared = teams.draw_crowded(seed)
+  expect all_ports(teams.reordered(declared, order)) == all_ports(declared)
 }

@@ -269,3 +269,69 @@ fn Dice.piece(edit self, service: Service) -> Text {
   part = @pick(["host", "port", "address", "url"])
   "\{{role}.{capability}.{part}}"
 }
+
+// The rest crowds drawn declarations onto a few hosts and ports, and has them move ports.
+
+pub fn draw_crowded(seed: Int) -> Declarations {
+  var dice = Dice { rng: random.new(seed) }
+  inner_seed = dice.rng.below(1_000_000_000)
+  var declared = if dice.one_in(2) {
+    draw_neighbors(inner_seed)
+  } else {
+    draw_with_settings(inner_seed)
+  }
+
+  lowest: Port = if dice.one_in(5) { 65532 } else { 80 }
+  for _, edit service in declared.services {
+    if dice.one_in(3) { service.offers["admin"] = 1 }
+    dice.crowd(edit service.offers, lowest, 2)
+  }
+
+  for _, edit stand_in in declared.stand_ins { dice.crowd(edit stand_in.offers, lowest + 2, 2) }
+  for name, edit setup in declared.environments {
+    setup.moves_ports = setup.is_production == dice.one_in(20)
+    if not setup.is_production { setup.host = dice.pick(["box.{name}", "box.{name}", "box"]) }
+    for _, edit override in setup.overrides { dice.crowd(edit override.ports, lowest, 3) }
+    for _, edit share in setup.shared {
+      if share.host is none or not dice.one_in(3) { continue }
+      share.host = setup.host
+      dice.crowd(edit share.ports, lowest + 2, 2)
+    }
+  }
+
+  declared
+}
+
+fn Dice.crowd(edit self, edit ports: Map<Name, Port>, lowest: Port, count: Size) {
+  for _, edit port in ports { port = lowest + @rng.below(count) }
+}
+
+// The same declarations, with everything that has a bearing on ports listed in another order.
+pub fn reordered(take declared: Declarations, seed: Int) -> Declarations {
+  var dice = Dice { rng: random.new(seed) }
+  dice.shuffle(edit declared.services)
+  dice.shuffle(edit declared.stand_ins)
+  dice.shuffle(edit declared.environments)
+  for _, edit service in declared.services {
+    dice.shuffle(edit service.offers)
+    dice.shuffle(edit service.needs)
+  }
+
+  for _, edit stand_in in declared.stand_ins { dice.shuffle(edit stand_in.offers) }
+  for _, edit setup in declared.environments {
+    dice.rng.shuffle(edit setup.local)
+    dice.rng.shuffle(edit setup.may_fake)
+    dice.shuffle(edit setup.shared)
+    dice.shuffle(edit setup.overrides)
+    for _, edit override in setup.overrides { dice.shuffle(edit override.ports) }
+    for _, edit share in setup.shared { dice.shuffle(edit share.ports) }
+  }
+
+  declared
+}
+
+fn Dice.shuffle<V: Copy>(edit self, edit map: Map<Name, V>) {
+  var entries = (copy map).into_list()
+  @rng.shuffle(edit entries)
+  map = Map.of_pairs(entries)
+}
