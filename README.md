@@ -55,6 +55,7 @@ which is how to break a cycle.
 | `shared` | The services that already run: either `{"from": ENVIRONMENT}`, or a `host` with optional `ports`, `schemes` and `third_party`. |
 | `may_fake` | The capabilities that a stand-in may provide. |
 | `overrides` | For a local service or a stand-in: another `host`, other `ports`, `schemes` or `settings`, or a provider picked by hand, as in `"use": {"database": "postgres"}`. |
+| `move_ports` | If true, local services that would clash [move to free ports](#moving-ports). It's false by default, and a mistake in production. |
 
 A local provider beats a shared one, which beats a stand-in. A tie is an error that names the
 providers, and `use` settles it.
@@ -83,6 +84,23 @@ nothing. Environments may borrow from each other if no services form a cycle. Ea
 has the other's services as already running, so such environments may have to be started side by
 side. The stages ignore waits in other environments, so don't hold up a stage for a service that's
 still waiting for a borrowed one.
+
+## Moving ports
+With `"move_ports": true`, where several local services have the same host and port, one keeps it and
+the others move. The keeper is the one whose `overrides` give that port, or else the first by name.
+If several have it from `overrides`, that's still a mistake. So in the shop's laptop, accounts keeps
+8080, and billing, catalog, orders and web get 8081 to 8084.
+
+Each of the others moves up to the first free port on its host. They choose in order of name, and a
+service's lower port chooses first. What a service offers on one port stays together. A port isn't
+free if any local or shared service has it on that host, or a stand-in that's wired to. It's a
+mistake if none is free up to 65535. Other environments aren't looked at, so a move to where one of
+them starts something is refused, as above.
+
+Only local services move, and only for each other. `check`, `settings` and the files all show the new
+port, and so does an environment that borrows the service with `from`. One that shares it by `host`
+doesn't follow. A new service can change the ports of others, so give a port in `overrides` if
+anything outside these files relies on it.
 
 ## Settings and schemes
 A service or a stand-in may have `settings`, which are the variables that it really reads, and

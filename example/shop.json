@@ -88,12 +88,7 @@
       "local": ["web", "accounts", "catalog", "orders", "billing", "notifier", "postgres", "rabbitmq"],
       "shared": {"opensearch": {"from": "staging"}},
       "may_fake": ["mail", "payments"],
-      "overrides": {
-        "accounts": {"ports": {"accounts-api": 8081}},
-        "catalog": {"ports": {"catalog-api": 8082}},
-        "orders": {"ports": {"orders-api": 8083}},
-        "billing": {"ports": {"billing-api": 8084}}
-      }
+      "move_ports": true
     },
     "staging": {
       "production": false,

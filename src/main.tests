@@ -24,6 +24,15 @@ test "the example's billing speaks https to the gateway, and http to its fake" w
   })
 }
 
+test "the example's laptop finds a port for each service that's on 8080" with scenarios {
+  with_shop(() => {
+    for at, service in ["accounts", "billing", "catalog", "orders", "web"] {
+      expect run_command("settings shop.json laptop {service}").stdout
+        .contains("\nPORT={8080 + at}\n")
+    }
+  })
+}
+
 test "a mistake exits with 1, and a file that can't be read with 2" with scenarios {
   with_shop(() => {
     write_file("bad.json", `{"services": {}}`)
