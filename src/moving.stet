@@ -4,37 +4,27 @@ import ./declarations { Declarations, Mistakes, Name, Setup }
 import ./environments { Environment }
 import ./matching { Request }
 
-// The new port, by an environment, one of its local services and the port that's declared. So all
-// that a service offers on one port moves together.
-type Moves = Map<(Name, Name, Port), Port>
+// One environment's new ports, by the service and the port that's declared. So all that a service
+// offers on one port moves together.
+pub type Moves = Map<(Name, Port), Port>
 
 pub fn move_ports(
   declared: Declarations,
   take environments: List<Environment>,
 ) -> List<Environment> {
-  moves = choose(declared, environments)
+  moves = choose_all(declared, environments)
   for edit environment in environments { apply(moves, edit environment) }
   environments
 }
 
-fn choose(declared: Declarations, environments: [Environment]) -> Moves {
-  var moves: Moves = Map(), messages = List<Text>()
+fn choose_all(declared: Declarations, environments: [Environment]) -> Map<Name, Moves> {
+  var moves = Map<Name, Moves>(), messages = List<Text>()
   for environment in environments {
     setup = declared.environments[environment.name]
     if not setup.moves_ports { continue }
-
-    var taken = occupied_ports(environment)
-    for (service, port) in movers(setup, environment) {
-      host = environment.instances[service].host
-      edit on_host = taken[host.key()]
-      free = first_free_port(on_host, port) else {
-        problem = "{service} has to move from {Address { host, port }.text()}"
-        messages.push("{environment.name}: {problem}, but no higher port is free there")
-        continue
-      }
-
-      on_host.add(free)
-      moves[(environment.name, service, port)] = free
+    moves[environment.name] = choose(setup, environment) catch mistakes {
+      messages.extend(mistakes.messages)
+      continue
     }
   }
 
@@ -42,11 +32,31 @@ fn choose(declared: Declarations, environments: [Environment]) -> Moves {
   moves
 }
 
+fn choose(setup: Setup, environment: Environment) -> Moves {
+  var moves: Moves = Map(), taken = occupied_ports(environment), messages = List<Text>()
+  for (service, port) in movers(setup, environment) {
+    host = environment.instances[service].host
+    edit on_host = taken[host.key()]
+    free = first_free_port(on_host, port) else {
+      problem = "{service} has to move from {Address { host, port }.text()}"
+      messages.push("{environment.name}: {problem}, but no higher port is free there")
+      continue
+    }
+
+    on_host.add(free)
+    moves[(service, port)] = free
+  }
+
+  if not messages.is_empty() { fail Mistakes { messages } }
+  moves
+}
+
 // A borrowed service has the ports that it has at its lender, so it follows the lender's moves.
-fn apply(moves: Moves, edit environment: Environment) {
+fn apply(moves: Map<Name, Moves>, edit environment: Environment) {
   for service, edit instance in environment.instances {
     home = if instance.origin is :borrowed(lender) { lender } else { environment.name }
-    for _, edit port in instance.ports { port = moves.get((home, service, port)) else port }
+    at_home = moves.get(home) else continue
+    for _, edit port in instance.ports { port = at_home.get((service, port)) else port }
   }
 }
 
