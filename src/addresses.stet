@@ -171,3 +171,8 @@ pub proof fn spellings_of_one_host_are_the_same(first: Str, second: Str) {
       and if host.is_same(other) { host.is_loopback == other.is_loopback }
   }
 }
+
+// Claims elsewhere tell hosts apart by their keys, so this ties those to the comparison above.
+pub proof fn keys_tell_hosts_apart(host: Host, other: Host) {
+  claim (host.key() == other.key()) == host.is_same(other)
+}

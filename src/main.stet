@@ -33,18 +33,27 @@ claim before output.save(_, generated) {
 fn read_plan(file: Path) -> Plan { plan_for(declarations.parse(io.read_text(file))) }
 
 fn plan_for(declared: Declarations) -> Plan {
-  // The plan has every environment, as it's declared.
+  // The plan has every environment, as it's declared, apart from the ports that have to move.
   claim if succeeds {
     result.deployments.map(deployment => deployment.wiring.environment.name)
         == declared.environments.keys().sorted()
-      and every deployment in result.deployments {
-        environments.is_as_declared(declared, deployment.wiring.environment)
-      }
+      and moving.are_moved_rightly(
+        declared,
+        environments.resolve(declared),
+        result.deployments.map(deployment => deployment.wiring.environment),
+      )
+  }
+
+  claim if succeeds and moving.moves_nothing(declared) {
+    every deployment in result.deployments {
+      environments.is_as_declared(declared, deployment.wiring.environment)
+    }
   }
 
   // Declarations are refused only if they break a rule.
   claim if fails and environments.is_well_declared(declared) {
-    planning.breaks_a_rule(environments.resolve(declared))
+    moving.runs_out_of_ports(declared, environments.resolve(declared))
+      or planning.breaks_a_rule(moving.move_ports(declared, environments.resolve(declared)))
   }
 
   planning.make_plan(moving.move_ports(declared, environments.resolve(declared)))
