@@ -57,8 +57,11 @@ fn choose(setup: Setup, environment: Environment) -> Moves {
   var moves: Moves = Map(), taken = occupied_ports(environment), messages = List<Text>()
   queue = movers(setup, environment)
   for at, (service, port) in queue {
+    // A message is only ever added for a port that has nowhere to go.
     invariant messages.is_empty() or has_stuck_mover(setup, environment)
     invariant are_first_free(setup, environment, moves)
+
+    // So far, only those that choose earlier have moved.
     invariant every mover, _ in moves { queue[..at].has(mover) }
     invariant if messages.is_empty() {
       every mover in queue[..at] { moves.has(mover) }

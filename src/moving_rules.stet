@@ -270,12 +270,6 @@ proof fn moves_agree_up_to(
     } by {
       next_move_agrees(setup, environment, first, second, mover)
     }
-
-    prove every mover, chosen in second {
-      if chosen == limit { first.get(mover) == chosen }
-    } by {
-      next_move_agrees(setup, environment, second, first, mover)
-    }
   }
 }
 
@@ -302,7 +296,6 @@ proof fn next_move_agrees(
 
   spec port = first[mover]
   spec host = environment.instances[mover.0].host.key()
-  prove second.has(mover) and second[mover] >= port
   prove not is_taken(environment, first, mover, port)
   prove every other, chosen in second {
     if is_on(environment, other.0, host) and chooses_before(other, mover) { chosen != port }
@@ -310,8 +303,6 @@ proof fn next_move_agrees(
     prove first.has(other) and first[other] != port
     prove not is_taken(environment, first, other, port)
   }
-
-  prove not is_taken(environment, second, mover, port)
 }
 
 // The rest is the harm that must never happen, whatever the rules for moving say.
@@ -384,8 +375,6 @@ pub proof fn only_overrides_leave_a_clash(
       == (own.get((other_name, other_port)) else other_port)
     prove occupies(before, name, ours.host.key(), port)
     prove occupies(before, other_name, ours.host.key(), other_port)
-    prove own.has((name, port)) == must_move(setup, before, name, port)
-    prove own.has((other_name, other_port)) == must_move(setup, before, other_name, other_port)
     prove if own.get((name, port)) is some(chosen) {
       chosen != other_port and own.get((other_name, other_port)) != chosen
     }
