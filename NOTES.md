@@ -5,6 +5,10 @@
    whatever its own environment starts or shares there, but doesn't look at other environments, so
    that a change to qa can't renumber staging. If it lands where another one starts something, rule 8
    refuses the file, and a port in `overrides` mends it.
+2. **Should `PIPESTATUS`, `SHLVL` and `COMP_WORDBREAKS` be refused too?** Rule 9 doesn't hold for them
+   in bash 5.2. It overwrites the first, changes the second on `exec`, and doesn't export the third
+   under `set -a`. None of them runs anything. They aren't on your list of names, and all other answers
+   were to stay as they were, so for now they're accepted, and README.md warns of it.
 
 ## Rules that must always hold
 1. Every required need gets exactly one provider, which really offers it.

@@ -137,7 +137,8 @@ ASCII letters, digits and `_-./:@,+=%?[]`, so a POSIX shell can read the file.
 A shell may refuse, change or run the value of a name that it keeps for itself. So those that dash and
 bash keep are refused: any that begins with `BASH_`, and `BASHOPTS`, `BASHPID`, `DIRSTACK`,
 `EPOCHREALTIME`, `EPOCHSECONDS`, `EUID`, `FUNCNAME`, `GROUPS`, `HISTCMD`, `LINENO`, `OPTIND`, `PPID`,
-`RANDOM`, `SECONDS`, `SHELLOPTS`, `SRANDOM` and `UID`. Other shells may keep others.
+`RANDOM`, `SECONDS`, `SHELLOPTS`, `SRANDOM` and `UID`. Other shells may keep others. bash also
+changes or drops `PIPESTATUS`, `SHLVL` and `COMP_WORDBREAKS`, which aren't refused.
 
 Text can't get round production's rule on hosts. Each longest run of ASCII letters, digits, dots,
 hyphens and underscores in a finished value is looked at, ignoring case and final dots. It's a mistake
@@ -153,7 +154,8 @@ handed over to be saved. They're about runs that finish, and don't rule out a cr
 - Every environment is in the plan, with just the services that it declares and the stand-ins.
 - Each has the host, ports, schemes, origin and third-party mark that the declarations give, and a
   local one has its needs and the providers that were picked for it. A local service or a stand-in
-  has its settings, with its overrides in place of those of the same name.
+  has its settings, with its overrides in place of those of the same name. The only exception is a
+  port that moves.
 - No service or stand-in has a scheme for what it doesn't offer, or a placeholder for a need or an
   offer that it lacks, even in a setting that's never written.
 - Each optional need of a service that's local anywhere is offered by another service or a stand-in.
@@ -162,6 +164,15 @@ handed over to be saved. They're about runs that finish, and don't rule out a cr
 - Two spellings are one host just if they differ only in case, are the same IP address (with or
   without `::ffff:`), or are each `localhost`, a name below it, `127.0.0.1` or `::1`. Only those and
   the rest of 127.0.0.0/8 are loopback.
+
+**Moving ports**
+- Just the ports that should move do, each to the first free one in the order described above, and
+  those rules allow only one answer. Nothing else about a service changes.
+- A port that's given in `overrides`, or that no other local service has on that host, never moves.
+  Nor does a stand-in's, or that of a service that's shared by `host`.
+- After the moves, two local services are at one address only if `overrides` put both of them there.
+- A borrower has the ports that the lender's service ends up with.
+- If no environment says `move_ports`, every port is as it's declared. Production can't say it.
 
 **Wiring**
 - Every required need has exactly one provider, which offers it and beats every other that could.
@@ -179,10 +190,11 @@ handed over to be saved. They're about runs that finish, and don't rule out a cr
 - A provider that's started is in an earlier stage than its consumer, unless the need is late, and
   each service is in the earliest stage that allows that.
 - No services wait for each other, however many environments the chain passes through.
-- Declarations are refused only for a mistake in placing, an optional need that nothing offers, a
-  need with no clear provider, a clash of addresses within an environment or between two, a loopback
-  provider that its consumer can't reach, services that really wait for each other, a host that
-  production has in common, a missing scheme, or a setting that names a host that it may not.
+- Declarations are refused only for a mistake in placing, a port with nowhere to move to, an optional
+  need that nothing offers, a need with no clear provider, a clash of addresses within an environment
+  or between two, a loopback provider that its consumer can't reach, services that really wait for
+  each other, a host that production has in common, a missing scheme, or a setting that names a host
+  that it may not.
 
 **Settings**
 - A started service's setting is written unless it mentions a need that goes without. Its value is
@@ -212,7 +224,8 @@ handed over to be saved. They're about runs that finish, and don't rule out a cr
 
 **Only tested**
 - reading the JSON, including the limit of 63 characters on a name, and what a scheme or a setting's
-  name may be
+  name may be, such as those that a shell keeps
+- that listing the declarations in another order gives the same ports
 - the exit codes, and the text of the errors, including which cycle is named
 - what `check` and `settings` print, and the diagram
 - that `write` goes ahead when nothing is wrong, and that each file reaches the disk under its name
@@ -222,4 +235,5 @@ Thousands of drawn declarations, with and without mistakes, are compared with a 
 src/model.tests, for the verdict and for the lines of each file. The scripts in test/ run the built
 program on a team of 300 services, and on an output folder that has pipes, links and odd names. One
 reads the cards and arrows of 30 diagrams, and compares them with the declarations. Another has `sh`,
-and bash if it's there, read about 2,000 awkward values from a settings file.
+and bash if it's there, read about 2,000 awkward values from a settings file. A third moves
+1,000 services off one port, up to 65535.
