@@ -94,8 +94,11 @@ If several have it from `overrides`, that's still a mistake. So in the shop's la
 Each of the others moves up to the first free port on its host. They choose in order of name, and a
 service's lower port chooses first. What a service offers on one port stays together. A port isn't
 free if any local or shared service has it on that host, or a stand-in that's wired to. It's a
-mistake if none is free up to 65535. Other environments aren't looked at, so a move to where one of
-them starts something is refused, as above.
+mistake if none is free up to 65535.
+
+Other environments aren't looked at, and a borrowed service counts at the port that it had before any
+move. So a port can move to where another environment starts something. That's refused, as above, but
+it can go unnoticed on a host with no dot.
 
 Only local services move, and only for each other. `check`, `settings` and the files all show the new
 port, and so does an environment that borrows the service with `from`. One that shares it by `host`
@@ -150,12 +153,16 @@ aren't caught, such as an IPv6 address, percent-encoding, an IP address as one n
 The proofs start from the declarations once they've been read as JSON, and end at the text that's
 handed over to be saved. They're about runs that finish, and don't rule out a crash or a hang.
 
-**Placing**
-- Every environment is in the plan, with just the services that it declares and the stand-ins.
-- Each has the host, ports, schemes, origin and third-party mark that the declarations give, and a
-  local one has its needs and the providers that were picked for it. A local service or a stand-in
-  has its settings, with its overrides in place of those of the same name. The only exception is a
-  port that moves.
+A service that's shared by `host` is taken as you declare it, even if another environment starts it.
+Nothing proves that it's really at that port, or has that scheme. It counts as a real service that
+waits for nothing. To have the rules follow a service into another environment, borrow it with `from`.
+
+**Where each service is**
+- Every environment is wired, with just the services that it declares and the stand-ins.
+- Each service is local or shared as declared, with its declared host, schemes and `third_party` mark.
+  It has its declared ports too, unless they move.
+- A local service has its needs, and the providers that `use` picks. A local service or a stand-in has
+  its settings, with its overrides in place of those of the same name.
 - No service or stand-in has a scheme for what it doesn't offer, or a placeholder for a need or an
   offer that it lacks, even in a setting that's never written.
 - Each optional need of a service that's local anywhere is offered by another service or a stand-in.
@@ -166,11 +173,12 @@ handed over to be saved. They're about runs that finish, and don't rule out a cr
   the rest of 127.0.0.0/8 are loopback.
 
 **Moving ports**
-- Just the ports that should move do, each to the first free one in the order described above, and
-  those rules allow only one answer. Nothing else about a service changes.
+- Ports move just as [Moving ports](#moving-ports) says, and those rules allow only one answer. Nothing
+  else about a service changes.
 - A port that's given in `overrides`, or that no other local service has on that host, never moves.
   Nor does a stand-in's, or that of a service that's shared by `host`.
-- After the moves, two local services are at one address only if `overrides` put both of them there.
+- The moves leave no clash between an environment's local services, unless `overrides` give both of
+  them that port, which is refused.
 - A borrower has the ports that the lender's service ends up with.
 - If no environment says `move_ports`, every port is as it's declared. Production can't say it.
 
@@ -183,44 +191,50 @@ handed over to be saved. They're about runs that finish, and don't rule out a cr
 - No two environments start services at one address, and no shared service is at the address of a
   stand-in that another starts, unless the host is loopback or a name with no dot.
 - Production is never bound to a stand-in or a borrowed service. Elsewhere, only what's in
-  `may_fake` is faked. This goes by how a service is declared: one that's listed under `shared` with
-  a `host` counts as real, unless the rule above finds a stand-in at its address.
-- None of production's services is on a host of another environment or of the stand-ins that it may
-  use, and no need of production's is bound to one, apart from the two exceptions above.
-- A provider that's started is in an earlier stage than its consumer, unless the need is late, and
-  each service is in the earliest stage that allows that.
-- No services wait for each other, however many environments the chain passes through.
-- Declarations are refused only for a mistake in placing, a port with nowhere to move to, an optional
-  need that nothing offers, a need with no clear provider, a clash of addresses within an environment
-  or between two, a loopback provider that its consumer can't reach, services that really wait for
-  each other, a host that production has in common, a missing scheme, or a setting that names a host
-  that it may not.
+  `may_fake` is faked.
+- None of production's services or providers is on the host of another environment's service, or of
+  a stand-in that another may use. The exceptions are a loopback host, and two services that both say
+  `third_party`.
+- A service is in a later stage than each provider that its environment starts, unless the need is
+  late. It's in the earliest stage that allows that.
+- No services wait for each other, in one environment or through any chain of borrowed services.
+- Once the file is read, it's refused only for:
+  - a service or an environment that's wrongly declared, as with an unknown name, a bad host or an
+    override that doesn't apply
+  - a port with nowhere to move to
+  - an optional need that nothing offers, or a need with no clear provider
+  - a clash of addresses, within an environment or between two, even one that a move made
+  - a loopback provider that its consumer can't reach
+  - services that really wait for each other
+  - a host that production has in common with another environment
+  - a setting that lacks a scheme, or names a host that it may not
 
 **Settings**
 - A started service's setting is written unless it mentions a need that goes without. Its value is
   its text, with the names and the bound provider's or its own host, port and scheme filled in. Telling
   the placeholders from the text is only tested.
-- A consumer's placeholder for a need gives just what its provider's gives for that offer.
-- No run in a value that's written is another environment's host, if either is production, apart from
-  the three exceptions above. The claim splits a value into runs as the code does, so that part is
-  only tested.
-- A value is quoted just as described above, and what follows the `=` is exactly the value by a
-  shell's rules for quoting. That rests on its having no single quote or control character, which is
-  checked on every call.
+- Within an environment, a consumer's `{need.…}` gives just what its provider's `{offer.…}` gives.
+- No value that's written has another environment's host as a whole word, if either is production.
+  That leaves out a loopback host, a name with no dot, an IPv6 address and a host that the setting's
+  own environment also has. Splitting a value into words is only tested, and a host that's joined to
+  other letters, as in `-hdb.prod.example`, isn't caught.
+- Each value is quoted so that a shell takes it literally. That it has no single quote or control
+  character is checked on every call. What a shell then does with the variable isn't proved: an
+  interactive bash runs what's in `MAILCHECK`, `PS1` or `PROMPT_COMMAND`, and those aren't refused.
 
 **The files**
 - Each started service has a settings file, with the host and port of all that it offers and all
-  that it's bound to. So if both ends are started, their files give the same address. It ends with a
-  line for each setting that's written. That those are in ASCII order, that a file sets nothing else
-  and nothing twice, and that there are no other files, is only tested.
+  that it's bound to. So if one environment starts both ends, their files give the same address.
+- That file ends with a line for each setting that's written. It's only tested that those are in ASCII
+  order, that a file sets nothing else and nothing twice, and that there are no other files.
 - `check` and `settings` change no file.
 - The startup list names the shared services, and each started one under its own stage.
 - The stand-in list has a row for each faked need, with its address, and no others. Turning those
   rows into the file is only tested.
 - No file is removed or overwritten except by replacing the output folder. That happens only after a
-  search has listed nothing there but folders, and plain files that have wire's first line for their
-  own path. That the search lists everything is only tested, and so is the second search, which
-  looks for what was saved while the new files were being written.
+  search has found nothing there but folders, and files that begin with the line that wire gives them.
+  That the search misses nothing is only tested. Your edits to wire's files are lost, and so may be a
+  file that you save there during the run.
 
 **Only tested**
 - reading the JSON, including the limit of 63 characters on a name, and what a scheme or a setting's
@@ -229,6 +243,7 @@ handed over to be saved. They're about runs that finish, and don't rule out a cr
 - the exit codes, and the text of the errors, including which cycle is named
 - what `check` and `settings` print, and the diagram
 - that `write` goes ahead when nothing is wrong, and that each file reaches the disk under its name
+- that `write` searches the output folder again just before it replaces it
 - that the output is all old or all new after a crash, a failing disk or two runs at once
 
 Thousands of drawn declarations, with and without mistakes, are compared with a plain model in
