@@ -62,3 +62,54 @@ hurt a user. The worst come first, and 1 to 5 exit with 0 and give no warning.
 6. **A port can move onto a borrowed service, and the file is then refused.** Staging as in 1. qa has
    `move_ports` on the same host, borrows orders, and starts c and d on 8079. d passes over 8080, where
    orders was declared, and takes 8081, where orders now is. It exits with 1, though 8082 is free.
+
+## 2027-01-07, a second look, at 9c7772e
+No new bug was found. The code hasn't changed since the review above, so its bug and its six gaps stand.
+
+### What was tried
+- The geometry of 1,500 drawn diagrams, with late needs, long names and empty environments. No cards
+  overlapped, no wire crossed a card, and nothing ran off a card or the page. That was measured from
+  the SVG, not seen in a viewer. 300 of the teams were shuffled, and wrote the very same files.
+- 2,033 runs of `write`, each with one of its calls to the disk made to fail. The output was always all
+  old or all new, never old with exit code 0, and a file of the user's was never lost.
+- Wrong command lines, a full or closed standard output, and limits on file size and open files. Output
+  paths with `.`, `..`, a linked parent or invalid UTF-8, and a user's own `.partial-tree-of-NAME`.
+- Each value in the shop replaced by one of another JSON type. All 2,090 were refused with 1.
+- 3,000 environments, a cycle of 5,000 services, and 2,000 stages with wires across them. None took 3 s.
+
+### For the owner to decide
+Each of these was seen, and follows from the rules as they're written. The worst come first, and all but
+6 exit with 0 and give no warning. "The shop" is example/shop.json.
+1. **A setting can wire production to a fake.** In the shop, set notifier's own `SMTP_SERVER` to
+   `localhost:1025`, which is the laptop's mailpit. Production's file gets that value too. So it does
+   for `mailpit:1025`, where another environment has the host `{service}` and starts mailpit there.
+   Rule 11 excuses such hosts, but SPEC.md says never. Should a started stand-in's host and port,
+   written together, be refused in production?
+2. **Production can be wired into staging's domain.** Give production's shared postgres the host
+   `ledger-db.staging.internal`, and accounts gets `postgres://ledger-db.staging.internal:6432/accounts`.
+   Staging's host is `{service}.staging.internal`, but it doesn't list ledger-db, so that name doesn't
+   count as its own. The same host passes in a setting. Should all that fits the pattern count?
+3. **Reading a settings file in bash can empty another file.** With the settings
+   `{"HISTFILE": "notes.txt", "HISTFILESIZE": "0"}`, `bash -c '. out/dev/settings/a.env'` emptied
+   notes.txt. With `HISTFILESIZE` alone, an interactive bash emptied `~/.bash_history`. dash leaves
+   notes.txt alone. That's what the name means to bash, and it isn't on the ticket's list. But unlike
+   `MAILCHECK` it acts in a script too, and README.md doesn't warn of it. Refuse the two together?
+4. **Two startup lists can deadlock, though no services wait for each other.** qa starts db, a (needs db)
+   and x (needs b). Staging starts mq, b (needs mq) and y (needs a). Each borrows what it lacks with
+   `from`. qa's list is `already running: b`, `stage 1: db x`, `stage 2: a`, and staging's mirrors it.
+   Both say "Start each stage once the one before it is up", and then a and b never start, even side by
+   side. README.md tells you not to wait there, but the files don't. With x and y in a third stage, the
+   lists would work side by side.
+5. **A laptop can be wrong about what's faked.**
+   - If the shop's laptop also borrows card-gateway from staging, billing gets production's very
+     `CARDS_URL`, although `may_fake` has payments and there's a stand-in.
+   - If it starts only web, borrows accounts, catalog and orders, and may fake nothing, its list says
+     "Nothing is faked". The accounts that it uses sends its mail to staging's mailpit.
+6. **An email address is taken for production's host.** Give the shop's web the host `shop.example` in
+   production. The whole file is then refused, since `MAIL_FROM` has `hello@shop.example` on the laptop
+   and in staging. Nothing can mark a mention as harmless.
+7. **Some changes go unnoticed.**
+   - A misspelled setting in `overrides`, as `MAIL_FORM`, is added, and the usual `MAIL_FROM` stays.
+   - Writing another team's declarations to the same folder removes all of the first team's files.
+   - `check` doesn't show a moved port that nothing needs, such as 8084 for the shop's web. The
+     ticket's first case has it so.
