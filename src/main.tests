@@ -278,6 +278,71 @@ test "a loopback host is for everyone, and any host is for all outside productio
     """)
 }
 
+test "the shop's production can't be on staging's host for a service that staging lacks"
+    with scenarios {
+  problem = "production: ledger-db.staging.internal is a host of staging too"
+  reason = `production's postgres is there and staging's "host" gives it to ledger-db`
+  expect_refused(shop.replace("main.db.example", "ledger-db.staging.internal"), [
+    "{problem}, since {reason}. {never_wired}",
+  ])
+}
+
+// No environment has ledger-db.
+fn ledger_team(setups: Str) -> Text {
+  services = `
+    "api": {"needs": {"db": {}}}, "pg": {"offers": {"db": 5432}},
+    "ledger-db": {"offers": {"db": 5432}}
+    `
+  "\{\"services\": \{{services}}, \"environments\": \{{setups}}}"
+}
+
+test "a service that no environment lists has a host in staging's domain" with scenarios {
+  setups = `
+    "staging": {"production": false, "host": "{service}.staging.internal", "local": ["api", "pg"]},
+    "production": {"production": true, "host": "{service}.prod.internal", "local": ["api"],
+                   "shared": {"pg": {"host": "ledger-db.staging.internal"}}}
+    `
+  problem = "production: ledger-db.staging.internal is a host of staging too"
+  reason = `production's pg is there and staging's "host" gives it to ledger-db`
+  expect_refused(ledger_team(setups), ["{problem}, since {reason}. {never_wired}"])
+}
+
+test "a setting can't name production's host for a service that it doesn't list" with scenarios {
+  setups = `
+    "staging": {
+      "production": false, "host": "{service}.staging.internal", "local": ["api", "pg"],
+      "overrides": {
+        "api": {"settings": {"REPORTS_URL": "postgres://Ledger-DB.prod.internal/reports"}}}},
+    "production": {"production": true, "host": "{service}.prod.internal", "local": ["api", "pg"]}
+    `
+  problem = "staging: api's setting REPORTS_URL names ledger-db.prod.internal"
+  expect_refused(ledger_team(setups), ["{problem}, which is a host of production. {never_wired}"])
+}
+
+test "a third party may be in production's domain, if production shares it there" with scenarios {
+  declarations = `
+    {"services": {"api": {"needs": {"db": {}, "mail": {}}}, "pg": {"offers": {"db": 5432}},
+                  "relay": {"offers": {"mail": 587}}},
+     "environments": {
+       "production": {
+         "production": true, "host": "{service}.corp.example", "local": ["api", "pg"],
+         "shared": {"relay": {"host": "relay.corp.example", "third_party": true}}},
+       "staging": {
+         "production": false, "host": "{service}-staging.corp.example", "local": ["api", "pg"],
+         "shared": {"relay": {"host": "relay.corp.example", "third_party": true}}}}}
+    `
+  expect_wiring(declarations, """
+    production
+      api  db    -> pg     pg.corp.example:5432    local
+      api  mail  -> relay  relay.corp.example:587  shared
+
+    staging
+      api  db    -> pg     pg-staging.corp.example:5432  local
+      api  mail  -> relay  relay.corp.example:587        shared
+
+    """)
+}
+
 test "two environments can't start services at one address" with scenarios {
   (host, respelled, address) = each(
     ("Test.Example", "test.example", "test.example:5432"),
