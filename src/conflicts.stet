@@ -1,5 +1,5 @@
 // Finds addresses that would lead somewhere other than to the service that they're meant for.
-import ./addresses { Address }
+import ./addresses { Address, Host }
 import ./declarations { Name, Variable }
 import ./environments { Environment, Instance, Origin }
 import ./filling { Filled }
@@ -326,6 +326,12 @@ spec fn has_host_of(environment: Environment, instance: Instance) -> Bool {
 }
 
 pub spec fn is_isolated(production: Environment, outside: Environment) -> Bool {
+  lists_no_host_in_common(production, outside)
+    and keeps_out_of_domain(production, outside)
+    and keeps_out_of_domain(outside, production)
+}
+
+spec fn lists_no_host_in_common(production: Environment, outside: Environment) -> Bool {
   every _, instance in production.instances {
     every _, other in outside.instances {
       if has_host_of(production, instance) and has_host_of(outside, other) {
@@ -337,12 +343,35 @@ pub spec fn is_isolated(production: Environment, outside: Environment) -> Bool {
   }
 }
 
+// An environment also has each host that it gives to a name, unless it shares a third party there.
+spec fn has_given_host(environment: Environment, host: Host) -> Bool {
+  any _, given in environment.given_hosts { given.is_same(host) }
+    and not any _, instance in environment.instances {
+      has_host_of(environment, instance) and instance.is_third_party and instance.host.is_same(host)
+    }
+}
+
+spec fn keeps_out_of_domain(ours: Environment, theirs: Environment) -> Bool {
+  every _, instance in ours.instances {
+    if has_host_of(ours, instance) and has_given_host(theirs, instance.host) {
+      instance.host.is_loopback
+    }
+  }
+    and every _, host in ours.given_hosts {
+      if has_given_host(ours, host) and has_given_host(theirs, host) { host.is_loopback }
+    }
+}
+
+// A given host needs no exception here, since a third party's host counts too.
 spec fn has_global_host(environment: Environment, word: [u8]) -> Bool {
   any _, instance in environment.instances {
     has_host_of(environment, instance)
       and not instance.host.differs_by_environment()
       and instance.host.text == word
   }
+    or any _, host in environment.given_hosts {
+      not host.differs_by_environment() and host.text == word
+    }
 }
 
 spec fn ends_a_run(byte: u8) -> Bool { byte is not 'a'..='z' | '0'..='9' | '.' | '-' | '_' }

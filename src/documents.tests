@@ -210,6 +210,7 @@ test "the verdict and every file are as a plain model says" (seed: Int) {
   _ = compare_with_model(teams.draw_neighbors(seed))
   _ = compare_with_model(teams.draw_with_settings(seed))
   _ = compare_with_model(teams.draw_crowded(seed))
+  _ = compare_with_model(teams.draw_domains(seed))
 }
 
 test "the drawn declarations are often right, and break each rule in turn" {
@@ -230,6 +231,15 @@ test "the drawn declarations are often right, and break each rule in turn" {
   for rule in model.Rule.all {
     if rule != :no_free_port { expect verdicts.count(verdict => verdict == rule) >= 20 }
   }
+}
+
+test "drawn domains are often kept apart, and often entered by a host or by a setting" {
+  set_time_limit(120s)
+  var verdicts = List<model.Rule?>()
+  for seed in 0..2000 { verdicts.push(compare_with_model(teams.draw_domains(seed))) }
+  expect verdicts.count(verdict => verdict is none) >= 100
+  expect verdicts.count(verdict => verdict == :given_host) >= 100
+  expect verdicts.count(verdict => verdict == :named_host) >= 100
 }
 
 test "crowded declarations often move a port, or a borrowed one, and sometimes run out" {

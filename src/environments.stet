@@ -30,6 +30,7 @@ pub data Environment {
   is_production: Bool,
   may_fake: List<Name>,
   instances: Map<Name, Instance>,
+  given_hosts: Map<Name, Host>,  // what its {service} gives each name in the file, listed or not
 }
 
 pub fn Instance.address(self, capability: Name) -> Address? {
@@ -114,6 +115,7 @@ pub fn resolve(declared: Declarations) -> List<Environment> {
       is_production: setup.is_production,
       may_fake: setup.may_fake,
       instances,
+      given_hosts: given_hosts(declared, setup),
     }
 
     prove if mistakes.is_empty() {
@@ -211,6 +213,32 @@ fn members(declared: Declarations, setup: Setup) -> List<Name> {
   claim every name: Name { result.has(name) == is_member(declared, setup, name) }
 
   Set.of(setup.local + setup.shared.keys() + declared.stand_ins.keys()).keys().sorted()
+}
+
+fn given_hosts(declared: Declarations, setup: Setup) -> Map<Name, Host> {
+  claim are_given_hosts(declared, setup, result)
+
+  var hosts = Map<Name, Host>()
+  if not setup.host.contains(`{service}`) { return hosts }
+  names = (declared.services.keys() + declared.stand_ins.keys()).sorted()
+  prove every name: Name {
+    names.has(name) == (declared.services.has(name) or declared.stand_ins.has(name))
+  }
+
+  for at, name in names {
+    invariant every done: Name {
+      hosts.has(done)
+        == (names[..at].has(done) and addresses.is_host(setup.host.replace(`{service}`, done)))
+    }
+
+    invariant every done, host in hosts {
+      host.text == addresses.usual_form(setup.host.replace(`{service}`, done))
+    }
+
+    if Host.parse(setup.host.replace(`{service}`, name)) is some(host) { hosts[name] = host }
+  }
+
+  hosts
 }
 
 fn mistakes_in_setup(declared: Declarations, name: Name, setup: Setup) -> List<Text> {

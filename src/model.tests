@@ -23,6 +23,7 @@ pub type Rule =
   | no_scheme
   | named_host
   | no_free_port
+  | given_host
 
 pub type Kind = local | shared | stand_in
 
@@ -39,10 +40,14 @@ pub data Member {
 }
 
 pub fn Member.machine(self) -> Str {
-  if @host == "127.0.0.1" { "localhost" } else { @host }
+  if @host == "127.0.0.1" or @host.ends_with(".localhost") { "localhost" } else { @host }
 }
 
-pub fn Member.is_loopback(self) -> Bool { @host == "localhost" or @host.starts_with("127.") }
+pub fn Member.is_loopback(self) -> Bool { is_loopback(@host) }
+
+fn is_loopback(host: Str) -> Bool { host.ends_with("localhost") or host.starts_with("127.") }
+
+fn is_valid(host: Str) -> Bool { not host.has(' ') and not "{host}.".contains("-.") }
 
 fn Member.is_bare_name(self) -> Bool { not @host.has('.') and not @host.has(':') }
 
@@ -173,8 +178,8 @@ fn member(declared: Declarations, environment: Name, name: Name) -> Member {
 
   check_placing((share.host is not none) == setup.shared.has(name))
   pattern = share.host else override.host else setup.host
-  check_placing(pattern != "no host")
   found.host = pattern.replace(`{service}`, name).lower_ascii()
+  check_placing(is_valid(found.host))
   found.is_third_party = share.is_third_party
   found
 }
@@ -257,6 +262,7 @@ pub fn sites(declared: Declarations) -> List<Site> {
     for other in names {
       if declared.environments[name].is_production and other != name {
         check_hosts(declared, name, other)
+        check_given_hosts(declared, name, other)
       }
     }
   }
@@ -317,15 +323,15 @@ fn described(value: Str, role: Str, capability: Name, provider: Member, setting:
 
 // Looks for each host in the value, where the program looks up each of the value's words.
 fn check_named_hosts(declared: Declarations, ours: Site, found: Member) {
-  own = usable_members(declared, ours.name).map(it => it.host)
+  own = all_hosts(declared, ours.name)
   for (variable, value) in ours.values(found) {
     for other, setup in declared.environments {
       if not setup.is_production and not declared.environments[ours.name].is_production { continue }
-      for theirs in usable_members(declared, other) {
-        if theirs.is_loopback() or not theirs.host.has('.') or own.has(theirs.host) { continue }
-        if spells_out(" {value.lower_ascii()} ", theirs.host) {
+      for host in all_hosts(declared, other) {
+        if is_loopback(host) or not host.has('.') or own.has(host) { continue }
+        if spells_out(" {value.lower_ascii()} ", host) {
           setting = "{ours.name}: {found.name}'s setting {variable}"
-          words = "{setting} names {theirs.host}, which is a host of {other}"
+          words = "{setting} names {host}, which is a host of {other}"
           fail Refusal { rule: :named_host, words }
         }
       }
@@ -389,6 +395,32 @@ fn check_hosts(declared: Declarations, production: Name, other: Name) {
       if ours.machine() == theirs.machine() {
         words = "{ours.name} is at {ours.host}, and so is {other}'s {theirs.name}"
         fail Refusal { rule: :host_in_common, words }
+      }
+    }
+  }
+}
+
+// The hosts that an environment has because its own has {service} in it.
+fn given_hosts(declared: Declarations, environment: Name) -> List<Text> {
+  pattern = declared.environments[environment].host
+  if not pattern.contains(`{service}`) { return [] }
+
+  vendors = members(declared, environment).filter(it => it.is_third_party).map(it => it.host)
+  (declared.services.keys() + declared.stand_ins.keys())
+    .map(name => pattern.replace(`{service}`, name).lower_ascii())
+    .filter(host => is_valid(host) and not vendors.has(host))
+}
+
+fn all_hosts(declared: Declarations, environment: Name) -> List<Text> {
+  usable_members(declared, environment).map(it => it.host) + given_hosts(declared, environment)
+}
+
+fn check_given_hosts(declared: Declarations, production: Name, other: Name) {
+  for (giver, taker) in [(production, other), (other, production)] {
+    taken = all_hosts(declared, taker)
+    for host in given_hosts(declared, giver) {
+      if taken.has(host) and not is_loopback(host) {
+        fail Refusal { rule: :given_host, words: "{production}: {host} is a host of {other} too" }
       }
     }
   }

@@ -9,6 +9,20 @@ pub spec fn is_as_declared(declared: Declarations, environment: Environment) -> 
       environment.instances.has(name) == is_member(declared, setup, name)
     }
     and every name, instance in environment.instances { is_placed(declared, setup, name, instance) }
+    and are_given_hosts(declared, setup, environment.given_hosts)
+}
+
+// A host with {service} gives one to every service and stand-in whose name makes a valid host.
+spec fn are_given_hosts(declared: Declarations, setup: Setup, hosts: Map<Name, Host>) -> Bool {
+  every name: Name {
+    hosts.has(name)
+      == (setup.host.contains(`{service}`)
+        and (declared.services.has(name) or declared.stand_ins.has(name))
+        and addresses.is_host(setup.host.replace(`{service}`, name)))
+  }
+    and every name, host in hosts {
+      host.text == addresses.usual_form(setup.host.replace(`{service}`, name))
+    }
 }
 
 spec fn is_member(declared: Declarations, setup: Setup, name: Name) -> Bool {

@@ -177,6 +177,31 @@ pub proof fn production_reaches_no_other_environment(
   prove conflicts.is_isolated(production.environment, outside.environment)
 }
 
+// If either of two environments is production, no need of one is bound to a host that the other
+// gives to a name, unless that's a loopback host or the other has a third party there.
+pub proof fn no_need_crosses_into_a_domain(plan: Plan, index: Size, other_index: Size) {
+  require index < plan.deployments.size, other_index < plan.deployments.size, index != other_index
+
+  spec ours = plan.deployments[index].wiring
+  spec theirs = plan.deployments[other_index].wiring.environment
+  claim every _, binding in ours.bindings {
+    every _, host in theirs.given_hosts {
+      if (ours.environment.is_production or theirs.is_production)
+          and binding.address.host.is_same(host) {
+        host.is_loopback or any _, instance in theirs.instances {
+          instance.is_third_party and instance.host.is_same(host)
+        }
+      }
+    }
+  }
+
+  spec environments = environments_of(plan.deployments)
+  prove identical(environments[index], ours.environment)
+  prove identical(environments[other_index], theirs)
+  prove stands_apart(environments, index, environments.size)
+  prove stands_apart(environments, other_index, environments.size)
+}
+
 // An environment can be wired in only one way.
 pub proof fn an_environment_has_one_wiring(first: Wiring, second: Wiring) {
   require identical(first.environment, second.environment)

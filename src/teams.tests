@@ -306,6 +306,57 @@ fn Dice.crowd(edit self, edit ports: Map<Name, Port>, lowest: Port, count: Size)
   for _, edit port in ports { port = lowest + @rng.below(count) }
 }
 
+// The rest draws environments that list few of the services, and stray into each other's domains.
+
+// pg-qa can be taken for qa's pg, and old- makes no valid host before a dot.
+const domain_names: List<Name> = ["pg", "pg-qa", "old-", "web", "trap"]
+
+const domains: List<Text> = [
+  `{service}.live`,
+  `{service}.QA`,
+  `{service}-qa.live`,
+  `{service}`,
+  `{service}.localhost`,
+  "pg.eu",
+]
+
+pub fn draw_domains(seed: Int) -> Declarations {
+  var dice = Dice { rng: random.new(seed) }
+  var services = Map<Name, Service>(), environments = Map<Name, Setup>()
+  for name in domain_names[..4] { services[name] = Service {} }
+  if dice.one_in(2) {
+    source = "sql://{dice.host_in(`{service}.live`)}/{dice.host_in(`{service}.qa`)}"
+    services["web"].settings["URL"] = Template.parse(source) else panic("it has no braces")
+  }
+
+  vendor = Share { host: dice.host_in(dice.pick(domains)), is_third_party: true }
+  for name in [Name("live"), "qa", "eu"] {
+    is_production = name == "live" or (name == "eu" and dice.one_in(2))
+    host: Text = if dice.one_in(3) { dice.pick(domains) } else { "\{service}.{name}" }
+    var setup = Setup { is_production, host }
+    if dice.one_in(2) { setup.local.push("web") }
+    if dice.one_in(5) {
+      setup.shared["pg-qa"] = Share { host: dice.host_in(dice.pick(domains)) }
+    }
+
+    if name == "eu" and not is_production and environments["qa"].shared.has("pg") {
+      setup.shared["pg"] = Share { lender: "qa" }
+    } else if dice.one_in(2) {
+      setup.shared["pg"] = Share { ..vendor, is_third_party: not dice.one_in(5) }
+    }
+
+    environments[name] = setup
+  }
+
+  trap = StandIn { offers: Map.of_pairs([("fax", 9)]) }
+  Declarations { services, stand_ins: Map.of_pairs([("trap", trap)]), environments }
+}
+
+// The file has nothing that's named other.
+fn Dice.host_in(edit self, domain: Str) -> Text {
+  domain.replace(`{service}`, if @one_in(3) { "other" } else { @pick(domain_names) })
+}
+
 // The same declarations, with everything that has a bearing on ports listed in another order.
 pub fn reordered(take declared: Declarations, seed: Int) -> Declarations {
   var dice = Dice { rng: random.new(seed) }
