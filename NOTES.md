@@ -22,7 +22,9 @@
 6. The output is all from one run, never half old and half new, and no file of mine that's in the
    output folder when `write` begins is deleted to make room for it.
 7. Production is never on a host of another environment or of its fakes, whatever the ports, apart
-   from a loopback host and two services that both say `third_party`.
+   from a loopback host and two services that both say `third_party`. Nor is it on a host that
+   another's `host` gives to a name in the file, or the reverse, apart from a loopback host and one
+   where the environment that gives it shares a `third_party` service.
 8. No two environments start services at one address, and no shared service is at the address of
    another environment's running fake, apart from a loopback host and a host name with no dot.
 9. A POSIX shell that reads a settings file gets each variable once, with exactly its value, and runs
@@ -50,6 +52,10 @@
   to it.
 - If several of another environment's services are on the host of one of production's, the error
   names the first by name that may not be there.
+- Production's `host` and another environment's can't give the same host, even if nothing is on it.
+- A `third_party` service that's borrowed counts as one that the environment itself shares. Only an
+  environment's own `host` gives hosts to names that it doesn't list, and not one in `shared` or
+  `overrides`.
 - If several environments start services at one address, each is reported against the first by name.
 - An environment with a need that has no clear provider, or with a cycle of its own, is compared
   with the others only for production's hosts, until that's mended.

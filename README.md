@@ -66,6 +66,12 @@ services, and of each stand-in that offers something in its `may_fake`, whether 
 wired to it. There are two exceptions: a loopback host, and two services that both say
 `third_party`. A borrowed service keeps its lender's mark.
 
+If an environment's `host` has `{service}`, its hosts also include the one that this gives to each
+service and stand-in in the file, listed there or not. So `ledger-db.staging.internal` is the shop's
+staging's, though staging has no ledger-db. That leaves out a name that makes no valid host, and a host
+where the environment itself shares a `third_party` service. Other names in the domain, such as
+`backup.staging.internal`, don't count.
+
 Two spellings of a host, such as `DB.example` and `db.example`, are one host. But hosts aren't
 looked up, so two DNS names for one machine count as two hosts, and so do a name and its IP address.
 
@@ -195,6 +201,9 @@ waits for nothing. To have the rules follow a service into another environment, 
 - None of production's services or providers is on the host of another environment's service, or of
   a stand-in that another may use. The exceptions are a loopback host, and two services that both say
   `third_party`.
+- Nor is any on a host that another environment's `host` gives to a name in the file, or the reverse,
+  and the two never give the same host. The exceptions are a loopback host, and one where the
+  environment that gives it shares a `third_party` service.
 - A service is in a later stage than each provider that its environment starts, unless the need is
   late. It's in the earliest stage that allows that.
 - No services wait for each other, in one environment or through any chain of borrowed services.

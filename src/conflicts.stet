@@ -1,10 +1,12 @@
 // Finds addresses that would lead somewhere other than to the service that they're meant for.
-import ./addresses { Address, Host }
+import ./addresses { Address, Host, Identity }
 import ./declarations { Name, Variable }
 import ./environments { Environment, Instance, Origin }
 import ./filling { Filled }
 import ./startup { Deployment }
 import ./wiring { Wiring }
+
+const never_wired = "Production is never wired to another environment"
 
 // Two services can't be at one address, unless both are run by someone else, who may have put a
 // gateway there.
@@ -53,21 +55,83 @@ pub fn unreachable_providers(wiring: Wiring) -> List<Text> {
 pub fn overlaps(production: Environment, outside: Environment) -> List<Text> {
   claim result.is_empty() == is_isolated(production, outside)
 
+  own = tenants(production)
+  others = tenants(outside)
+  proof isolation_is_between_tenants(production, outside, own, others)
+  others_on = others.group_by(other => other.host.key())
   var messages = List<Text>()
-  for name, instance in production.instances {
-    if instance.host.is_loopback or not may_use(production, instance) { continue }
-    for other_name, other in outside.instances {
-      if instance.is_third_party and other.is_third_party { continue }
-      if instance.host.is_same(other.host) and may_use(outside, other) {
-        place = "{name} is at {instance.host.text}, and so is {outside.name}'s {other_name}"
-        rule = "Production can have a host in common only if both say \"third_party\": true"
-        messages.push("{production.name}: {place}. {rule}")
-        break  // Naming one is enough, and a whole environment may be on this host.
-      }
+  for at, ours in own {
+    invariant messages.is_empty() == every done in own[..at] { has_no_neighbor(done, others) }
+
+    if ours.host.is_loopback { continue }
+    neighbors = others_on.get(ours.host.key()) else continue
+    prove every other: Tenant {
+      neighbors.has(other) == (others.has(other) and other.host.is_same(ours.host))
     }
+
+    // Naming one is enough, and a whole environment may be on this host.
+    theirs = neighbors.first_where(other => not (ours.is_third_party and other.is_third_party))
+      else continue
+    messages.push(overlap_message(production.name, ours, outside.name, theirs))
   }
 
   messages
+}
+
+// A name that makes a host an environment's. If it isn't listed there, the environment's {service}
+// gives it that host.
+data Tenant { name: Name, host: Host, is_listed: Bool, is_third_party: Bool = false }
+
+// A host that's given to a name is left to whatever is listed on it, which may be a third party.
+fn tenants(environment: Environment) -> List<Tenant> {
+  claim every tenant: Tenant { result.has(tenant) == is_tenant(environment, tenant) }
+
+  var found = List<Tenant>(), listed_hosts = Set<Identity>()
+  for name, instance in environment.instances {
+    invariant every tenant: Tenant {
+      found.has(tenant)
+        == (is_tenant(environment, tenant) and tenant.is_listed and not _rest.has(tenant.name))
+    }
+
+    invariant every key: Identity {
+      listed_hosts.has(key) == any tenant in found { tenant.host.key() == key }
+    }
+
+    if not may_use(environment, instance) { continue }
+    Instance { host, is_third_party, .. } = instance
+    found.push(Tenant { name, host, is_listed: true, is_third_party })
+    listed_hosts.add(host.key())
+  }
+
+  proof every_host_has_a_tenant(environment)
+  prove every key: Identity { listed_hosts.has(key) == lists_host(environment, key) }
+  for name, host in environment.given_hosts {
+    invariant every tenant: Tenant {
+      found.has(tenant)
+        == (is_tenant(environment, tenant) and (tenant.is_listed or not _rest.has(tenant.name)))
+    }
+
+    if not listed_hosts.has(host.key()) { found.push(Tenant { name, host, is_listed: false }) }
+  }
+
+  found
+}
+
+fn overlap_message(production: Name, ours: Tenant, outside: Name, theirs: Tenant) -> Text {
+  if ours.is_listed and theirs.is_listed {
+    place = "{ours.name} is at {ours.host.text}, and so is {outside}'s {theirs.name}"
+    rule = "Production can have a host in common only if both say \"third_party\": true"
+    return "{production}: {place}. {rule}"
+  }
+
+  problem = "{ours.host.text} is a host of {outside} too"
+  reason = "{ours.describe(production)} and {theirs.describe(outside)}"
+  "{production}: {problem}, since {reason}. {never_wired}"
+}
+
+fn Tenant.describe(self, environment: Name) -> Text {
+  if @is_listed { return "{environment}'s {@name} is there" }
+  "{environment}'s \"host\" gives it to {@name}"
 }
 
 // Catches a setting that spells out another environment's host, which would get round `overlaps`.
@@ -89,7 +153,7 @@ pub fn named_hosts(wiring: Wiring, environments: [Environment]) -> List<Text> {
     for mention in found {
       place = "{ours.name}: {mention.service}'s setting {mention.variable}"
       problem = "names {mention.word.utf8_lossy()}, which is a host of {other.name}"
-      messages.push("{place} {problem}. Production is never wired to another environment")
+      messages.push("{place} {problem}. {never_wired}")
     }
   }
 
@@ -149,6 +213,10 @@ fn global_hosts(environment: Environment) -> Set<List<u8>> {
     if instance.host.is_global() and may_use(environment, instance) {
       hosts.add(instance.host.text.bytes)
     }
+  }
+
+  for _, host in environment.given_hosts {
+    if host.is_global() { hosts.add(host.text.bytes) }
   }
 
   hosts
@@ -360,6 +428,68 @@ spec fn keeps_out_of_domain(ours: Environment, theirs: Environment) -> Bool {
     and every _, host in ours.given_hosts {
       if has_given_host(ours, host) and has_given_host(theirs, host) { host.is_loopback }
     }
+}
+
+spec fn is_tenant(environment: Environment, tenant: Tenant) -> Bool {
+  if tenant.is_listed {
+    environment.instances.get(tenant.name) is some(instance)
+      and has_host_of(environment, instance)
+      and tenant.host == instance.host
+      and tenant.is_third_party == instance.is_third_party
+  } else {
+    environment.given_hosts.get(tenant.name) == tenant.host
+      and not tenant.is_third_party
+      and not lists_host(environment, tenant.host.key())
+  }
+}
+
+spec fn lists_host(environment: Environment, host: Identity) -> Bool {
+  any _, instance in environment.instances {
+    has_host_of(environment, instance) and instance.host.key() == host
+  }
+}
+
+spec fn has_no_neighbor(ours: Tenant, others: [Tenant]) -> Bool {
+  every other in others {
+    not other.host.is_same(ours.host)
+      or ours.host.is_loopback
+      or (ours.is_third_party and other.is_third_party)
+  }
+}
+
+spec fn tenant_of(name: Name, instance: Instance) -> Tenant {
+  Tenant { name, host: instance.host, is_listed: true, is_third_party: instance.is_third_party }
+}
+
+proof fn every_host_has_a_tenant(environment: Environment) {
+  claim every name, instance in environment.instances {
+    if has_host_of(environment, instance) { is_tenant(environment, tenant_of(name, instance)) }
+  }
+
+  claim every name, host in environment.given_hosts {
+    lists_host(environment, host.key())
+      or is_tenant(environment, Tenant { name, host, is_listed: false })
+  }
+}
+
+proof fn isolation_is_between_tenants(
+  production: Environment,
+  outside: Environment,
+  own: [Tenant],
+  others: [Tenant],
+) {
+  require every tenant: Tenant { own.has(tenant) == is_tenant(production, tenant) }
+  require every tenant: Tenant { others.has(tenant) == is_tenant(outside, tenant) }
+
+  claim is_isolated(production, outside) == every ours in own { has_no_neighbor(ours, others) }
+
+  every_host_has_a_tenant(production)
+  every_host_has_a_tenant(outside)
+  if every ours in own { has_no_neighbor(ours, others) } {
+    prove lists_no_host_in_common(production, outside)
+    prove keeps_out_of_domain(production, outside)
+    prove keeps_out_of_domain(outside, production)
+  }
 }
 
 // A given host needs no exception here, since a third party's host counts too.

@@ -116,11 +116,15 @@ test "an IPv4 address is found, however its environment spells it" {
 }
 
 test "a borrowed service has a host, and so does a stand-in just if it may be used" {
-  live = with_setting("live", "fake-db.qa fake-mail.qa pg.qa")
+  live = with_setting("live", "db.fake mail.fake pg.qa")
   dev = setup("dev", `"shared": {"pg": {"from": "qa"}}`)
-  expect mistakes([live, dev, setup("qa", `"local": ["pg"], "may_fake": ["db"]`)]) == [
+  qa = `
+    "local": ["pg"], "may_fake": ["db"],
+    "overrides": {"fake-db": {"host": "db.fake"}, "fake-mail": {"host": "mail.fake"}}
+    `
+  expect mistakes([live, dev, setup("qa", qa)]) == [
     naming("live", "pg.qa", "dev"),
-    naming("live", "fake-db.qa", "qa"),
+    naming("live", "db.fake", "qa"),
     naming("live", "pg.qa", "qa"),
   ]
 }
@@ -141,6 +145,66 @@ test "a setting that isn't written may name any host" {
                   "fake-db": {"settings": {"A": "pg.live"}}}
     `
   expect mistakes([setup("live", `"local": ["pg"]`), setup("qa", qa)]) == []
+}
+
+// Lists nothing, unless that's in `members`.
+fn with_domain(name: Str, host: Str, members: Str = `"local": []`) -> Text {
+  setup(name, members).replace("\{service}.{name}", host)
+}
+
+fn in_common(host: Str, ours: Str, theirs: Str) -> Text {
+  rule = "Production is never wired to another environment"
+  "live: {host} is a host of qa too, since live's {ours} and qa's {theirs}. {rule}"
+}
+
+test "\{service} gives a host to every service and stand-in, in production and outside it" {
+  name = each("mysql", "fake-mail")
+  given = "\"host\" gives it to {name}"
+  is_third_party = each(false, true)
+  qa = with_domain("qa", `{service}.QA`)
+  live = with_domain("live", `{service}.live`)
+  expect mistakes([with_pg_at("live", "{name}.qa", is_third_party), qa])
+    == [in_common("{name}.qa", "pg is there", given)]
+  expect mistakes([live, with_pg_at("qa", "{name}.live", is_third_party)])
+    == [in_common("{name}.live", given, "pg is there")]
+  expect mistakes([with_setting("live", "{name}.qa"), qa]) == [naming("live", "{name}.qa", "qa")]
+  expect mistakes([live, with_setting("qa", "{name}.live")])
+    == [naming("qa", "{name}.live", "live")]
+}
+
+test "a service that's given another host leaves its usual one to its environment" {
+  qa = setup("qa", `"local": ["pg"], "overrides": {"pg": {"host": "box.example"}}`)
+  expect mistakes([with_pg_at("live", "pg.qa"), qa])
+    == [in_common("pg.qa", "pg is there", `"host" gives it to pg`)]
+}
+
+test "two environments can't both give a host, even with no dot, unless it's a loopback one" {
+  live = with_domain("live", `{service}`)
+  expect mistakes([live, with_domain("qa", `fake-{service}`)]) == []
+  expect mistakes([live, with_domain("qa", `{service}`)]).first()
+    == in_common("api", `"host" gives it to api`, `"host" gives it to api`)
+  expect mistakes(["live", "qa"].map(name => with_domain(name, `{service}.localhost`))) == []
+}
+
+test "other names in a domain don't count, and nor does a domain outside production" {
+  qa = setup("qa", `"local": ["pg"]`)
+  expect mistakes([with_pg_at("live", each("other.qa", "a.mysql.qa", "qa")), qa]) == []
+  expect mistakes([with_pg_at("dev", "mysql.qa"), qa]) == []
+}
+
+test "a name that makes no valid host is given none" {
+  var declared = declare([with_setting("live", "old-.qa"), setup("qa", `"local": []`)])
+  declared.services["old-"] = declared.services["cron"]
+  expect make_plan(placing.resolve(declared)).deployments.size == 2
+}
+
+test "an environment gives no host where it shares a third party itself, even a borrowed one" {
+  live = with_pg_at("live", "smtp.qa", true)
+  dev = with_pg_at("dev", "smtp.qa", true)
+  expect mistakes([live, with_pg_at("qa", "SMTP.qa", true)]) == []
+  expect mistakes([live, dev, setup("qa", `"shared": {"pg": {"from": "dev"}}`)]) == []
+  expect mistakes([live, dev, setup("qa", `"local": []`)])
+    == [in_common("smtp.qa", "pg is there", `"host" gives it to smtp`)]
 }
 
 // The rest draws whole files, and compares the plan's mistakes with a plain model of who may be on
