@@ -828,6 +828,37 @@ test "a port that moves to where another environment starts a service is refused
   expect_refused(declarations, ["qa: b is at box.example:81, and so is dev's c. {rule}"])
 }
 
+// Staging moves orders from 8080 to 8081, and the laptop shares what's in `shared`.
+fn box_team(shared: Str) -> Text {
+  declarations = `
+    {"services": {
+       "accounts": {"offers": {"accounts-api": 8080}}, "orders": {"offers": {"orders-api": 8080}},
+       "search": {"offers": {"search": 8081}},
+       "web": {"needs": {"orders-api": {"optional": true}, "search": {"optional": true}}}},
+     "environments": {
+       "staging": {"production": false, "host": "box.example", "move_ports": true,
+                   "local": ["accounts", "orders"]},
+       "laptop": {"production": false, "host": "localhost", "local": ["web"], "shared": SHARED}}}
+    `
+  declarations.replace("SHARED", shared)
+}
+
+const pin_orders = `with "from", or give staging's orders a port in "overrides"`
+
+test "a service can't be shared by host at the address that it moves from" with scenarios {
+  problem = "orders is shared at box.example:8080, but staging's orders moves from 8080 to 8081"
+  expect_refused(box_team(`{"orders": {"host": "BOX.example"}}`), [
+    "laptop: {problem}. Share orders {pin_orders}",
+  ])
+}
+
+test "a service can't be shared by host at the address that another moves to" with scenarios {
+  problem = "search is shared at box.example:8081, but staging's orders moves from 8080 to 8081"
+  expect_refused(box_team(`{"search": {"host": "box.example"}}`), [
+    "laptop: {problem}. Share search {pin_orders}",
+  ])
+}
+
 // Starts with the output of tiny.json in out/. Writing next.json changes a port and drops a
 // service.
 fn with_output(scene: fn()) {
