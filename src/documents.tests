@@ -210,6 +210,7 @@ test "the verdict and every file are as a plain model says" (seed: Int) {
   _ = compare_with_model(teams.draw_neighbors(seed))
   _ = compare_with_model(teams.draw_with_settings(seed))
   _ = compare_with_model(teams.draw_crowded(seed))
+  _ = compare_with_model(teams.draw_visitors(seed))
   _ = compare_with_model(teams.draw_domains(seed))
 }
 
@@ -229,7 +230,8 @@ test "the drawn declarations are often right, and break each rule in turn" {
 
   expect verdicts[4500..].count(verdict => verdict is none) >= 250
   for rule in model.Rule.all {
-    if rule != :no_free_port { expect verdicts.count(verdict => verdict == rule) >= 20 }
+    if rule is :no_free_port | :moved_away | :moved_onto { continue }  // Those need move_ports.
+    expect verdicts.count(verdict => verdict == rule) >= 20
   }
 }
 
@@ -259,4 +261,13 @@ test "crowded declarations often move a port, or a borrowed one, and sometimes r
   expect shortages >= 20
   expect moved.count(kind => kind == :local) >= 200
   expect moved.count(kind => kind == :shared) >= 50
+}
+
+test "drawn moves often leave a share behind or land on one, and often do neither" {
+  set_time_limit(120s)
+  var verdicts = List<model.Rule?>()
+  for seed in 0..2000 { verdicts.push(compare_with_model(teams.draw_visitors(seed))) }
+  expect verdicts.count(verdict => verdict is none) >= 100
+  expect verdicts.count(verdict => verdict == :moved_away) >= 50
+  expect verdicts.count(verdict => verdict == :moved_onto) >= 50
 }

@@ -17,7 +17,8 @@ pub type Origin =
 pub data Instance {
   origin: Origin,
   host: Host,
-  ports: Map<Name, Port>,  // for each capability that it offers
+  ports: Map<Name, Port>,           // for each capability that it offers
+  declared_ports: Map<Name, Port>,  // the same, before any move
   schemes: Map<Name, Scheme> = Map(),
   is_third_party: Bool = false,
   needs: Map<Name, Need> = Map(),             // empty unless it's local
@@ -294,12 +295,17 @@ fn place(declared: Declarations, setup: Setup, name: Name) -> Instance {
   if listings > 1 { fail Misplaced { reason: "is listed more than once" } }
   share = setup.shared.get(name) else return place_here(setup, name, service, :local)
   match (share.host, share.lender) {
-    (some(host), none) => Instance {
-      origin: :hosted,
-      host: host_for(host, name),
-      ports: ports_for(service, share.ports),
-      schemes: schemes_for(service, share.schemes),
-      is_third_party: share.is_third_party,
+    (some(pattern), none) => {
+      host = host_for(pattern, name)
+      ports = ports_for(service, share.ports)
+      Instance {
+        origin: :hosted,
+        host,
+        ports,
+        declared_ports: ports,
+        schemes: schemes_for(service, share.schemes),
+        is_third_party: share.is_third_party,
+      }
     }
     (none, some(lender)) => {
       if share != (Share { lender }) {
@@ -320,10 +326,13 @@ fn place_here(setup: Setup, name: Name, service: Service, origin: Origin) -> Ins
     }
   }
 
+  host = host_for(override.host else setup.host, name)
+  ports = ports_for(service, override.ports)
   Instance {
     origin,
-    host: host_for(override.host else setup.host, name),
-    ports: ports_for(service, override.ports),
+    host,
+    ports,
+    declared_ports: ports,
     schemes: schemes_for(service, override.schemes),
     needs: in_name_order(service.needs),
     providers: override.providers,

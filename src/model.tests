@@ -24,6 +24,8 @@ pub type Rule =
   | named_host
   | no_free_port
   | given_host
+  | moved_away
+  | moved_onto
 
 pub type Kind = local | shared | stand_in
 
@@ -267,6 +269,10 @@ pub fn sites(declared: Declarations) -> List<Site> {
     }
   }
 
+  for name in names {
+    for other in names.filter(it => it != name) { check_shares(declared, name, other) }
+  }
+
   wired = names.map(name => site(declared, name))
   for at, ours in wired {
     for other_at, theirs in wired {
@@ -362,6 +368,29 @@ fn follow_waits(wired: [Site], environment: Name, name: Name, waiting: [(Name, N
   for link in home.links.filter(link => link.consumer.name == name and not link.is_late()) {
     owner = link.provider.lender else environment
     follow_waits(wired, owner, link.provider.name, waiting + [(environment, name)])
+  }
+}
+
+// Compares who is at each address that's shared by host, before and after the other's moves.
+fn check_shares(declared: Declarations, environment: Name, other: Name) {
+  if not declared.environments[other].moves_ports { return }
+
+  before = members(declared, other)
+  after = after_moves(declared, other)
+  for share in members(declared, environment).filter(it => it.kind == :shared and it.lender is none) {
+    if share.is_loopback() or share.is_bare_name() { continue }
+    for _, port in share.ports {
+      were_there = before.filter(it => it.is_at(share.machine(), port)).map(it => it.name)
+      are_there = after.filter(it => it.is_at(share.machine(), port)).map(it => it.name)
+      place = "{environment}: {share.name} is shared at {share.address(port)}"
+      if were_there.has(share.name) and not are_there.has(share.name) {
+        fail Refusal { rule: :moved_away, words: "{place}, but {other}'s {share.name} moves from {port}" }
+      }
+
+      for name in are_there.filter(it => it != share.name and not were_there.has(it)) {
+        fail Refusal { rule: :moved_onto, words: "{place}, but {other}'s {name} moves from" }
+      }
+    }
   }
 }
 

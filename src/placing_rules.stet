@@ -61,6 +61,7 @@ spec fn home_of(declared: Declarations, setup: Setup, name: Name) -> Setup? {
 
 spec fn is_at_home(declared: Declarations, home: Setup, name: Name, instance: Instance) -> Bool {
   instance.host.text == addresses.usual_form(declared_host(home, name))
+    and identical(instance.declared_ports, instance.ports)
     and instance.is_third_party == (home.shared.get(name) is some(share) and share.is_third_party)
     and every capability: Name {
       instance.ports.get(capability) == declared_port(declared, home, name, capability)

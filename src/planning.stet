@@ -4,6 +4,7 @@ import ./declarations { Mistakes }
 import ./environments { Environment }
 import ./filling
 import ./matching { Request }
+import ./stale_ports
 import ./startup { Deployment }
 import ./wiring { Wiring }
 
@@ -16,6 +17,7 @@ pub type Plan { pub readonly deployments: List<Deployment> }
   }
 
   claim is_production_isolated(environments_of(@deployments))
+  claim stale_ports.misleads_no_share(environments_of(@deployments))
   claim conflicts.has_no_trespass(@deployments)
   claim not startup.has_cycle_across(@deployments)
 
@@ -89,6 +91,7 @@ fn production_overlaps(environments: [Environment]) -> List<Text> {
 
 pub spec fn breaks_a_rule(environments: [Environment]) -> Bool {
   not is_production_isolated(environments)
+    or not stale_ports.misleads_no_share(environments)
     or any environment in environments { cannot_be_deployed(environment, environments) }
     or any deployments: List<Deployment> {
       identical(environments_of(deployments), environments)
@@ -200,6 +203,35 @@ pub proof fn no_need_crosses_into_a_domain(plan: Plan, index: Size, other_index:
   prove identical(environments[other_index], theirs)
   prove stands_apart(environments, index, environments.size)
   prove stands_apart(environments, other_index, environments.size)
+}
+
+// Take a need that's bound by host to where another environment has services. If its provider was
+// declared at that address there, it's still at it, and any other that's at it was declared so.
+pub proof fn no_move_redirects_a_need(plan: Plan, index: Size, other_index: Size) {
+  require index < plan.deployments.size, other_index < plan.deployments.size
+
+  spec ours = plan.deployments[index].wiring
+  spec theirs = plan.deployments[other_index].wiring.environment
+  claim every _, binding in ours.bindings {
+    every name, instance in theirs.instances {
+      every capability, before in instance.declared_ports {
+        if ours.environment.name != theirs.name
+            and ours.environment.instances[binding.provider].origin is :hosted
+            and instance.origin is :local
+            and instance.host.is_same(binding.address.host)
+            and not instance.host.differs_by_environment()
+            and instance.ports.get(capability) is some(after) {
+          was_there = before == binding.address.port
+          is_there = after == binding.address.port
+          if name == binding.provider { is_there or not was_there } else { was_there or not is_there }
+        }
+      }
+    }
+  }
+
+  spec environments = environments_of(plan.deployments)
+  prove identical(environments[index], ours.environment)
+  prove identical(environments[other_index], theirs)
 }
 
 // An environment can be wired in only one way.

@@ -306,6 +306,25 @@ fn Dice.crowd(edit self, edit ports: Map<Name, Port>, lowest: Port, count: Size)
   for _, edit port in ports { port = lowest + @rng.below(count) }
 }
 
+// Crowded declarations, whose shares are often on the hosts and ports where others move.
+pub fn draw_visitors(seed: Int) -> Declarations {
+  var dice = Dice { rng: random.new(seed) }
+  var declared = draw_crowded(dice.rng.below(1_000_000_000))
+  hosts = declared.environments.values().map(setup => setup.host)
+  for _, edit setup in declared.environments {
+    for name, edit share in setup.shared {
+      service = declared.services.get(name) else continue
+      if not dice.one_in(3) { continue }
+      share = Share { host: dice.pick(hosts), is_third_party: dice.one_in(4) }
+      if dice.one_in(2) { continue }
+      share.ports = service.offers
+      dice.crowd(edit share.ports, 80, 5)
+    }
+  }
+
+  declared
+}
+
 // The rest draws environments that list few of the services, and stray into each other's domains.
 
 // pg-qa can be taken for qa's pg, and old- makes no valid host before a dot.
