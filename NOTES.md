@@ -1,11 +1,7 @@
 # Notes
 
 ## Open questions about the spec
-1. **Should a port that moves keep clear of other environments on the same host?** It passes over
-   whatever its own environment starts or shares there, but doesn't look at other environments, so
-   that a change to qa can't renumber staging. If it lands where another one starts something, rule 8
-   refuses the file, and a port in `overrides` mends it.
-2. **Should `PIPESTATUS`, `SHLVL` and `COMP_WORDBREAKS` be refused too?** Rule 9 doesn't hold for them
+1. **Should `PIPESTATUS`, `SHLVL` and `COMP_WORDBREAKS` be refused too?** Rule 9 doesn't hold for them
    in bash 5.2. It overwrites the first, changes the second on `exec`, and doesn't export the third
    under `set -a`. None of them runs anything. They aren't on your list of names, and all other answers
    were to stay as they were, so for now they're accepted, and README.md warns of it.
@@ -39,6 +35,8 @@
 14. The ports don't depend on the order in which the declarations list things.
 15. Only local services move, and only in an environment that says `move_ports`, which production
     can't. A borrower is told the port that the lender's service has moved to.
+16. A move never leaves another environment sharing that service by `host` at its old address, or a
+    different one at its new address, apart from a loopback host and a host name with no dot.
 
 ## Other rules
 - A name is lower-case letters, digits and hyphens, and starts with a letter. It has at most 63
@@ -58,12 +56,13 @@
   `overrides`.
 - If several environments start services at one address, each is reported against the first by name.
 - An environment with a need that has no clear provider, or with a cycle of its own, is compared
-  with the others only for production's hosts, until that's mended.
+  with the others only for production's hosts and for shares that a move misleads, until that's mended.
 - One cycle at a time is named for each environment, and one for those that pass through several.
 - A port isn't free to move to if a shared service, or a stand-in that's wired to, has it on that
   host. A borrowed service counts at the port that it's declared with, before any move.
 - A local service doesn't move to make way for a stand-in or a shared service. That clash is a mistake
   even with `move_ports`.
+- A move misleads a share at any of its ports, even one that nothing needs or that's `third_party`.
 - If `overrides` give a service a port, all that it offers on that port stays there.
 - Each port that has nowhere to move to is reported, once there's no mistake in placing. Needs and
   addresses aren't checked until that's mended.

@@ -102,14 +102,18 @@ service's lower port chooses first. What a service offers on one port stays toge
 free if any local or shared service has it on that host, or a stand-in that's wired to. It's a
 mistake if none is free up to 65535.
 
-Other environments aren't looked at, and a borrowed service counts at the port that it had before any
-move. So a port can move to where another environment starts something. That's refused, as above, but
-it can go unnoticed on a host with no dot.
+Other environments aren't looked at in choosing a port, and a borrowed service counts at the port that
+it had before any move. So a port can move to where another environment starts something. That's
+refused, as above, even if a higher port is free, but it can go unnoticed on a host with no dot.
 
 Only local services move, and only for each other. `check`, `settings` and the files all show the new
-port, and so does an environment that borrows the service with `from`. One that shares it by `host`
-doesn't follow. A new service can change the ports of others, so give a port in `overrides` if
-anything outside these files relies on it.
+port, and so does an environment that borrows the service with `from`. A new service can change the
+ports of others, so give a port in `overrides` if anything outside these files relies on it.
+
+A service that's shared by `host` doesn't follow a move. So it's a mistake for another environment to
+share the service that moves at its old address, or a different service at the new one. Borrow it with
+`from`, or give the one that moves a port in `overrides`. That isn't checked on a loopback host or a
+name with no dot. Any other address is allowed, such as that of a gateway that didn't move.
 
 ## Settings and schemes
 A service or a stand-in may have `settings`, which are the variables that it really reads, and
@@ -160,8 +164,9 @@ The proofs start from the declarations once they've been read as JSON, and end a
 handed over to be saved. They're about runs that finish, and don't rule out a crash or a hang.
 
 A service that's shared by `host` is taken as you declare it, even if another environment starts it.
-Nothing proves that it's really at that port, or has that scheme. It counts as a real service that
-waits for nothing. To have the rules follow a service into another environment, borrow it with `from`.
+Nothing proves that it's really at that port, or has that scheme, but only that no move disturbs it. It
+counts as a real service that waits for nothing. To have the rules follow a service into another
+environment, borrow it with `from`.
 
 **Where each service is**
 - Every environment is wired, with just the services that it declares and the stand-ins.
@@ -186,6 +191,8 @@ waits for nothing. To have the rules follow a service into another environment, 
 - The moves leave no clash between an environment's local services, unless `overrides` give both of
   them that port, which is refused.
 - A borrower has the ports that the lender's service ends up with.
+- No other environment shares a service by `host` at an address that it has moved from, or that a
+  different service has moved to, unless the host is loopback or a name with no dot.
 - If no environment says `move_ports`, every port is as it's declared. Production can't say it.
 
 **Wiring**
@@ -210,7 +217,7 @@ waits for nothing. To have the rules follow a service into another environment, 
 - Once the file is read, it's refused only for:
   - a service or an environment that's wrongly declared, as with an unknown name, a bad host or an
     override that doesn't apply
-  - a port with nowhere to move to
+  - a port with nowhere to move to, or a move that misleads another environment's share
   - an optional need that nothing offers, or a need with no clear provider
   - a clash of addresses, within an environment or between two, even one that a move made
   - a loopback provider that its consumer can't reach

@@ -377,14 +377,18 @@ fn check_shares(declared: Declarations, environment: Name, other: Name) {
 
   before = members(declared, other)
   after = after_moves(declared, other)
-  for share in members(declared, environment).filter(it => it.kind == :shared and it.lender is none) {
+  for share in members(declared, environment)
+      .filter(it => it.kind == :shared and it.lender is none) {
     if share.is_loopback() or share.is_bare_name() { continue }
     for _, port in share.ports {
       were_there = before.filter(it => it.is_at(share.machine(), port)).map(it => it.name)
       are_there = after.filter(it => it.is_at(share.machine(), port)).map(it => it.name)
       place = "{environment}: {share.name} is shared at {share.address(port)}"
       if were_there.has(share.name) and not are_there.has(share.name) {
-        fail Refusal { rule: :moved_away, words: "{place}, but {other}'s {share.name} moves from {port}" }
+        fail Refusal {
+          rule: :moved_away,
+          words: "{place}, but {other}'s {share.name} moves from {port}",
+        }
       }
 
       for name in are_there.filter(it => it != share.name and not were_there.has(it)) {

@@ -61,6 +61,7 @@ pub fn make_plan(environments: [Environment]) -> Plan {
   }
 
   messages.extend(production_overlaps(environments))
+  messages.extend(stale_ports.misled_shares(environments))
   messages.extend(conflicts.trespasses(deployments))
   if startup.cycle_across(deployments) is some(message) { messages.push(message) }
   if not messages.is_empty() { fail Mistakes { messages } }
@@ -219,11 +220,15 @@ pub proof fn no_move_redirects_a_need(plan: Plan, index: Size, other_index: Size
             and ours.environment.instances[binding.provider].origin is :hosted
             and instance.origin is :local
             and instance.host.is_same(binding.address.host)
-            and not instance.host.differs_by_environment()
+            and not binding.address.host.differs_by_environment()
             and instance.ports.get(capability) is some(after) {
           was_there = before == binding.address.port
           is_there = after == binding.address.port
-          if name == binding.provider { is_there or not was_there } else { was_there or not is_there }
+          if name == binding.provider {
+            is_there or not was_there
+          } else {
+            was_there or not is_there
+          }
         }
       }
     }
