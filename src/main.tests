@@ -859,6 +859,26 @@ test "a service can't be shared by host at the address that another moves to" wi
   ])
 }
 
+const use_placeholder = `Use {offer.orders-api.port}, or give orders a port in "overrides"`
+
+test "the shop's orders can't be told to listen on the port that it moves from" with scenarios {
+  expect_refused(shop.replace(`{offer.orders-api.port}`, "8080"), [
+    "laptop: orders's setting PORT is 8080, but that port moves to 8083. {use_placeholder}",
+  ])
+}
+
+test "a setting can't be the old port, whatever its name" with scenarios {
+  services = `
+    "accounts": {"offers": {"accounts-api": 8080}},
+    "orders": {"offers": {"orders-api": 8080}, "settings": {"LISTEN_PORT": "8080"}},
+    "search": {"offers": {"search": 8081}},
+    "web": {"needs": {"orders-api": {"optional": true}, "search": {"optional": true}}}
+    `
+  expect_refused(moving_laptop(services, `"local": ["accounts", "orders"]`), [
+    "laptop: orders's setting LISTEN_PORT is 8080, but that port moves to 8081. {use_placeholder}",
+  ])
+}
+
 // Starts with the output of tiny.json in out/. Writing next.json changes a port and drops a
 // service.
 fn with_output(scene: fn()) {
