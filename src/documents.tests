@@ -211,6 +211,7 @@ test "the verdict and every file are as a plain model says" (seed: Int) {
   _ = compare_with_model(teams.draw_with_settings(seed))
   _ = compare_with_model(teams.draw_crowded(seed))
   _ = compare_with_model(teams.draw_visitors(seed))
+  _ = compare_with_model(teams.draw_fixed_ports(seed))
   _ = compare_with_model(teams.draw_domains(seed))
 }
 
@@ -230,7 +231,8 @@ test "the drawn declarations are often right, and break each rule in turn" {
 
   expect verdicts[4500..].count(verdict => verdict is none) >= 250
   for rule in model.Rule.all {
-    if rule is :no_free_port | :moved_away | :moved_onto { continue }  // Those need move_ports.
+    // These need move_ports, and are counted below.
+    if rule is :no_free_port | :moved_away | :moved_onto | :stale_setting { continue }
     expect verdicts.count(verdict => verdict == rule) >= 20
   }
 }
@@ -270,4 +272,15 @@ test "drawn moves often leave a share behind or land on one, and often do neithe
   expect verdicts.count(verdict => verdict is none) >= 100
   expect verdicts.count(verdict => verdict == :moved_away) >= 50
   expect verdicts.count(verdict => verdict == :moved_onto) >= 50
+}
+
+test "a drawn setting is often a port that has moved, and often a number that's fine" {
+  set_time_limit(120s)
+  var verdicts = List<model.Rule?>()
+  for seed in 0..2000 {
+    verdicts.push(compare_with_model(teams.draw_fixed_ports(seed)))
+  }
+
+  expect verdicts.count(verdict => verdict is none) >= 100
+  expect verdicts.count(verdict => verdict == :stale_setting) >= 100
 }

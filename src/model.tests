@@ -26,6 +26,7 @@ pub type Rule =
   | given_host
   | moved_away
   | moved_onto
+  | stale_setting
 
 pub type Kind = local | shared | stand_in
 
@@ -270,6 +271,7 @@ pub fn sites(declared: Declarations) -> List<Site> {
   }
 
   for name in names {
+    check_fixed_ports(declared, name)
     for other in names.filter(it => it != name) { check_shares(declared, name, other) }
   }
 
@@ -368,6 +370,22 @@ fn follow_waits(wired: [Site], environment: Name, name: Name, waiting: [(Name, N
   for link in home.links.filter(link => link.consumer.name == name and not link.is_late()) {
     owner = link.provider.lender else environment
     follow_waits(wired, owner, link.provider.name, waiting + [(environment, name)])
+  }
+}
+
+// A setting that gave one of its service's ports before the moves still has to after them.
+fn check_fixed_ports(declared: Declarations, environment: Name) {
+  after = after_moves(declared, environment)
+  for found in members(declared, environment) {
+    had = found.ports.map((_, port) => "{port}")
+    has = named(after, found.name).ports.map((_, port) => "{port}")
+    for variable, template in found.settings {
+      value = source(template)
+      if had.has(value) and not has.has(value) {
+        words = "{environment}: {found.name}'s setting {variable} is {value}, but that port moves"
+        fail Refusal { rule: :stale_setting, words }
+      }
+    }
   }
 }
 

@@ -13,6 +13,7 @@ pub type Plan { pub readonly deployments: List<Deployment> }
     conflicts.has_no_clash(deployment.wiring)
       and conflicts.reaches_every_provider(deployment.wiring)
       and filling.has_every_scheme(deployment.wiring)
+      and stale_ports.has_no_stale_setting(deployment.wiring.environment)
       and conflicts.names_no_other_host(deployment.wiring, environments_of(@deployments))
   }
 

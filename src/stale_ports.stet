@@ -101,6 +101,20 @@ pub spec fn misleads_no_share(environments: [Environment]) -> Bool {
   }
 }
 
+// A setting that's declared as the number of one of its service's ports is still that port.
+pub spec fn has_no_stale_setting(environment: Environment) -> Bool {
+  every _, instance in environment.instances {
+    every _, template in instance.settings {
+      every capability, before in instance.declared_ports {
+        if template.source == signed_decimal(before)
+            and instance.ports.get(capability) is some(after) {
+          after == before
+        }
+      }
+    }
+  }
+}
+
 spec fn has_moved(instance: Instance, from: Port, to: Port) -> Bool {
   from != to and any capability, port in instance.declared_ports {
     port == from and instance.ports.get(capability) == to

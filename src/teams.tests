@@ -325,6 +325,31 @@ pub fn draw_visitors(seed: Int) -> Declarations {
   declared
 }
 
+// Crowded declarations, whose settings often spell out a port.
+pub fn draw_fixed_ports(seed: Int) -> Declarations {
+  var dice = Dice { rng: random.new(seed) }
+  var declared = draw_crowded(dice.rng.below(1_000_000_000))
+  for _, edit service in declared.services {
+    if dice.one_in(2) { service.settings["PORT"] = dice.port_setting(service) }
+  }
+
+  for _, edit setup in declared.environments {
+    for name in setup.local {
+      service = declared.services.get(name) else continue
+      if not dice.one_in(4) { continue }
+      setup.overrides.get_or_insert(name, Override {}).settings["PORT"] = dice.port_setting(service)
+    }
+  }
+
+  declared
+}
+
+fn Dice.port_setting(edit self, service: Service) -> Template {
+  placeholders = service.offers.map((capability, _) => "\{offer.{capability}.port}")
+  numbers: List<Text> = ["80", "81", "82", "65532", "080", ":80", "80 ", "8"]
+  Template.parse(@pick(numbers + placeholders)) else panic("its braces are right")
+}
+
 // The rest draws environments that list few of the services, and stray into each other's domains.
 
 // pg-qa can be taken for qa's pg, and old- makes no valid host before a dot.

@@ -7,7 +7,7 @@ pub type Quotable = Text
   where not it.has('\''), "can't have a single quote",
     not it.has_controls(), "can't have a control character"
 
-pub type Template { source: Quotable, pub readonly pieces: List<Piece> }
+pub type Template { pub readonly source: Quotable, pub readonly pieces: List<Piece> }
 
 pub type Piece =
   | text(Text)
