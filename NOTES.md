@@ -37,6 +37,7 @@
     can't. A borrower is told the port that the lender's service has moved to.
 16. A move never leaves another environment sharing that service by `host` at its old address, or a
     different one at its new address, apart from a loopback host and a host name with no dot.
+17. No setting of a service whose port moves is declared, in that environment, as exactly the old port.
 
 ## Other rules
 - A name is lower-case letters, digits and hyphens, and starts with a letter. It has at most 63
@@ -63,6 +64,8 @@
 - A local service doesn't move to make way for a stand-in or a shared service. That clash is a mistake
   even with `move_ports`.
 - A move misleads a share at any of its ports, even one that nothing needs or that's `third_party`.
+- A setting that's the old port's number is refused whatever it means, as with `"WORKERS": "80"`, and
+  on any host. One that an override replaces there doesn't count.
 - If `overrides` give a service a port, all that it offers on that port stays there.
 - Each port that has nowhere to move to is reported, once there's no mistake in placing. Needs and
   addresses aren't checked until that's mended.

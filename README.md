@@ -115,6 +115,11 @@ share the service that moves at its old address, or a different service at the n
 `from`, or give the one that moves a port in `overrides`. That isn't checked on a loopback host or a
 name with no dot. Any other address is allowed, such as that of a gateway that didn't move.
 
+Nor does a plain number follow a move. So it's a mistake if one of a service's settings there is
+declared as exactly its old port, as in `"PORT": "8080"`. Write `{offer.CAPABILITY.port}`, or give it a
+port in `overrides`. A placeholder that gives the old number is fine. A port inside longer text, as in
+`0.0.0.0:8080`, or in another service's setting, isn't caught.
+
 ## Settings and schemes
 A service or a stand-in may have `settings`, which are the variables that it really reads, and
 `schemes` for what it offers.
@@ -193,6 +198,7 @@ environment, borrow it with `from`.
 - A borrower has the ports that the lender's service ends up with.
 - No other environment shares a service by `host` at an address that it has moved from, or that a
   different service has moved to, unless the host is loopback or a name with no dot.
+- None of a service's settings is declared as exactly the number of a port that it has moved from.
 - If no environment says `move_ports`, every port is as it's declared. Production can't say it.
 
 **Wiring**
@@ -223,7 +229,7 @@ environment, borrow it with `from`.
   - a loopback provider that its consumer can't reach
   - services that really wait for each other
   - a host that production has in common with another environment
-  - a setting that lacks a scheme, or names a host that it may not
+  - a setting that lacks a scheme, names a host that it may not, or is a port that has moved
 
 **Settings**
 - A started service's setting is written unless it mentions a need that goes without. Its value is

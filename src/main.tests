@@ -879,6 +879,19 @@ test "a setting can't be the old port, whatever its name" with scenarios {
   ])
 }
 
+test "a placeholder may give the number of the port that its service moved from" with scenarios {
+  services = `
+    "accounts": {"offers": {"accounts-api": 8080}},
+    "orders": {"offers": {"orders-api": 8080}, "needs": {"accounts-api": {}},
+               "settings": {"ACCOUNTS_PORT": "{need.accounts-api.port}"}}
+    `
+  expect_wiring(moving_laptop(services, `"local": ["accounts", "orders"]`), """
+    laptop
+      orders  accounts-api  -> accounts  127.0.0.1:8080  local
+
+    """)
+}
+
 // Starts with the output of tiny.json in out/. Writing next.json changes a port and drops a
 // service.
 fn with_output(scene: fn()) {

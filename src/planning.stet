@@ -40,10 +40,12 @@ pub fn make_plan(environments: [Environment]) -> Plan {
         conflicts.has_no_clash(done.wiring)
           and conflicts.reaches_every_provider(done.wiring)
           and filling.has_every_scheme(done.wiring)
+          and stale_ports.has_no_stale_setting(done.wiring.environment)
           and conflicts.names_no_other_host(done.wiring, environments)
       }
     }
 
+    messages.extend(stale_ports.stale_settings(environment))
     wired = wiring.wire(environment) catch mistakes {
       messages.extend(mistakes.messages)
       continue
@@ -103,9 +105,11 @@ pub spec fn breaks_a_rule(environments: [Environment]) -> Bool {
 
 // Wiring's claims leave an environment just one set of bindings, so there's no luckier one to try.
 spec fn cannot_be_deployed(environment: Environment, environments: [Environment]) -> Bool {
-  wiring.has_unsettled_need(environment) or any wired: Wiring {
-    identical(wired.environment, environment) and is_flawed(wired, environments)
-  }
+  not stale_ports.has_no_stale_setting(environment)
+    or wiring.has_unsettled_need(environment)
+    or any wired: Wiring {
+      identical(wired.environment, environment) and is_flawed(wired, environments)
+    }
 }
 
 spec fn is_flawed(wired: Wiring, environments: [Environment]) -> Bool {

@@ -3,6 +3,29 @@ import ./addresses { Address, Host, Port }
 import ./declarations { Name }
 import ./environments as placing { Environment, Instance }
 
+// A service that's given its old port as a plain number would listen there, and not where its
+// consumers are sent.
+pub fn stale_settings(environment: Environment) -> List<Text> {
+  claim result.is_empty() == has_no_stale_setting(environment)
+
+  var messages = List<Text>()
+  for name, instance in environment.instances {
+    for variable, template in instance.settings {
+      for capability, from in instance.declared_ports {
+        to = instance.ports[capability]
+        if to == from or template.source != "{from}" { continue }
+
+        problem = "{name}'s setting {variable} is {from}, but that port moves to {to}"
+        advice = "Use \{offer.{capability}.port}, or give {name} a port in \"overrides\""
+        messages.push("{environment.name}: {problem}. {advice}")
+        break  // Whatever else is offered on that port has moved with it.
+      }
+    }
+  }
+
+  messages
+}
+
 // A service that's shared by host doesn't follow a move, so it may now lead to the wrong one.
 pub fn misled_shares(environments: [Environment]) -> List<Text> {
   claim result.is_empty() == misleads_no_share(environments)

@@ -1,4 +1,5 @@
-import ./declarations
+import ./declarations { Override }
+import ./fixtures { read_settings }
 import ./moving
 
 // In qa, b's x and y move from 80 to 82 and its z from 81 to 83. a keeps both of those ports.
@@ -67,4 +68,36 @@ test "a move is reported against the lender, and not against a borrower that fol
     .replace("SHARED", `{"c": {"host": "HOST", "ports": {"u": 82}}}`)
   expect misled_shares(moved(source.replace("HOST", "box.example"))) is [message]
     and message.contains("qa's b moves")
+}
+
+// What's wrong in any environment if a service has these settings. dev borrows b.
+fn stale(service: Name, settings: Str, overridden_in_qa: Str = `{}`) -> List<Text> {
+  source = team.replace("SHARED", `{"b": {"from": "qa"}}`).replace("HOST", "box")
+  var declared = declarations.parse(source)
+  declared.services[service].settings = read_settings(settings)
+  declared.environments["demo"].local = [service]
+  declared.environments["qa"].overrides[service] = Override {
+    settings: read_settings(overridden_in_qa),
+  }
+
+  moving.move_ports(declared, placing.resolve(declared)).flat_map(stale_settings)
+}
+
+test "each setting that's an old port is reported once, and only where the port moves" {
+  advice = `or give b a port in "overrides"`
+  expect stale("b", `{"ADMIN": "81", "PORT": "80"}`) == [
+    "qa: b's setting ADMIN is 81, but that port moves to 83. Use \{offer.z.port}, {advice}",
+    "qa: b's setting PORT is 80, but that port moves to 82. Use \{offer.x.port}, {advice}",
+  ]
+}
+
+test "an override's setting counts in place of the usual one" {
+  expect stale("b", `{"PORT": "80"}`, `{"PORT": "{offer.x.port}"}`) == []
+  expect stale("b", `{"PORT": "{offer.x.port}"}`, `{"PORT": "80"}`).size == 1
+}
+
+test "a setting may have the old port in longer text, or be the new one, or be the keeper's" {
+  value = each("82", "080", ":80", "80 ", "800", "box:80", "")
+  expect stale("b", "\{\"PORT\": \"{value}\"}") == []
+  expect stale("a", `{"PORT": "80"}`) == []
 }
