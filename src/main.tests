@@ -682,6 +682,20 @@ test "a shell's own name is refused in a service, a stand-in or an override" wit
   ])
 }
 
+test "a setting can't have bash run a command or empty a file" with scenarios {
+  (name, settings) = each(
+    ("MAILCHECK", `{"MAILCHECK": "a[$(touch ran)]"}`),
+    ("HISTFILESIZE", `{"HISTFILE": "notes.txt", "HISTFILESIZE": "0"}`),
+  )
+  declarations = `
+    {"services": {"a": {"settings": SETTINGS}},
+     "environments": {"dev": {"production": false, "host": "localhost", "local": ["a"]}}}
+    `
+  expect_refused(declarations.replace("SETTINGS", settings), [
+    "services.a.settings.{name}: its name can't be one that dash or bash keeps for itself",
+  ])
+}
+
 const storefront_team = `
   {"services": {
      "web": {"offers": {"storefront": 8080},
