@@ -1,10 +1,9 @@
 # Notes
 
 ## Open questions about the spec
-1. **Should `PIPESTATUS`, `SHLVL` and `COMP_WORDBREAKS` be refused too?** Rule 9 doesn't hold for them
-   in bash 5.2. It overwrites the first, changes the second on `exec`, and doesn't export the third
-   under `set -a`. None of them runs anything. They aren't on your list of names, and all other answers
-   were to stay as they were, so for now they're accepted, and README.md warns of it.
+1. **Should `MAILPATH` be refused too?** Reading it runs nothing. But with `"MAILPATH": "log?$(cmd)"`,
+   an interactive bash 5.2 runs `cmd` at its next check for mail, if the file `log` has grown. It isn't
+   on your list, and other names were to keep their meaning, so it's accepted, and README.md warns of it.
 
 ## Rules that must always hold
 1. Every required need gets exactly one provider, which really offers it.
@@ -23,8 +22,9 @@
    where the environment that gives it shares a `third_party` service.
 8. No two environments start services at one address, and no shared service is at the address of
    another environment's running fake, apart from a loopback host and a host name with no dot.
-9. A POSIX shell that reads a settings file gets each variable once, with exactly its value, and runs
-   nothing. So the names that dash and bash keep are refused. Other shells may keep others.
+9. A POSIX shell that reads a settings file gets each variable once, with exactly its value. It runs
+   nothing and empties no file. So the names that dash and bash keep are refused. Other shells may
+   keep others, and a name such as `PATH` still has its meaning.
 10. A placeholder gives the very host, port and scheme of the provider or offer that it describes, so
     both ends agree.
 11. No setting that's written names a host of another environment, if either is production, apart

@@ -152,11 +152,13 @@ service lacks, a single quote or a control character, even if it's never written
 The settings come last in the file, in ASCII order. A value is in single quotes if it has anything but
 ASCII letters, digits and `_-./:@,+=%?[]`, so a POSIX shell can read the file.
 
-A shell may refuse, change or run the value of a name that it keeps for itself. So those that dash and
-bash keep are refused: any that begins with `BASH_`, and `BASHOPTS`, `BASHPID`, `DIRSTACK`,
-`EPOCHREALTIME`, `EPOCHSECONDS`, `EUID`, `FUNCNAME`, `GROUPS`, `HISTCMD`, `LINENO`, `OPTIND`, `PPID`,
-`RANDOM`, `SECONDS`, `SHELLOPTS`, `SRANDOM` and `UID`. Other shells may keep others. bash also
-changes or drops `PIPESTATUS`, `SHLVL` and `COMP_WORDBREAKS`, which aren't refused.
+A shell may refuse, change or run the value of a name that it keeps for itself, or cut a file because of
+it. So those that dash and bash keep are refused: any that begins with `BASH_`, and `BASHOPTS`,
+`BASHPID`, `COMP_WORDBREAKS`, `DIRSTACK`, `EPOCHREALTIME`, `EPOCHSECONDS`, `EUID`, `FUNCNAME`, `GROUPS`,
+`HISTCMD`, `HISTFILESIZE`, `HISTSIZE`, `LINENO`, `MAILCHECK`, `OPTIND`, `PIPESTATUS`, `PPID`,
+`PROMPT_COMMAND`, `PS0`, `PS1`, `PS2`, `PS4`, `RANDOM`, `SECONDS`, `SHELLOPTS`, `SHLVL`, `SRANDOM` and
+`UID`. Other shells may keep others. Other names, such as `PATH`, `HISTFILE` and `MAILPATH`, still mean
+what they mean to a shell, so they can change what it later runs or writes.
 
 Text can't get round production's rule on hosts. Each longest run of ASCII letters, digits, dots,
 hyphens and underscores in a finished value is looked at, ignoring case and final dots. It's a mistake
@@ -241,8 +243,7 @@ environment, borrow it with `from`.
   own environment also has. Splitting a value into words is only tested, and a host that's joined to
   other letters, as in `-hdb.prod.example`, isn't caught.
 - Each value is quoted so that a shell takes it literally. That it has no single quote or control
-  character is checked on every call. What a shell then does with the variable isn't proved: an
-  interactive bash runs what's in `MAILCHECK`, `PS1` or `PROMPT_COMMAND`, and those aren't refused.
+  character is checked on every call. What a shell then does with the variable is only tested.
 
 **The files**
 - Each started service has a settings file, with the host and port of all that it offers and all
@@ -272,5 +273,6 @@ Thousands of drawn declarations, with and without mistakes, are compared with a 
 src/model.tests, for the verdict and for the lines of each file. The scripts in test/ run the built
 program on a team of 300 services, and on an output folder that has pipes, links and odd names. One
 reads the cards and arrows of 30 diagrams, and compares them with the declarations. Another has `sh`,
-and bash if it's there, read about 2,000 awkward values from a settings file. A third moves
-1,000 services off one port, up to 65535.
+and bash if it's there, read about 2,000 awkward values from a settings file. A third has them
+read each name that they know and wire accepts, in a script and at a prompt. A fourth moves 1,000
+services off one port, up to 65535.

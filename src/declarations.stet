@@ -38,10 +38,13 @@ fn is_reserved(text: Str) -> Bool {
   text.starts_with("WIRE_") or text.starts_with("NEED_") or text.starts_with("OFFER_")
 }
 
-// A shell may refuse a value for one of these, change it or run it, however it's quoted.
+// A shell may refuse a value for one of these, change it, run it or cut a file down to it, however
+// it's quoted.
 const shell_variables: List<Text> = [
-  "BASHOPTS", "BASHPID", "DIRSTACK", "EPOCHREALTIME", "EPOCHSECONDS", "EUID", "FUNCNAME", "GROUPS",
-  "HISTCMD", "LINENO", "OPTIND", "PPID", "RANDOM", "SECONDS", "SHELLOPTS", "SRANDOM", "UID",
+  "BASHOPTS", "BASHPID", "COMP_WORDBREAKS", "DIRSTACK", "EPOCHREALTIME", "EPOCHSECONDS", "EUID",
+  "FUNCNAME", "GROUPS", "HISTCMD", "HISTFILESIZE", "HISTSIZE", "LINENO", "MAILCHECK", "OPTIND",
+  "PIPESTATUS", "PPID", "PROMPT_COMMAND", "PS0", "PS1", "PS2", "PS4", "RANDOM", "SECONDS",
+  "SHELLOPTS", "SHLVL", "SRANDOM", "UID",
 ]
 
 fn is_kept_by_shell(text: Str) -> Bool { text.starts_with("BASH_") or shell_variables.has(text) }

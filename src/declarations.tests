@@ -72,7 +72,8 @@ test "a setting's name is one that a shell can set, and that wire doesn't" {
 test "a setting's name isn't one that dash or bash keeps" {
   kept = """
     BASH_ BASH_ENV BASH_ARGV0 BASHOPTS BASHPID DIRSTACK EPOCHREALTIME EPOCHSECONDS EUID FUNCNAME
-    GROUPS HISTCMD LINENO OPTIND PPID RANDOM SECONDS SHELLOPTS SRANDOM UID
+    GROUPS HISTCMD LINENO OPTIND PPID RANDOM SECONDS SHELLOPTS SRANDOM UID COMP_WORDBREAKS HISTFILESIZE
+    HISTSIZE MAILCHECK PIPESTATUS PROMPT_COMMAND PS0 PS1 PS2 PS4 SHLVL
     """
   for name in kept.words() {
     expect mistake_in_setting(name, "1")
@@ -82,6 +83,8 @@ test "a setting's name isn't one that dash or bash keeps" {
   for name in ["BASH", "BASHFUL", "MY_BASH_ENV", "UUID", "UID_MAP", "GID", "RANDOM_SEED", "PATH"] {
     expect mistake_in_setting(name, "1") == "none"
   }
+
+  expect mistake_in_setting(each("HISTFILE", "MAIL", "PS3", "PS10"), "1") == "none"
 }
 
 test "a setting's value has no single quote, control character or stray brace" {
