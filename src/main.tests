@@ -450,6 +450,15 @@ test "a service that's shared by host waits for nothing" with scenarios {
     """)
 }
 
+test "an environment's host has to be valid, though nothing runs there" with scenarios {
+  declarations = `
+    {"services": {"pg": {"offers": {"db": 5432}}},
+     "environments": {
+       "dev": {"production": false, "host": "not a host!", "shared": {"pg": {"host": "db.example"}}}}}
+    `
+  expect_refused(declarations, [`dev: "host" is "not a host!", which isn't a host to connect to`])
+}
+
 test "a misspelled optional need is reported once, and doesn't just go without" with scenarios {
   misspelled = shop.replace(`"cache": {"optional"`, `"cahce": {"optional"`)
   expect_refused(misspelled.replace("need.cache.", "need.cahce."), [
