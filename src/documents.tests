@@ -213,6 +213,7 @@ test "the verdict and every file are as a plain model says" (seed: Int) {
   _ = compare_with_model(teams.draw_visitors(seed))
   _ = compare_with_model(teams.draw_fixed_ports(seed))
   _ = compare_with_model(teams.draw_domains(seed))
+  _ = compare_with_model(teams.draw_idle_hosts(seed))
 }
 
 test "the drawn declarations are often right, and break each rule in turn" {
@@ -244,6 +245,17 @@ test "drawn domains are often kept apart, and often entered by a host or by a se
   expect verdicts.count(verdict => verdict is none) >= 100
   expect verdicts.count(verdict => verdict == :given_host) >= 100
   expect verdicts.count(verdict => verdict == :named_host) >= 100
+}
+
+test "a drawn host is often a bad one, whether or not anything is on it" {
+  set_time_limit(120s)
+  var verdicts = List<model.Rule?>()
+  for seed in 0..1000 {
+    verdicts.push(compare_with_model(teams.draw_idle_hosts(seed)))
+  }
+
+  expect verdicts.count(verdict => verdict is none) >= 50
+  expect verdicts.count(verdict => verdict == :bad_host) >= 100
 }
 
 test "crowded declarations often move a port, or a borrowed one, and sometimes run out" {

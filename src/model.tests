@@ -27,6 +27,7 @@ pub type Rule =
   | moved_away
   | moved_onto
   | stale_setting
+  | bad_host
 
 pub type Kind = local | shared | stand_in
 
@@ -65,6 +66,10 @@ pub fn Member.origin(self) -> Text {
 // The members of an environment, in order of their names.
 pub fn members(declared: Declarations, environment: Name) -> List<Member> {
   setup = declared.environments[environment]
+  if not is_valid(setup.host.replace(`{service}`, "a")) {
+    fail Refusal { rule: :bad_host, words: "{environment}: \"host\" is \"{setup.host}\"" }
+  }
+
   check_placing(setup.is_production or environment != "prod")
   check_placing(not setup.is_production or not setup.moves_ports)
   for capability in setup.may_fake {

@@ -198,6 +198,7 @@ spec fn is_well_set_up(declared: Declarations, name: Name) -> Bool {
 
 spec fn keeps_own_rules(declared: Declarations, name: Name, setup: Setup) -> Bool {
   (setup.is_production or (name != "production" and name != "prod"))
+    and addresses.is_host(setup.host.replace(`{service}`, "a"))
     and (not setup.is_production or (setup.may_fake.is_empty() and not setup.moves_ports))
     and every capability in setup.may_fake {
       any _, stand_in in declared.stand_ins { stand_in.offers.has(capability) }

@@ -396,6 +396,23 @@ pub fn draw_domains(seed: Int) -> Declarations {
   Declarations { services, stand_ins: Map.of_pairs([("trap", trap)]), environments }
 }
 
+const bad_hosts: List<Text> = ["no host", `{service} qa`, `{service}-.qa`, "qa-"]
+
+// The same, but often with nothing on an environment's own host, which may be a bad one.
+pub fn draw_idle_hosts(seed: Int) -> Declarations {
+  var dice = Dice { rng: random.new(seed) }
+  var declared = draw_domains(dice.rng.below(1_000_000_000))
+  if dice.one_in(2) { declared.stand_ins = Map() }
+  for name, edit setup in declared.environments {
+    if dice.one_in(8) { setup.host = dice.pick(bad_hosts) }
+    for member in setup.local + declared.stand_ins.keys() {
+      if dice.one_in(2) { setup.overrides[member] = Override { host: "box.{name}" } }
+    }
+  }
+
+  declared
+}
+
 // The file has nothing that's named other.
 fn Dice.host_in(edit self, domain: Str) -> Text {
   domain.replace(`{service}`, if @one_in(3) { "other" } else { @pick(domain_names) })
