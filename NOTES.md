@@ -75,6 +75,8 @@
 - A provider on a loopback address serves only consumers on one, and can't be lent.
 - Every stand-in is given a host in every environment, so a name that makes no valid host is a
   mistake even where the stand-in can't be used.
+- Every environment's `host` has to be valid with `{service}` read as `a`, even if it's valid for each
+  name that's on it, or `overrides` put them all elsewhere.
 - An environment can't lend what it has borrowed.
 - A scheme for something that the service doesn't offer is a mistake, even if no environment has the
   service.

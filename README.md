@@ -50,7 +50,7 @@ which is how to break a cycle.
 | In an environment | Meaning |
 |-|-|
 | `production` | Required. Production can't fake, borrow or lend anything. |
-| `host` | Required. Where its local services and stand-ins run. `{service}` stands for each one's name. |
+| `host` | Required. Where its local services and stand-ins run. `{service}` stands for each one's name. It has to be a valid host with `{service}` read as `a`, even if nothing runs there. |
 | `local` | The services that it starts. |
 | `shared` | The services that already run: either `{"from": ENVIRONMENT}`, or a `host` with optional `ports`, `schemes` and `third_party`. |
 | `may_fake` | The capabilities that a stand-in may provide. |
@@ -176,7 +176,8 @@ counts as a real service that waits for nothing. To have the rules follow a serv
 environment, borrow it with `from`.
 
 **Where each service is**
-- Every environment is wired, with just the services that it declares and the stand-ins.
+- Every environment is wired, with just the services that it declares and the stand-ins. Its `host` is
+  a valid one, with `{service}` read as `a`.
 - Each service is local or shared as declared, with its declared host, schemes and `third_party` mark.
   It has its declared ports too, unless they move.
 - A local service has its needs, and the providers that `use` picks. A local service or a stand-in has

@@ -232,8 +232,8 @@ test "the drawn declarations are often right, and break each rule in turn" {
 
   expect verdicts[4500..].count(verdict => verdict is none) >= 250
   for rule in model.Rule.all {
-    // These need move_ports, and are counted below.
-    if rule is :no_free_port | :moved_away | :moved_onto | :stale_setting { continue }
+    // These have draws of their own, and are counted below.
+    if rule is :no_free_port | :moved_away | :moved_onto | :stale_setting | :bad_host { continue }
     expect verdicts.count(verdict => verdict == rule) >= 20
   }
 }

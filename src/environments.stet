@@ -254,7 +254,14 @@ fn mistakes_in_setup(declared: Declarations, name: Name, setup: Setup) -> List<T
     mistakes.push("production can't say \"move_ports\": true")
   }
 
-  for capability in setup.may_fake {
+  spec was_empty = mistakes.is_empty()
+  for at, capability in setup.may_fake {
+    invariant mistakes.is_empty()
+      == (was_empty and every done in setup.may_fake[..at] {
+        not setup.is_production
+          and any _, stand_in in declared.stand_ins { stand_in.offers.has(done) }
+      })
+
     if setup.is_production {
       mistakes.push("production can't fake {capability}")
     } else if not declared.stand_ins.any((_, stand_in) => stand_in.offers.has(capability)) {
@@ -262,10 +269,21 @@ fn mistakes_in_setup(declared: Declarations, name: Name, setup: Setup) -> List<T
     }
   }
 
+  spec was_still_empty = mistakes.is_empty()
   for service, _ in setup.overrides {
+    invariant mistakes.is_empty()
+      == (was_still_empty and every done, _ in setup.overrides {
+        _rest.has(done) or setup.local.has(done) or declared.stand_ins.has(done)
+      })
+
     if not setup.local.has(service) and not declared.stand_ins.has(service) {
       mistakes.push("{service} has overrides, but isn't a local service or a stand-in")
     }
+  }
+
+  // Placing a service checks the host too, but there may be none to place on it.
+  if Host.parse(setup.host.replace(`{service}`, "a")) is none {
+    mistakes.push("\"host\" is \"{setup.host}\", which isn't a host to connect to")
   }
 
   mistakes

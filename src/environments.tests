@@ -68,6 +68,18 @@ test "a service is in exactly one place" {
     == `dev: pg is at "a:1", which isn't a host to connect to`
 }
 
+test "an environment's host has to be valid for the name a, though overrides leave it unused" {
+  overrides = `"overrides": {"fake-db": {"host": "box"}, "fake-mail": {"host": "box"}}`
+  for host in ["", "a:1", "0.0.0.0", `{services}.dev`, `{service}..dev`, `10.0.0.0x{service}`] {
+    expect mistakes([setup("dev", overrides).replace(`{service}.dev`, host)])
+      == "dev: \"host\" is \"{host}\", which isn't a host to connect to"
+  }
+
+  for host in [`{service}`, `{service}-{service}.Dev`, `fd00::{service}`, "::1"] {
+    expect mistakes([setup("dev", overrides).replace(`{service}.dev`, host)]) == "none"
+  }
+}
+
 test "a stand-in can't pass for a real service" {
   listing = each(`"local": ["fake-db"]`, `"shared": {"fake-db": {"host": "a"}}`)
   expect mistakes([setup("live", listing)])
