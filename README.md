@@ -23,6 +23,9 @@ environment that doesn't exist or doesn't start that service. A file of your own
 stops `write`, but don't save one there while it runs: it may be deleted with the old folder, and
 you won't be told. On a busy disk, that risk lasts for most of the run.
 
+`write` takes any file that wire wrote for its own, so writing another team's declarations to the same
+folder removes the first team's files. Each file is made anew, which undoes a `chmod` inside the folder.
+
 ## The declarations
 ```json
 {
@@ -58,7 +61,9 @@ which is how to break a cycle.
 | `move_ports` | If true, local services that would clash [move to free ports](#moving-ports). It's false by default, and a mistake in production. |
 
 A local provider beats a shared one, which beats a stand-in. A tie is an error that names the
-providers, and `use` settles it.
+providers, and `use` settles it. So `may_fake` allows a fake, but doesn't ask for one: a laptop that
+borrows the real card gateway pays there. And a stand-in list has only its own environment's fakes, so it
+can say "Nothing is faked" while a borrowed service uses one at its lender.
 
 A production environment may have no host in common with any other environment, even another
 production, and ports make no difference. An environment's hosts are those of its local and shared
@@ -67,10 +72,10 @@ wired to it. There are two exceptions: a loopback host, and two services that bo
 `third_party`. A borrowed service keeps its lender's mark.
 
 If an environment's `host` has `{service}`, its hosts also include the one that this gives to each
-service and stand-in in the file, listed there or not. So `ledger-db.staging.internal` is the shop's
-staging's, though staging has no ledger-db. That leaves out a name that makes no valid host, and a host
-where the environment itself shares a `third_party` service. Other names in the domain, such as
-`backup.staging.internal`, don't count.
+service and stand-in in the file, listed there or not. So the shop's staging has the host
+`ledger-db.staging.internal`, though it has no ledger-db. That leaves out a name that makes no valid
+host, and a host where the environment itself shares a `third_party` service. Other names in the domain,
+such as `backup.staging.internal`, don't count.
 
 Two spellings of a host, such as `DB.example` and `db.example`, are one host. But hosts aren't
 looked up, so two DNS names for one machine count as two hosts, and so do a name and its IP address.
@@ -86,10 +91,11 @@ A service at one may be lent, but the borrower must be able to resolve that name
 
 Services may not wait for each other, in one environment or across several. A borrowed service that
 its lender starts waits for whatever it waits for there, and one that's shared by `host` waits for
-nothing. Environments may borrow from each other if no services form a cycle. Each startup list then
-has the other's services as already running, so such environments may have to be started side by
-side. The stages ignore waits in other environments, so don't hold up a stage for a service that's
-still waiting for a borrowed one.
+nothing, so a cycle through it isn't caught. Environments may borrow from each other if no services
+form a cycle. Each startup list then has the other's services as already running, so such environments
+may have to be started side by side. The stages ignore waits in other environments, so don't hold up a
+stage for a service that's still waiting for a borrowed one. The lists don't say that, and can deadlock
+if you follow them as written.
 
 ## Moving ports
 With `"move_ports": true`, where several local services have the same host and port, one keeps it and
@@ -106,9 +112,10 @@ Other environments aren't looked at in choosing a port, and a borrowed service c
 it had before any move. So a port can move to where another environment starts something. That's
 refused, as above, even if a higher port is free, but it can go unnoticed on a host with no dot.
 
-Only local services move, and only for each other. `check`, `settings` and the files all show the new
-port, and so does an environment that borrows the service with `from`. A new service can change the
-ports of others, so give a port in `overrides` if anything outside these files relies on it.
+Only local services move, and only for each other. `settings` and the files show the new port, and so
+does an environment that borrows the service with `from`. `check` shows it only if something needs it.
+A new service can change the ports of others, so give a port in `overrides` if anything outside these
+files relies on it.
 
 A service that's shared by `host` doesn't follow a move. So it's a mistake for another environment to
 share the service that moves at its old address, or a different service at the new one. Borrow it with
@@ -143,7 +150,8 @@ PART is `host`, `port`, `address` or `url`, as in `::1`, `5432`, `[::1]:5432` an
 `postgres://[::1]:5432`. A setting that mentions an optional need that goes without is left out. If
 one that's written has a `url`, the provider needs a scheme. A scheme is lower-case letters, digits,
 `+`, `-` and `.`, and starts with a letter. An environment's `settings` and `schemes` add to the usual
-ones or replace them by name, and a borrowed service keeps its lender's schemes.
+ones or replace them by name, so a misspelled setting is just added, and the usual one stays. A borrowed
+service keeps its lender's schemes.
 
 A setting's name is capitals, digits and underscores, starts with a capital, and doesn't begin with
 `WIRE_`, `NEED_` or `OFFER_`. Its value can't have any other brace, a need or an offer that the
@@ -166,12 +174,16 @@ if it's another environment's host and either environment is production, unless 
 a name with no dot or a host that the setting's own environment also has. Other ways of writing a host
 aren't caught, such as an IPv6 address, percent-encoding, an IP address as one number or a DNS alias.
 
+So a fake's address that's written out, such as `localhost:1025` or `mailpit:1025`, reaches production
+with no warning. And nothing marks a mention as harmless: if production has the host `shop.example`, no
+other environment's setting can have `hello@shop.example`.
+
 ## What's proved, and what's only tested
 The proofs start from the declarations once they've been read as JSON, and end at the text that's
 handed over to be saved. They're about runs that finish, and don't rule out a crash or a hang.
 
 A service that's shared by `host` is taken as you declare it, even if another environment starts it.
-Nothing proves that it's really at that port, or has that scheme, but only that no move disturbs it. It
+Nothing proves that it's really at that port, or has that scheme, beyond what's said of moves below. It
 counts as a real service that waits for nothing. To have the rules follow a service into another
 environment, borrow it with `from`.
 
@@ -226,7 +238,8 @@ environment, borrow it with `from`.
 - Once the file is read, it's refused only for:
   - a service or an environment that's wrongly declared, as with an unknown name, a bad host or an
     override that doesn't apply
-  - a port with nowhere to move to, or a move that misleads another environment's share
+  - a port with nowhere to move to, or a move to or from an address that another environment shares
+    by `host`, as above
   - an optional need that nothing offers, or a need with no clear provider
   - a clash of addresses, within an environment or between two, even one that a move made
   - a loopback provider that its consumer can't reach
