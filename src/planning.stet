@@ -242,6 +242,7 @@ pub proof fn no_move_redirects_a_need(plan: Plan, index: Size, other_index: Size
   spec environments = environments_of(plan.deployments)
   prove identical(environments[index], ours.environment)
   prove identical(environments[other_index], theirs)
+  prove ours.environment.name == theirs.name or stale_ports.is_not_misled(ours.environment, theirs)
 }
 
 // An environment can be wired in only one way.

@@ -105,7 +105,7 @@ spec fn is_unaffected(name: Name, share: Instance, mover_name: Name, mover: Inst
   }
 }
 
-spec fn is_not_misled(ours: Environment, theirs: Environment) -> Bool {
+pub spec fn is_not_misled(ours: Environment, theirs: Environment) -> Bool {
   every name, share in ours.instances {
     every mover_name, mover in theirs.instances {
       if share.origin is :hosted
