@@ -3,7 +3,7 @@
 ## Open questions about the spec
 1. **Should `MAILPATH` be refused too?** Reading it runs nothing. But with `"MAILPATH": "log?$(cmd)"`,
    an interactive bash 5.2 runs `cmd` at its next check for mail, if the file `log` has grown. It isn't
-   on your list, and other names were to keep their meaning, so it's accepted, and README.md warns of it.
+   on your list, and other names were to keep their meaning. So it's accepted, and README.md names it.
 
 ## Rules that must always hold
 1. Every required need gets exactly one provider, which really offers it.

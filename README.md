@@ -62,8 +62,8 @@ which is how to break a cycle.
 
 A local provider beats a shared one, which beats a stand-in. A tie is an error that names the
 providers, and `use` settles it. So `may_fake` allows a fake, but doesn't ask for one: a laptop that
-borrows the real card gateway pays there. And a stand-in list has only its own environment's fakes, so it
-can say "Nothing is faked" while a borrowed service uses one at its lender.
+borrows the real card gateway pays there. And a stand-in list has only its own environment's fakes, so
+it can say "Nothing is faked" while a borrowed service uses one at its lender.
 
 A production environment may have no host in common with any other environment, even another
 production, and ports make no difference. An environment's hosts are those of its local and shared
@@ -74,8 +74,8 @@ wired to it. There are two exceptions: a loopback host, and two services that bo
 If an environment's `host` has `{service}`, its hosts also include the one that this gives to each
 service and stand-in in the file, listed there or not. So the shop's staging has the host
 `ledger-db.staging.internal`, though it has no ledger-db. That leaves out a name that makes no valid
-host, and a host where the environment itself shares a `third_party` service. Other names in the domain,
-such as `backup.staging.internal`, don't count.
+host, and a host where the environment itself shares a `third_party` service. Other names in the
+domain, such as `backup.staging.internal`, don't count.
 
 Two spellings of a host, such as `DB.example` and `db.example`, are one host. But hosts aren't
 looked up, so two DNS names for one machine count as two hosts, and so do a name and its IP address.
