@@ -1,10 +1,5 @@
 # Notes
 
-## Open questions about the spec
-1. **Should `MAILPATH` be refused too?** Reading it runs nothing. But with `"MAILPATH": "log?$(cmd)"`,
-   an interactive bash 5.2 runs `cmd` at its next check for mail, if the file `log` has grown. It isn't
-   on your list, and other names were to keep their meaning. So it's accepted, and README.md names it.
-
 ## Rules that must always hold
 1. Every required need gets exactly one provider, which really offers it.
 2. A service is told the same address and port that its provider is told to listen on, and nothing
