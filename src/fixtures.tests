@@ -1,20 +1,25 @@
-// A small set of services that the tests put in different environments.
+// Builds declarations for the tests, and has a small set of services that many of them use.
 import json
 import ./declarations { Declarations, Variable }
 import ./templates { Template }
 
-const services = `
-  "services": {
-    "api": {"offers": {"http": 80}, "needs": {"db": {}, "mail": {"optional": true}}},
-    "cron": {},
-    "pg": {"offers": {"db": 5432}, "schemes": {"db": "postgres"}},
-    "mysql": {"offers": {"db": 3306}},
-    "maria": {"offers": {"db": 3307}},
-    "pool": {"offers": {"db": 6432}, "needs": {"db": {}}},
-    "smtp": {"offers": {"mail": 25}}
-  },
-  "stand_ins": {"fake-db": {"offers": {"db": 1}}, "fake-mail": {"offers": {"mail": 2}}}
+// The text of a whole file. Each argument is the members of a JSON object, without its braces.
+pub fn team_file(services: Str, setups: Str, stand_ins: Str = "") -> Text {
+  fakes = if stand_ins.is_empty() { "" } else { "\"stand_ins\": \{{stand_ins}}, " }
+  "\{\"services\": \{{services}}, {fakes}\"environments\": \{{setups}}}"
+}
+
+const usual_services = `
+  "api": {"offers": {"http": 80}, "needs": {"db": {}, "mail": {"optional": true}}},
+  "cron": {},
+  "pg": {"offers": {"db": 5432}, "schemes": {"db": "postgres"}},
+  "mysql": {"offers": {"db": 3306}},
+  "maria": {"offers": {"db": 3307}},
+  "pool": {"offers": {"db": 6432}, "needs": {"db": {}}},
+  "smtp": {"offers": {"mail": 25}}
   `
+
+const usual_stand_ins = `"fake-db": {"offers": {"db": 1}}, "fake-mail": {"offers": {"mail": 2}}`
 
 // Declares one environment, as a member of a JSON object. It's production if its name begins with
 // "live", and each service's host is SERVICE.NAME.
@@ -23,8 +28,9 @@ pub fn setup(name: Str, members: Str) -> Text {
   "\"{name}\": \{\"production\": {production}, \"host\": \"\{service}.{name}\", {members}}"
 }
 
+// The usual services and stand-ins, in these environments.
 pub fn declare(setups: [Text]) -> Declarations {
-  declarations.parse("\{{services}, \"environments\": \{{setups.join(", ")}}}")
+  declarations.parse(team_file(usual_services, setups.join(", "), usual_stand_ins))
 }
 
 pub fn read_settings(source: Str) -> Map<Variable, Template> {

@@ -4,6 +4,7 @@ import server/scenarios {
   CommandResult, check_all_or_nothing, check_concurrent, main_host, read_file, remove_file,
   run_command, write_file,
 }
+import ./fixtures { team_file }
 
 const shop: [u8] = embed "../example/shop.json"
 
@@ -141,11 +142,8 @@ fn expect_wiring(declarations: Str, stdout: Str) {
   })
 }
 
-fn team(setups: Str) -> Text {
-  services = `"services": {"api": {"needs": {"db": {}}}, "pg": {"offers": {"db": 5432}}}`
-  stand_ins = `"stand_ins": {"fake-db": {"offers": {"db": 15432}}}`
-  "\{{services}, {stand_ins}, \"environments\": \{{setups}}}"
-}
+const api_and_pg = `"api": {"needs": {"db": {}}}, "pg": {"offers": {"db": 5432}}`
+const fake_db = `"fake-db": {"offers": {"db": 15432}}`
 
 test "the shop's production can't be on a host that's pasted from staging" with scenarios {
   (host, service, other) = each(
@@ -164,7 +162,7 @@ test "another port doesn't make staging's host production's own" with scenarios 
                    "shared": {"pg": {"host": "pg.staging.internal", "ports": {"db": 6432}}}},
     "staging": {"production": false, "host": "{service}.staging.internal", "local": ["api", "pg"]}
     `
-  expect_hosts_refused(team(setups), [
+  expect_hosts_refused(team_file(api_and_pg, setups, fake_db), [
     "production: pg is at pg.staging.internal, and so is staging's pg",
   ])
 }
@@ -175,7 +173,7 @@ test "a service that offers nothing has a host too" with scenarios {
                    "shared": {"pg": {"host": "API.Staging.Internal", "third_party": true}}},
     "staging": {"production": false, "host": "{service}.staging.internal", "local": ["api", "pg"]}
     `
-  expect_hosts_refused(team(setups), [
+  expect_hosts_refused(team_file(api_and_pg, setups, fake_db), [
     "production: pg is at api.staging.internal, and so is staging's api",
   ])
 }
@@ -186,7 +184,7 @@ test "two productions can't be on two spellings of one host" with scenarios {
     "us": {"production": true, "host": "::ffff:10.0.0.7", "local": ["pg"],
            "overrides": {"pg": {"ports": {"db": 6432}}}}
     `
-  expect_hosts_refused(team(setups), [
+  expect_hosts_refused(team_file(api_and_pg, setups, fake_db), [
     "eu: pg is at 10.0.0.7, and so is us's pg",
     "us: pg is at 10.0.0.7, and so is eu's pg",
   ])
@@ -209,7 +207,7 @@ test "a stand-in that may be used has a host, though nothing is wired to it" wit
     "staging": {"production": false, "host": "{service}.staging.internal", "local": ["api", "pg"],
                 "may_fake": ["db"]}
     `
-  expect_hosts_refused(team(setups), [
+  expect_hosts_refused(team_file(api_and_pg, setups, fake_db), [
     "production: pg is at fake-db.staging.internal, and so is staging's fake-db",
   ])
 }
@@ -221,7 +219,7 @@ test "a default host isn't production's if none of its services is on it" with s
       "overrides": {"api": {"host": "api.prod.internal"}, "pg": {"host": "pg.prod.internal"}}},
     "staging": {"production": false, "host": "box.example", "local": ["api", "pg"]}
     `
-  expect_wiring(team(setups), """
+  expect_wiring(team_file(api_and_pg, setups, fake_db), """
     production
       api  db  -> pg  pg.prod.internal:5432  local
 
@@ -241,7 +239,7 @@ test "a third party's host is for everyone, including a borrower" with scenarios
     "staging": {"production": false, "host": "{service}.staging.internal", "local": ["api"],
                 "shared": {"pg": {"host": "db.example", "third_party": true}}}
     `
-  expect_wiring(team(setups), """
+  expect_wiring(team_file(api_and_pg, setups, fake_db), """
     laptop
       api  db  -> pg  db.example:5432  shared from staging
 
@@ -262,7 +260,7 @@ test "a loopback host is for everyone, and any host is for all outside productio
     "staging": {"production": false, "host": "test.example", "local": ["api", "pg"],
                 "overrides": {"pg": {"ports": {"db": 6432}}}}
     `
-  expect_wiring(team(setups), """
+  expect_wiring(team_file(api_and_pg, setups, fake_db), """
     laptop
       api  db  -> pg  localhost:5432  local
 
@@ -287,14 +285,8 @@ test "the shop's production can't be on staging's host for a service that stagin
   ])
 }
 
-// No environment has ledger-db.
-fn ledger_team(setups: Str) -> Text {
-  services = `
-    "api": {"needs": {"db": {}}}, "pg": {"offers": {"db": 5432}},
-    "ledger-db": {"offers": {"db": 5432}}
-    `
-  "\{\"services\": \{{services}}, \"environments\": \{{setups}}}"
-}
+// No environment lists ledger-db.
+const api_pg_and_ledger = api_and_pg + `, "ledger-db": {"offers": {"db": 5432}}`
 
 test "a service that no environment lists has a host in staging's domain" with scenarios {
   setups = `
@@ -304,7 +296,7 @@ test "a service that no environment lists has a host in staging's domain" with s
     `
   problem = "production: ledger-db.staging.internal is a host of staging too"
   reason = `production's pg is there and staging's "host" gives it to ledger-db`
-  expect_refused(ledger_team(setups), ["{problem}, since {reason}. {never_wired}"])
+  expect_refused(team_file(api_pg_and_ledger, setups), ["{problem}, since {reason}. {never_wired}"])
 }
 
 test "a setting can't name production's host for a service that it doesn't list" with scenarios {
@@ -316,7 +308,9 @@ test "a setting can't name production's host for a service that it doesn't list"
     "production": {"production": true, "host": "{service}.prod.internal", "local": ["api", "pg"]}
     `
   problem = "staging: api's setting REPORTS_URL names ledger-db.prod.internal"
-  expect_refused(ledger_team(setups), ["{problem}, which is a host of production. {never_wired}"])
+  expect_refused(team_file(api_pg_and_ledger, setups), [
+    "{problem}, which is a host of production. {never_wired}",
+  ])
 }
 
 test "a third party may be in production's domain, if production shares it there" with scenarios {
@@ -354,16 +348,14 @@ test "two environments can't start services at one address" with scenarios {
     "staging": {"production": false, "host": "SECOND", "local": ["api", "pg"]}
     `
   rule = "Two environments can't start services at one address"
-  expect_refused(team(setups.replace("FIRST", host).replace("SECOND", respelled)), [
+  on_one_host = setups.replace("FIRST", host).replace("SECOND", respelled)
+  expect_refused(team_file(api_and_pg, on_one_host, fake_db), [
     "staging: pg is at {address}, and so is qa's pg. {rule}",
   ])
 }
 
-fn mail_team(setups: Str) -> Text {
-  services = `"services": {"api": {"needs": {"mail": {}}}, "relay": {"offers": {"mail": 587}}}`
-  stand_ins = `"stand_ins": {"mailpit": {"offers": {"mail": 1025}}}`
-  "\{{services}, {stand_ins}, \"environments\": \{{setups}}}"
-}
+const api_and_relay = `"api": {"needs": {"mail": {}}}, "relay": {"offers": {"mail": 587}}`
+const mailpit = `"mailpit": {"offers": {"mail": 1025}}`
 
 test "a shared service can't be another environment's fake, even if it may fake" with scenarios {
   setups = `
@@ -373,7 +365,8 @@ test "a shared service can't be another environment's fake, even if it may fake"
                 "may_fake": ["mail"]}
     `
   rule = "A shared service can't be at the address of another environment's stand-in"
-  expect_refused(mail_team(setups.replace("FAKES", each(`[]`, `["mail"]`))), [
+  may_fake = each(`[]`, `["mail"]`)
+  expect_refused(team_file(api_and_relay, setups.replace("FAKES", may_fake), mailpit), [
     "qa: relay is at mailpit.staging.internal:1025, and so is staging's mailpit. {rule}",
   ])
 }
@@ -389,7 +382,7 @@ test "environments may have a bare name, a real service or an unused fake in com
     "staging": {"production": false, "host": "box.example", "local": ["api", "relay"],
                 "may_fake": ["mail"]}
     `
-  expect_wiring(mail_team(setups), """
+  expect_wiring(team_file(api_and_relay, setups, mailpit), """
     ci
       api  mail  -> mailpit  mailpit:1025  stand-in
 
@@ -758,9 +751,9 @@ test "a service's settings have its own new port, and its providers'" with scena
   )
 }
 
-fn moving_laptop(services: Str, members: Str) -> Text {
-  laptop = "\"production\": false, \"host\": \"127.0.0.1\", \"move_ports\": true, {members}"
-  "\{\"services\": \{{services}}, \"environments\": \{\"laptop\": \{{laptop}}}}"
+// An environment that moves ports, as a member of a JSON object.
+fn laptop(members: Str) -> Text {
+  "\"laptop\": \{\"production\": false, \"host\": \"127.0.0.1\", \"move_ports\": true, {members}}"
 }
 
 test "a port from overrides is kept, and each host has its own free ports" with scenarios {
@@ -775,7 +768,7 @@ test "a port from overrides is kept, and each host has its own free ports" with 
     "overrides": {"b": {"host": "LocalHost"}, "c": {"ports": {"three": 8080}},
                   "d": {"host": "127.0.0.2"}, "e": {"host": "127.0.0.2"}}
     `
-  expect_wiring(moving_laptop(services, members), """
+  expect_wiring(team_file(services, laptop(members)), """
     laptop
       probe  five   -> e  127.0.0.2:8081  local
       probe  four   -> d  127.0.0.2:8080  local
@@ -795,7 +788,7 @@ test "services choose by name and then by port, and offers on one port stay toge
     "probe": {"needs": {"a-http": {}, "a-admin": {}, "b-admin": {}, "b-grpc": {}, "b-http": {},
                         "b-stats": {}, "c-http": {}}}
     `
-  expect_wiring(moving_laptop(services, `"local": ["probe", "c", "b", "a"]`), """
+  expect_wiring(team_file(services, laptop(`"local": ["probe", "c", "b", "a"]`)), """
     laptop
       probe  a-admin  -> a  127.0.0.1:8081  local
       probe  a-http   -> a  127.0.0.1:8080  local
@@ -817,7 +810,7 @@ test "two services that have one port from overrides still clash" with scenarios
     "overrides": {"accounts": {"ports": {"accounts-api": 9000}},
                   "orders": {"ports": {"orders-api": 9000}}}
     `
-  expect_refused(moving_laptop(services, members), [
+  expect_refused(team_file(services, laptop(members)), [
     `laptop: accounts and orders are both at 127.0.0.1:9000. Move one with "ports" in "overrides"`,
   ])
 }
@@ -827,7 +820,7 @@ test "a service with no free port above its own is a mistake" with scenarios {
     "accounts": {"offers": {"accounts-api": 65534}}, "billing": {"offers": {"billing-api": 65534}},
     "orders": {"offers": {"orders-api": 65534}}
     `
-  expect_refused(moving_laptop(services, `"local": ["accounts", "billing", "orders"]`), [
+  expect_refused(team_file(services, laptop(`"local": ["accounts", "billing", "orders"]`)), [
     "laptop: orders has to move from 127.0.0.1:65534, but no higher port is free there",
   ])
 }
@@ -837,7 +830,9 @@ test "move_ports is a mistake in production" with scenarios {
     "live": {"production": true, "host": "{service}.prod.internal", "move_ports": true,
              "local": ["pg"]}
     `
-  expect_refused(team(live), [`live: production can't say "move_ports": true`])
+  expect_refused(team_file(api_and_pg, live, fake_db), [
+    `live: production can't say "move_ports": true`,
+  ])
 }
 
 test "a port that moves to where another environment starts a service is refused" with scenarios {
@@ -851,35 +846,31 @@ test "a port that moves to where another environment starts a service is refused
   expect_refused(declarations, ["qa: b is at box.example:81, and so is dev's c. {rule}"])
 }
 
-// Staging moves orders from 8080 to 8081, and the laptop shares what's in `shared`.
-fn box_team(shared: Str) -> Text {
-  declarations = `
-    {"services": {
-       "accounts": {"offers": {"accounts-api": 8080}}, "orders": {"offers": {"orders-api": 8080}},
-       "search": {"offers": {"search": 8081}},
-       "web": {"needs": {"orders-api": {"optional": true}, "search": {"optional": true}}}},
-     "environments": {
-       "staging": {"production": false, "host": "box.example", "move_ports": true,
-                   "local": ["accounts", "orders"]},
-       "laptop": {"production": false, "host": "localhost", "local": ["web"], "shared": SHARED}}}
-    `
-  declarations.replace("SHARED", shared)
-}
+const box_services = `
+  "accounts": {"offers": {"accounts-api": 8080}}, "orders": {"offers": {"orders-api": 8080}},
+  "search": {"offers": {"search": 8081}},
+  "web": {"needs": {"orders-api": {"optional": true}, "search": {"optional": true}}}
+  `
+
+// Staging moves orders from 8080 to 8081, and each test says what the laptop shares.
+const box_setups = `
+  "staging": {"production": false, "host": "box.example", "move_ports": true,
+              "local": ["accounts", "orders"]},
+  "laptop": {"production": false, "host": "localhost", "local": ["web"], "shared": SHARED}
+  `
 
 const pin_orders = `with "from", or give staging's orders a port in "overrides"`
 
 test "a service can't be shared by host at the address that it moves from" with scenarios {
   problem = "orders is shared at box.example:8080, but staging's orders moves from 8080 to 8081"
-  expect_refused(box_team(`{"orders": {"host": "BOX.example"}}`), [
-    "laptop: {problem}. Share orders {pin_orders}",
-  ])
+  setups = box_setups.replace("SHARED", `{"orders": {"host": "BOX.example"}}`)
+  expect_refused(team_file(box_services, setups), ["laptop: {problem}. Share orders {pin_orders}"])
 }
 
 test "a service can't be shared by host at the address that another moves to" with scenarios {
   problem = "search is shared at box.example:8081, but staging's orders moves from 8080 to 8081"
-  expect_refused(box_team(`{"search": {"host": "box.example"}}`), [
-    "laptop: {problem}. Share search {pin_orders}",
-  ])
+  setups = box_setups.replace("SHARED", `{"search": {"host": "box.example"}}`)
+  expect_refused(team_file(box_services, setups), ["laptop: {problem}. Share search {pin_orders}"])
 }
 
 const use_placeholder = `Use {offer.orders-api.port}, or give orders a port in "overrides"`
@@ -897,7 +888,7 @@ test "a setting can't be the old port, whatever its name" with scenarios {
     "search": {"offers": {"search": 8081}},
     "web": {"needs": {"orders-api": {"optional": true}, "search": {"optional": true}}}
     `
-  expect_refused(moving_laptop(services, `"local": ["accounts", "orders"]`), [
+  expect_refused(team_file(services, laptop(`"local": ["accounts", "orders"]`)), [
     "laptop: orders's setting LISTEN_PORT is 8080, but that port moves to 8081. {use_placeholder}",
   ])
 }
@@ -908,7 +899,7 @@ test "a placeholder may give the number of the port that its service moved from"
     "orders": {"offers": {"orders-api": 8080}, "needs": {"accounts-api": {}},
                "settings": {"ACCOUNTS_PORT": "{need.accounts-api.port}"}}
     `
-  expect_wiring(moving_laptop(services, `"local": ["accounts", "orders"]`), """
+  expect_wiring(team_file(services, laptop(`"local": ["accounts", "orders"]`)), """
     laptop
       orders  accounts-api  -> accounts  127.0.0.1:8080  local
 

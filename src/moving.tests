@@ -1,12 +1,13 @@
 import ./declarations { Need, StandIn }
 import ./environments as placing
+import ./fixtures { team_file }
 import ./teams
 
 // Each environment is given as its name and its members. They all move ports, and have one host.
-fn declare(services: Str, setups: [(Str, Str)]) -> Declarations {
+fn on_one_box(services: Str, setups: [(Str, Str)]) -> Declarations {
   usual = `"production": false, "host": "box.example", "move_ports": true`
   environments = setups.map(((name, members)) => "\"{name}\": \{{usual}, {members}}").join(", ")
-  declarations.parse("\{\"services\": \{{services}}, \"environments\": \{{environments}}}")
+  declarations.parse(team_file(services, environments))
 }
 
 // The ports of each service in the first environment, in order of its capabilities' names.
@@ -19,7 +20,7 @@ fn ports(declared: Declarations) -> Text {
 const trio = `"c": {"offers": {"z": 80}}, "b": {"offers": {"y": 80}}, "a": {"offers": {"x": 80}}`
 
 fn trio_with(overrides: Str) -> Declarations {
-  declare(trio, [("dev", "\"local\": [\"c\", \"a\", \"b\"], \"overrides\": \{{overrides}}")])
+  on_one_box(trio, [("dev", "\"local\": [\"c\", \"a\", \"b\"], \"overrides\": \{{overrides}}")])
 }
 
 test "the first by name keeps the port, and the others move up in order" {
@@ -52,7 +53,7 @@ const pair = `"a": {"offers": {"v": 80, "w": 81}}, "b": {"offers": {"x": 81, "y"
 
 fn pair_with(ports_of_b: Str) -> Declarations {
   overrides = "\{\"b\": \{\"ports\": {ports_of_b}}}"
-  declare(pair, [("dev", "\"local\": [\"a\", \"b\"], \"overrides\": {overrides}")])
+  on_one_box(pair, [("dev", "\"local\": [\"a\", \"b\"], \"overrides\": {overrides}")])
 }
 
 test "a service's lower port chooses first, and what it offers on one port stays together" {
@@ -66,10 +67,10 @@ test "an override keeps only the port that it gives" {
 
 test "65535 can be moved to, and each port with nowhere to go is a mistake" {
   qa = ("qa", `"local": ["a", "b", "c"]`)
-  expect ports(declare(trio.replace("80", "65533"), [qa])) == "a [65533], b [65534], c [65535]"
+  expect ports(on_one_box(trio.replace("80", "65533"), [qa])) == "a [65533], b [65534], c [65535]"
 
   problem = "has to move from box.example:65535, but no higher port is free there"
-  expect ports(declare(trio.replace("80", "65535"), [
+  expect ports(on_one_box(trio.replace("80", "65535"), [
     qa,
     ("dev", `"local": ["a", "c"]`),
   ])) fails Mistakes { messages: ["dev: c {problem}", "qa: b {problem}", "qa: c {problem}"] }
@@ -77,7 +78,7 @@ test "65535 can be moved to, and each port with nowhere to go is a mistake" {
 
 test "a borrowed service has the port that it moves to at its lender" {
   dev = `"shared": {"b": {"from": "qa"}, "c": {"host": "box.example"}}`
-  var declared = declare(trio, [("dev", dev), ("qa", `"local": ["a", "b", "c"]`)])
+  var declared = on_one_box(trio, [("dev", dev), ("qa", `"local": ["a", "b", "c"]`)])
   declared.environments["dev"].moves_ports = each(false, true)
   expect ports(declared) == "b [81], c [80]"
 }
@@ -86,11 +87,11 @@ test "a shared service's port isn't free, whether it's at a host or borrowed" {
   share = each(`{"host": "Box.Example", "ports": {"z": 81}}`, `{"from": "qa"}`)
   dev = "\"local\": [\"a\", \"b\"], \"shared\": \{\"c\": {share}}"
   qa = `"local": ["c"], "overrides": {"c": {"ports": {"z": 81}}}`
-  expect ports(declare(trio, [("dev", dev), ("qa", qa)])) == "a [80], b [82], c [81]"
+  expect ports(on_one_box(trio, [("dev", dev), ("qa", qa)])) == "a [80], b [82], c [81]"
 }
 
 fn with_fake_at(port: Port) -> Declarations {
-  var declared = declare(trio, [("dev", `"local": ["a", "b"], "may_fake": ["mail"]`)])
+  var declared = on_one_box(trio, [("dev", `"local": ["a", "b"], "may_fake": ["mail"]`)])
   declared.stand_ins["fake"] = StandIn { offers: Map.of_pairs([("mail", port)]) }
   declared
 }
@@ -113,7 +114,7 @@ test "only a clash between local services moves a port" {
   expect ports(declared) == "b [80], fake [80]"
 
   dev = `"local": ["b"], "shared": {"a": {"host": "box.example"}, "c": {"host": "box.example"}}`
-  expect ports(declare(trio, [("dev", dev)])) == "a [80], b [80], c [80]"
+  expect ports(on_one_box(trio, [("dev", dev)])) == "a [80], b [80], c [80]"
 }
 
 // Every port of every environment, or none if there's a mistake.
