@@ -6,38 +6,40 @@ import server/scenarios {
 }
 import ./fixtures { team_file }
 
+const never_wired = "Production is never wired to another environment"
+
 const shop: [u8] = embed "../example/shop.json"
 
-fn with_shop(scene: fn()) {
-  scenarios.run(main, autostart: false, files: [("shop.json", shop)], scene)
+// Runs the scene on a machine whose only file is team.json.
+fn with_team(declarations: [u8], scene: fn()) {
+  scenarios.run(main, autostart: false, files: [("team.json", declarations)], scene)
 }
 
 test "the example has no mistakes" with scenarios {
-  with_shop(() => { expect run_command("check shop.json").exit_code == 0 })
+  with_team(shop, () => { expect run_command("check team.json").exit_code == 0 })
 }
 
 test "the example's billing speaks https to the gateway, and http to its fake" with scenarios {
   (environment, url) =
     each(("laptop", "http://127.0.0.1:12111"), ("production", "https://api.cards.example:443"))
-  with_shop(() => {
-    expect run_command("settings shop.json {environment} billing").stdout
+  with_team(shop, () => {
+    expect run_command("settings team.json {environment} billing").stdout
       .contains("\nCARDS_URL={url}/v1\n")
   })
 }
 
 test "the example's laptop finds a port for each service that's on 8080" with scenarios {
-  with_shop(() => {
+  with_team(shop, () => {
     for at, service in ["accounts", "billing", "catalog", "orders", "web"] {
-      expect run_command("settings shop.json laptop {service}").stdout
+      expect run_command("settings team.json laptop {service}").stdout
         .contains("\nPORT={8080 + at}\n")
     }
   })
 }
 
 test "a mistake exits with 1, and a file that can't be read with 2" with scenarios {
-  with_shop(() => {
-    write_file("bad.json", `{"services": {}}`)
-    expect run_command("check bad.json")
+  with_team(`{"services": {}}`, () => {
+    expect run_command("check team.json")
       == CommandResult { exit_code: 1, stderr: "wire: environments: is needed\n" }
     expect run_command("check x")
       == CommandResult { exit_code: 2, stderr: "wire: \"x\": no such file or folder\n" }
@@ -55,9 +57,8 @@ const tiny = `
   `
 
 test "check prints each need's provider" with scenarios {
-  with_shop(() => {
-    write_file("tiny.json", tiny)
-    expect run_command("check tiny.json").stdout == """
+  with_team(tiny, () => {
+    expect run_command("check team.json").stdout == """
       dev
         api  cache  (nothing)
         api  mail   -> trap    localhost:1025  stand-in
@@ -71,10 +72,9 @@ test "check prints each need's provider" with scenarios {
 }
 
 test "the mistakes of every environment are reported together" with scenarios {
-  with_shop(() => {
-    write_file("tiny.json", tiny.replace(`{"optional": true}`, `{}`))
+  with_team(tiny.replace(`{"optional": true}`, `{}`), () => {
     unmet = "api needs cache, but no other local or shared service offers it, and"
-    expect run_command("check tiny.json") == CommandResult {
+    expect run_command("check team.json") == CommandResult {
       exit_code: 1,
       stderr: """
         wire: dev: {unmet} it isn't in "may_fake"
@@ -86,9 +86,8 @@ test "the mistakes of every environment are reported together" with scenarios {
 }
 
 test "settings prints a service's variables, and writes nothing" with scenarios {
-  with_shop(() => {
-    write_file("tiny.json", tiny)
-    expect run_command("settings tiny.json dev api") == CommandResult {
+  with_team(tiny, () => {
+    expect run_command("settings team.json dev api") == CommandResult {
       stdout: """
         WIRE_ENVIRONMENT=dev
         WIRE_SERVICE=api
@@ -98,7 +97,7 @@ test "settings prints a service's variables, and writes nothing" with scenarios 
         """,
     }
 
-    expect main_host().edit_disk(disk => disk.files.keys().sorted()) == ["shop.json", "tiny.json"]
+    expect main_host().edit_disk(disk => disk.files.keys().sorted()) == ["team.json"]
   })
 }
 
@@ -111,8 +110,8 @@ test "settings exits with 2 for what isn't started, and says which name is wrong
     ("laptop opensearch", `laptop doesn't start "opensearch"`),    // It's shared.
     ("staging fake-cards", `staging doesn't start "fake-cards"`),  // Nothing is wired to it.
   )
-  with_shop(() => {
-    expect run_command("settings shop.json {operands}")
+  with_team(shop, () => {
+    expect run_command("settings team.json {operands}")
       == CommandResult { exit_code: 2, stderr: "wire: {message}\n" }
   })
 }
@@ -120,13 +119,12 @@ test "settings exits with 2 for what isn't started, and says which name is wrong
 // Every command reports just these mistakes, and nothing is printed or written.
 fn expect_refused(declarations: [u8], messages: [Text]) {
   stderr = messages.map(message => "wire: {message}\n").join("")
-  with_shop(() => {
-    write_file("team.json", declarations)
+  with_team(declarations, () => {
     for command in ["check team.json", "write team.json out", "settings team.json laptop orders"] {
       expect run_command(command) == CommandResult { exit_code: 1, stderr }
     }
 
-    expect main_host().edit_disk(disk => disk.files.keys().sorted()) == ["shop.json", "team.json"]
+    expect main_host().edit_disk(disk => disk.files.keys().sorted()) == ["team.json"]
   })
 }
 
@@ -136,8 +134,7 @@ fn expect_hosts_refused(declarations: [u8], places: [Str]) {
 }
 
 fn expect_wiring(declarations: Str, stdout: Str) {
-  with_shop(() => {
-    write_file("team.json", declarations)
+  with_team(declarations, () => {
     expect run_command("check team.json") == CommandResult { stdout }
   })
 }
@@ -490,8 +487,7 @@ test "a name that's too long is a mistake in the declarations" with scenarios {
 test "a name of any kind is written if it has up to 63 characters, or else refused" with scenarios {
   short_name = each("api", "trap", "mail", "cache", "dev")
   size = each(1, 62, 63, 64, 255, 256)
-  with_shop(() => {
-    write_file("team.json", tiny.replace("\"{short_name}\"", "\"{"n".repeat(size)}\""))
+  with_team(tiny.replace("\"{short_name}\"", "\"{"n".repeat(size)}\""), () => {
     for command in ["check team.json", "write team.json out"] {
       result = run_command(command)
       if size <= 63 {
@@ -546,8 +542,7 @@ const orders_team = `
 
 // `settings` prints just these lines, and they're the ones that `write` puts in the file.
 fn expect_variables(environment: Str, service: Str, stdout: Str, declarations: Str = orders_team) {
-  with_shop(() => {
-    write_file("team.json", declarations)
+  with_team(declarations, () => {
     expect run_command("settings team.json {environment} {service}") == CommandResult { stdout }
     expect run_command("write team.json out") == CommandResult {}
     file = read_file("out/{environment}/settings/{service}.env") else panic("it was written")
@@ -622,8 +617,7 @@ test "a stand-in has settings too" with scenarios {
 }
 
 test "a stand-in that nothing is wired to has no settings to print" with scenarios {
-  with_shop(() => {
-    write_file("team.json", orders_team)
+  with_team(orders_team, () => {
     expect run_command("settings team.json staging fake-cards")
       == CommandResult { exit_code: 2, stderr: "wire: staging doesn't start \"fake-cards\"\n" }
   })
@@ -640,8 +634,6 @@ test "a missing scheme is a mistake wherever the setting is written" with scenar
     "staging: orders's setting CACHE_URL {problem}",
   ])
 }
-
-const never_wired = "Production is never wired to another environment"
 
 test "production's setting can't name staging's database" with scenarios {
   added = `"REPORTS_URL": "postgres://app@Postgres.Staging.Internal.:1/reports"`
@@ -906,13 +898,12 @@ test "a placeholder may give the number of the port that its service moved from"
     """)
 }
 
-// Starts with the output of tiny.json in out/. Writing next.json changes a port and drops a
+// Starts with the output of `tiny` in out/. Writing next.json changes a port and drops a
 // service.
 fn with_output(scene: fn()) {
-  with_shop(() => {
-    write_file("tiny.json", tiny)
+  with_team(tiny, () => {
     write_file("next.json", tiny.replace("1025", "2025").replace(`["api", "smtp"]`, `["smtp"]`))
-    expect run_command("write tiny.json out") == CommandResult {}
+    expect run_command("write team.json out") == CommandResult {}
     scene()
   })
 }
@@ -984,5 +975,8 @@ test "whatever fails, the output is all old or all new" with scenarios {
 
 test "two runs at once act as if one ran after the other" with scenarios {
   set_time_limit(300s)
-  with_output(() => check_concurrent("write next.json out", "write shop.json out", busy: ["busy"]))
+  with_output(() => {
+    write_file("shop.json", shop)
+    check_concurrent("write next.json out", "write shop.json out", busy: ["busy"])
+  })
 }
