@@ -36,3 +36,23 @@ pub fn declare(setups: [Text]) -> Declarations {
 pub fn read_settings(source: Str) -> Map<Variable, Template> {
   json.decode<Map<Variable, Template>>(source)
 }
+
+pub const shop: [u8] = embed "../example/shop.json"
+
+// api needs mail, which is faked in dev, and goes without a cache.
+pub const tiny = `
+  {"services": {"api": {"needs": {"mail": {}, "cache": {"optional": true}}},
+                "redis": {"offers": {"cache": 6379}},
+                "smtp": {"offers": {"mail": 25}}},
+   "stand_ins": {"trap": {"offers": {"mail": 1025}}},
+   "environments": {
+     "live": {"production": true, "host": "{service}.live", "local": ["api", "smtp"]},
+     "dev": {"production": false, "host": "localhost", "local": ["api"], "may_fake": ["mail"]}}}
+  `
+
+// The least that team_file needs to wire something.
+pub const api_and_pg = `"api": {"needs": {"db": {}}}, "pg": {"offers": {"db": 5432}}`
+pub const fake_db = `"fake-db": {"offers": {"db": 15432}}`
+
+// The end of several messages.
+pub const never_wired = "Production is never wired to another environment"

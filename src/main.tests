@@ -1,18 +1,40 @@
-// These tests run the real main on a simulated machine.
-import sim
-import server/scenarios {
-  CommandResult, check_all_or_nothing, check_concurrent, main_host, read_file, remove_file,
-  run_command, write_file,
-}
-import ./fixtures { team_file }
-
-const never_wired = "Production is never wired to another environment"
-
-const shop: [u8] = embed "../example/shop.json"
+// Runs the real main on a simulated machine. The tests here are of the example and the commands.
+// Those in end_to_end/ use the same helpers, and have a file for each subject.
+import server/scenarios { CommandResult, main_host, read_file, run_command }
+import ./fixtures { api_and_pg, fake_db, never_wired, shop, team_file, tiny }
 
 // Runs the scene on a machine whose only file is team.json.
-fn with_team(declarations: [u8], scene: fn()) {
+pub fn with_team(declarations: [u8], scene: fn()) {
   scenarios.run(main, autostart: false, files: [("team.json", declarations)], scene)
+}
+
+// Every command reports just these mistakes, and nothing is printed or written.
+pub fn expect_refused(declarations: [u8], messages: [Text]) {
+  stderr = messages.map(message => "wire: {message}\n").join("")
+  with_team(declarations, () => {
+    for command in ["check team.json", "write team.json out", "settings team.json laptop orders"] {
+      expect run_command(command) == CommandResult { exit_code: 1, stderr }
+    }
+
+    expect main_host().edit_disk(disk => disk.files.keys().sorted()) == ["team.json"]
+  })
+}
+
+// `check` prints just this.
+pub fn expect_wiring(declarations: Str, stdout: Str) {
+  with_team(declarations, () => {
+    expect run_command("check team.json") == CommandResult { stdout }
+  })
+}
+
+// `settings` prints just these lines, and they're the ones that `write` puts in the file.
+pub fn expect_variables(declarations: Str, environment: Str, service: Str, stdout: Str) {
+  with_team(declarations, () => {
+    expect run_command("settings team.json {environment} {service}") == CommandResult { stdout }
+    expect run_command("write team.json out") == CommandResult {}
+    file = read_file("out/{environment}/settings/{service}.env") else panic("it was written")
+    expect file.lines().filter(line => line != "" and not line.starts_with("#")) == stdout.lines()
+  })
 }
 
 test "the example has no mistakes" with scenarios {
@@ -45,16 +67,6 @@ test "a mistake exits with 1, and a file that can't be read with 2" with scenari
       == CommandResult { exit_code: 2, stderr: "wire: \"x\": no such file or folder\n" }
   })
 }
-
-const tiny = `
-  {"services": {"api": {"needs": {"mail": {}, "cache": {"optional": true}}},
-                "redis": {"offers": {"cache": 6379}},
-                "smtp": {"offers": {"mail": 25}}},
-   "stand_ins": {"trap": {"offers": {"mail": 1025}}},
-   "environments": {
-     "live": {"production": true, "host": "{service}.live", "local": ["api", "smtp"]},
-     "dev": {"production": false, "host": "localhost", "local": ["api"], "may_fake": ["mail"]}}}
-  `
 
 test "check prints each need's provider" with scenarios {
   with_team(tiny, () => {
@@ -116,31 +128,10 @@ test "settings exits with 2 for what isn't started, and says which name is wrong
   })
 }
 
-// Every command reports just these mistakes, and nothing is printed or written.
-fn expect_refused(declarations: [u8], messages: [Text]) {
-  stderr = messages.map(message => "wire: {message}\n").join("")
-  with_team(declarations, () => {
-    for command in ["check team.json", "write team.json out", "settings team.json laptop orders"] {
-      expect run_command(command) == CommandResult { exit_code: 1, stderr }
-    }
-
-    expect main_host().edit_disk(disk => disk.files.keys().sorted()) == ["team.json"]
-  })
-}
-
 fn expect_hosts_refused(declarations: [u8], places: [Str]) {
   rule = `Production can have a host in common only if both say "third_party": true`
   expect_refused(declarations, places.map(place => "{place}. {rule}"))
 }
-
-fn expect_wiring(declarations: Str, stdout: Str) {
-  with_team(declarations, () => {
-    expect run_command("check team.json") == CommandResult { stdout }
-  })
-}
-
-const api_and_pg = `"api": {"needs": {"db": {}}}, "pg": {"offers": {"db": 5432}}`
-const fake_db = `"fake-db": {"offers": {"db": 15432}}`
 
 test "the shop's production can't be on a host that's pasted from staging" with scenarios {
   (host, service, other) = each(
@@ -540,18 +531,9 @@ const orders_team = `
                                  "STATUS": "https://api.cards.example/status"}}}}}}
   `
 
-// `settings` prints just these lines, and they're the ones that `write` puts in the file.
-fn expect_variables(environment: Str, service: Str, stdout: Str, declarations: Str = orders_team) {
-  with_team(declarations, () => {
-    expect run_command("settings team.json {environment} {service}") == CommandResult { stdout }
-    expect run_command("write team.json out") == CommandResult {}
-    file = read_file("out/{environment}/settings/{service}.env") else panic("it was written")
-    expect file.lines().filter(line => line != "" and not line.starts_with("#")) == stdout.lines()
-  })
-}
-
 test "a laptop's settings describe a borrowed database and a fake, and no cache" with scenarios {
   expect_variables(
+    orders_team,
     "laptop",
     "orders",
     """
@@ -575,6 +557,7 @@ test "a laptop's settings describe a borrowed database and a fake, and no cache"
 
 test "production's settings have its own schemes and overrides" with scenarios {
   expect_variables(
+    orders_team,
     "production",
     "orders",
     """
@@ -602,6 +585,7 @@ test "production's settings have its own schemes and overrides" with scenarios {
 
 test "a stand-in has settings too" with scenarios {
   expect_variables(
+    orders_team,
     "laptop",
     "fake-cards",
     """
@@ -722,6 +706,7 @@ test "check shows the ports that moved, and none moves if the hosts differ" with
 
 test "a service's settings have its own new port, and its providers'" with scenarios {
   expect_variables(
+    storefront_team,
     "laptop",
     "web",
     """
@@ -739,7 +724,6 @@ test "a service's settings have its own new port, and its providers'" with scena
       PORT=8083
 
       """,
-    storefront_team,
   )
 }
 
@@ -896,87 +880,4 @@ test "a placeholder may give the number of the port that its service moved from"
       orders  accounts-api  -> accounts  127.0.0.1:8080  local
 
     """)
-}
-
-// Starts with the output of `tiny` in out/. Writing next.json changes a port and drops a
-// service.
-fn with_output(scene: fn()) {
-  with_team(tiny, () => {
-    write_file("next.json", tiny.replace("1025", "2025").replace(`["api", "smtp"]`, `["smtp"]`))
-    expect run_command("write team.json out") == CommandResult {}
-    scene()
-  })
-}
-
-test "writing again changes both ends, and removes what's no longer there" with scenarios {
-  with_output(() => {
-    expect read_file("out/live/settings/api.env") is not none
-    expect run_command("write next.json out") == CommandResult {}
-    expect read_file("out/dev/settings/api.env") is some(api) and api.contains("MAIL_PORT=2025")
-    expect read_file("out/dev/settings/trap.env") is some(trap) and trap.contains("MAIL_PORT=2025")
-    expect read_file("out/live/settings/api.env") is none
-  })
-}
-
-test "a mistake in one environment leaves all the output as it was" with scenarios {
-  with_output(() => {
-    before = read_file("out/dev/settings/api.env")
-    write_file("bad.json", tiny.replace("1025", "2025").replace(`["api", "smtp"]`, `["api"]`))
-    expect run_command("write bad.json out").exit_code == 1
-    expect read_file("out/dev/settings/api.env") == before
-  })
-}
-
-test "someone's own file is never deleted, even if it's a copy of a generated one" with scenarios {
-  with_output(() => {
-    text = each("", "my notes", read_file("out/dev/settings/api.env") else panic("it was written"))
-    write_file("out/dev/mine.env", text)
-    expect run_command("write next.json out") == CommandResult {
-      exit_code: 2,
-      stderr: "wire: the output folder wasn't replaced, since wire didn't write dev/mine.env\n",
-    }
-
-    expect read_file("out/dev/mine.env") == text
-  })
-}
-
-test "a file that's saved while the new ones are being written isn't deleted" with scenarios {
-  set_time_limit(120s)
-  with_output(() => {
-    for operation in 1..1000 {
-      (result, had_begun_last_file) = sim.pause_at_file_operation(
-        operation,
-        1m,
-        () => run_command("write next.json out"),
-        _ => {
-          write_file("out/dev/mine.env", "mine")
-          main_host().edit_disk(disk => {
-            disk.files.any((path, _) => not path.starts_with("out/") and path.ends_with("smtp.env"))
-          })
-        },
-      )
-
-      expect result == CommandResult {
-        exit_code: 2,
-        stderr: "wire: the output folder wasn't replaced, since wire didn't write dev/mine.env\n",
-      }
-
-      expect read_file("out/dev/mine.env") == "mine"
-      if had_begun_last_file == true { break }
-      remove_file("out/dev/mine.env")
-    }
-  })
-}
-
-test "whatever fails, the output is all old or all new" with scenarios {
-  set_time_limit(300s)
-  with_output(() => check_all_or_nothing("write next.json out"))
-}
-
-test "two runs at once act as if one ran after the other" with scenarios {
-  set_time_limit(300s)
-  with_output(() => {
-    write_file("shop.json", shop)
-    check_concurrent("write next.json out", "write shop.json out", busy: ["busy"])
-  })
 }
