@@ -1,7 +1,7 @@
 // Runs the real main on a simulated machine. The tests here are of the example and the commands.
 // Those in end_to_end/ use the same helpers, and have a file for each subject.
 import server/scenarios { CommandResult, main_host, read_file, run_command }
-import ./fixtures { api_and_pg, fake_db, shop, team_file, tiny }
+import ./fixtures { shop, tiny }
 
 // Runs the scene on a machine whose only file is team.json.
 pub fn with_team(declarations: [u8], scene: fn()) {
@@ -125,171 +125,5 @@ test "settings exits with 2 for what isn't started, and says which name is wrong
   with_team(shop, () => {
     expect run_command("settings team.json {operands}")
       == CommandResult { exit_code: 2, stderr: "wire: {message}\n" }
-  })
-}
-
-test "two environments can't start services at one address" with scenarios {
-  (host, respelled, address) = each(
-    ("Test.Example", "test.example", "test.example:5432"),
-    ("10.0.0.7", "::ffff:10.0.0.7", "10.0.0.7:5432"),
-    ("fd00::7", "FD00:0::7", "[fd00::7]:5432"),  // It has no dot, but it isn't a name.
-  )
-  setups = `
-    "qa": {"production": false, "host": "FIRST", "local": ["api", "pg"]},
-    "staging": {"production": false, "host": "SECOND", "local": ["api", "pg"]}
-    `
-  rule = "Two environments can't start services at one address"
-  on_one_host = setups.replace("FIRST", host).replace("SECOND", respelled)
-  expect_refused(team_file(api_and_pg, on_one_host, fake_db), [
-    "staging: pg is at {address}, and so is qa's pg. {rule}",
-  ])
-}
-
-const api_and_relay = `"api": {"needs": {"mail": {}}}, "relay": {"offers": {"mail": 587}}`
-const mailpit = `"mailpit": {"offers": {"mail": 1025}}`
-
-test "a shared service can't be another environment's fake, even if it may fake" with scenarios {
-  setups = `
-    "qa": {"production": false, "host": "{service}.qa.internal", "local": ["api"], "may_fake": FAKES,
-           "shared": {"relay": {"host": "mailpit.staging.internal", "ports": {"mail": 1025}}}},
-    "staging": {"production": false, "host": "{service}.staging.internal", "local": ["api"],
-                "may_fake": ["mail"]}
-    `
-  rule = "A shared service can't be at the address of another environment's stand-in"
-  may_fake = each(`[]`, `["mail"]`)
-  expect_refused(team_file(api_and_relay, setups.replace("FAKES", may_fake), mailpit), [
-    "qa: relay is at mailpit.staging.internal:1025, and so is staging's mailpit. {rule}",
-  ])
-}
-
-test "environments may have a bare name, a real service or an unused fake in common"
-    with scenarios {
-  setups = `
-    "ci": {"production": false, "host": "{service}", "local": ["api"], "may_fake": ["mail"]},
-    "compose": {"production": false, "host": "{service}", "local": ["api"], "may_fake": ["mail"]},
-    "demo": {"production": false, "host": "demo.example", "local": ["api"],
-             "shared": {"relay": {"host": "box.example"}}},
-    "qa": {"production": false, "host": "box.example", "local": ["api"], "may_fake": ["mail"]},
-    "staging": {"production": false, "host": "box.example", "local": ["api", "relay"],
-                "may_fake": ["mail"]}
-    `
-  expect_wiring(team_file(api_and_relay, setups, mailpit), """
-    ci
-      api  mail  -> mailpit  mailpit:1025  stand-in
-
-    compose
-      api  mail  -> mailpit  mailpit:1025  stand-in
-
-    demo
-      api  mail  -> relay  box.example:587  shared
-
-    qa
-      api  mail  -> mailpit  box.example:1025  stand-in
-
-    staging
-      api  mail  -> relay  box.example:587  local
-
-    """)
-}
-
-const ring = `
-  {"services": {"a": {"offers": {"x": 8001}, "needs": {"y": {}}},
-                "b": {"offers": {"y": 8002}, "needs": {"z": {}}},
-                "c": {"offers": {"z": 8003}, "needs": {"x": {}}}},
-   "environments": {
-     "qa": {"production": false, "host": "qa.example", "local": ["a"],
-            "shared": {"b": {"from": "staging"}}},
-     "staging": {"production": false, "host": "staging.example", "local": ["b", "c"],
-                 "shared": {"a": {"from": "qa"}}}}}
-  `
-
-test "services can't wait for each other across environments" with scenarios {
-  chain = "qa's a -> staging's b -> staging's c -> qa's a"
-  expect_refused(ring, [
-    "services wait for each other: {chain}. Mark one of those needs \"late\": true",
-  ])
-}
-
-test "a late need breaks a cycle across environments" with scenarios {
-  expect_wiring(ring.replace(`{"z": {}}`, `{"z": {"late": true}}`), """
-    qa
-      a  y  -> b  staging.example:8002  shared from staging
-
-    staging
-      b  z  -> c  staging.example:8003  local
-      c  x  -> a  qa.example:8001       shared from qa
-
-    """)
-}
-
-test "a service that's shared by host waits for nothing" with scenarios {
-  expect_wiring(ring.replace(`{"from": "qa"}`, `{"host": "qa.example"}`), """
-    qa
-      a  y  -> b  staging.example:8002  shared from staging
-
-    staging
-      b  z  -> c  staging.example:8003  local
-      c  x  -> a  qa.example:8001       shared
-
-    """)
-}
-
-test "an environment's host has to be valid, though nothing runs there" with scenarios {
-  declarations = `
-    {"services": {"pg": {"offers": {"db": 5432}}},
-     "environments": {
-       "dev": {"production": false, "host": "not a host!", "shared": {"pg": {"host": "db.example"}}}}}
-    `
-  expect_refused(declarations, [`dev: "host" is "not a host!", which isn't a host to connect to`])
-}
-
-test "a misspelled optional need is reported once, and doesn't just go without" with scenarios {
-  misspelled = shop.replace(`"cache": {"optional"`, `"cahce": {"optional"`)
-  expect_refused(misspelled.replace("need.cache.", "need.cahce."), [
-    "catalog has an optional need for cahce, which no other service or stand-in offers",
-  ])
-}
-
-test "an optional need goes without if its provider is only somewhere else" with scenarios {
-  // No environment starts the last service, so nobody has to offer what it needs.
-  declarations = `
-    {"services": {"api": {"needs": {"cache": {"optional": true}, "mail": {"optional": true}}},
-                  "redis": {"offers": {"cache": 6379}},
-                  "NAME": {"needs": {"fax": {"optional": true}}}},
-     "stand_ins": {"mailpit": {"offers": {"mail": 1025}}},
-     "environments": {"laptop": {"production": false, "host": "127.0.0.1", "local": ["api"]}}}
-    `
-  expect_wiring(declarations.replace("NAME", "s".repeat(63)), """
-    laptop
-      api  cache  (nothing)
-      api  mail   (nothing)
-
-    """)
-}
-
-test "a name that's too long is a mistake in the declarations" with scenarios {
-  (name, shown) = each(("s".repeat(300), "s".repeat(100) + "..."), ("s".repeat(64), "s".repeat(64)))
-  declarations = `
-    {"services": {"NAME": {}},
-     "environments": {"laptop": {"production": false, "host": "127.0.0.1", "local": ["NAME"]}}}
-    `
-  expect_refused(declarations.replace("NAME", name), [
-    "services.{shown}: its name must have at most 63 characters",
-  ])
-}
-
-test "a name of any kind is written if it has up to 63 characters, or else refused" with scenarios {
-  short_name = each("api", "trap", "mail", "cache", "dev")
-  size = each(1, 62, 63, 64, 255, 256)
-  with_team(tiny.replace("\"{short_name}\"", "\"{"n".repeat(size)}\""), () => {
-    for command in ["check team.json", "write team.json out"] {
-      result = run_command(command)
-      if size <= 63 {
-        expect result.exit_code == 0
-      } else {
-        expect result.exit_code == 1 and result.stdout == ""
-        expect result.stderr.ends_with("must have at most 63 characters\n")
-      }
-    }
   })
 }
