@@ -56,3 +56,6 @@ pub const fake_db = `"fake-db": {"offers": {"db": 15432}}`
 
 // The end of several messages.
 pub const never_wired = "Production is never wired to another environment"
+
+// The same, with a second database.
+pub const two_databases = api_and_pg + `, "mysql": {"offers": {"db": 3306}}`

@@ -8,6 +8,9 @@ pub fn with_team(declarations: [u8], scene: fn()) {
   scenarios.run(main, autostart: false, files: [("team.json", declarations)], scene)
 }
 
+// Every file that's on the machine.
+pub fn all_paths() -> List<Text> { main_host().edit_disk(disk => disk.files.keys().sorted()) }
+
 // Every command reports just these mistakes, and nothing is printed or written.
 pub fn expect_refused(declarations: [u8], messages: [Text]) {
   stderr = messages.map(message => "wire: {message}\n").join("")
@@ -16,7 +19,7 @@ pub fn expect_refused(declarations: [u8], messages: [Text]) {
       expect run_command(command) == CommandResult { exit_code: 1, stderr }
     }
 
-    expect main_host().edit_disk(disk => disk.files.keys().sorted()) == ["team.json"]
+    expect all_paths() == ["team.json"]
   })
 }
 
@@ -109,7 +112,7 @@ test "settings prints a service's variables, and writes nothing" with scenarios 
         """,
     }
 
-    expect main_host().edit_disk(disk => disk.files.keys().sorted()) == ["team.json"]
+    expect all_paths() == ["team.json"]
   })
 }
 

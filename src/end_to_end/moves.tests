@@ -106,6 +106,31 @@ test "services choose by name and then by port, and offers on one port stay toge
     """)
 }
 
+test "a move passes over a shared service and a fake, and a borrower follows it" with scenarios {
+  services = `
+    "accounts": {"offers": {"accounts-api": 8080}},
+    "orders": {"offers": {"orders-api": 8080}, "needs": {"db": {}, "mail": {}}},
+    "pg": {"offers": {"db": 5432}}, "web": {"needs": {"orders-api": {}}}
+    `
+  setups = `
+    "qa": {
+      "production": false, "host": "box.example", "local": ["orders", "accounts"],
+      "move_ports": true, "may_fake": ["mail"],
+      "shared": {"pg": {"host": "box.example", "ports": {"db": 8081}}}},
+    "laptop": {"production": false, "host": "localhost", "local": ["web"],
+               "shared": {"orders": {"from": "qa"}}}
+    `
+  expect_wiring(team_file(services, setups, `"mailpit": {"offers": {"mail": 8082}}`), """
+    laptop
+      web  orders-api  -> orders  box.example:8083  shared from qa
+
+    qa
+      orders  db    -> pg       box.example:8081  shared
+      orders  mail  -> mailpit  box.example:8082  stand-in
+
+    """)
+}
+
 test "two services that have one port from overrides still clash" with scenarios {
   services = `
     "accounts": {"offers": {"accounts-api": 8080}}, "orders": {"offers": {"orders-api": 8081}}

@@ -4,8 +4,42 @@ import server/scenarios {
   CommandResult, check_all_or_nothing, check_concurrent, main_host, read_file, remove_file,
   run_command, write_file,
 }
-import ../fixtures { shop, tiny }
-import ../main { with_team }
+import ../fixtures { shop, team_file, tiny, two_databases }
+import ../main { all_paths, with_team }
+
+const dev_with_pg = `"dev": {"production": false, "host": "localhost", "local": ["api", "pg"]}`
+
+test "write prints nothing, and a second run gives the same files" with scenarios {
+  with_team(team_file(two_databases, dev_with_pg), () => {
+    expect run_command("write team.json out") == CommandResult {}
+    paths = all_paths()
+    expect paths == [
+      "out/dev/diagram.svg",
+      "out/dev/settings/api.env",
+      "out/dev/settings/pg.env",
+      "out/dev/stand-ins.txt",
+      "out/dev/startup.txt",
+      "team.json",
+    ]
+
+    texts = paths.map(path => read_file(path))
+    expect run_command("write team.json out") == CommandResult {}
+    expect all_paths() == paths and paths.map(path => read_file(path)) == texts
+  })
+}
+
+test "a folder that has only someone's own file is left as it was" with scenarios {
+  with_team(team_file(two_databases, dev_with_pg), () => {
+    write_file("out/notes.txt", "my notes\n")
+    expect run_command("write team.json out") == CommandResult {
+      exit_code: 2,
+      stderr: "wire: the output folder wasn't replaced, since wire didn't write notes.txt\n",
+    }
+
+    expect read_file("out/notes.txt") == "my notes\n"
+    expect all_paths() == ["out/notes.txt", "team.json"]
+  })
+}
 
 // Starts with the output of `tiny` in out/. Writing next.json changes a port and drops a
 // service.

@@ -1,6 +1,6 @@
 // A service's own settings: how they're filled in, and which are refused.
 import server/scenarios { CommandResult, run_command }
-import ../fixtures { never_wired }
+import ../fixtures { never_wired, team_file }
 import ../main { expect_refused, expect_variables, with_team }
 
 const orders_team = `
@@ -184,4 +184,21 @@ test "a setting can't have bash run a command or empty a file" with scenarios {
   expect_refused(declarations.replace("SETTINGS", settings), [
     "services.a.settings.{name}: its name can't be one that dash or bash keeps for itself",
   ])
+}
+
+test "PATH and MAILPATH are accepted, though they mean something to a shell" with scenarios {
+  api = `"api": {"settings": {"PATH": "bin:tools", "MAILPATH": "inbox?new mail"}}`
+  dev = `"dev": {"production": false, "host": "localhost", "local": ["api"]}`
+  expect_variables(
+    team_file(api, dev),
+    "dev",
+    "api",
+    """
+      WIRE_ENVIRONMENT=dev
+      WIRE_SERVICE=api
+      MAILPATH='inbox?new mail'
+      PATH=bin:tools
+
+      """,
+  )
 }
