@@ -1,16 +1,14 @@
 import ./declarations { Declarations, Need }
-import ./fixtures { declare, setup }
+import ./fixtures { declared_dev }
 import ./planning
 
 fn picture_of(declared: Declarations) -> Text {
   draw(planning.make_plan(environments.resolve(declared)).deployments[0])
 }
 
-fn dev(members: Str) -> Declarations { declare([setup("dev", members)]) }
-
 test "there's a card for each service in use, and an arrow for each connection" {
   members = `"local": ["api"], "shared": {"pg": {"host": "db"}}, "may_fake": ["mail", "db"]`
-  picture = picture_of(dev(members))
+  picture = picture_of(declared_dev(members))
   for title in ["api (local)", "pg (shared)", "fake-mail (stand-in)"] {
     expect picture.count(">{title}<") == 1
   }
@@ -23,7 +21,7 @@ test "there's a card for each service in use, and an arrow for each connection" 
 }
 
 test "only a late need's arrow is dashed" {
-  var declared = dev(`"local": ["api", "pg"]`)
+  var declared = declared_dev(`"local": ["api", "pg"]`)
   expect picture_of(declared).count(`stroke-dasharray="6 4"`) == 0
   declared.services["pg"].needs["http"] = Need { is_late: true }
   expect picture_of(declared).count(`stroke-dasharray="6 4"`) == 1

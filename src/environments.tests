@@ -1,5 +1,5 @@
 import ./declarations
-import ./fixtures { declare, read_settings, setup }
+import ./fixtures { declare, declared_dev, read_settings, setup }
 import ./model { Member }
 import ./teams
 
@@ -44,7 +44,7 @@ test "every misspelled name is reported" {
 }
 
 test "a service's own offer doesn't count for its optional need" {
-  var declared = declare([setup("dev", `"local": ["api"]`)])
+  var declared = declared_dev(`"local": ["api"]`)
   declared.services["api"].needs["http"] = Need { is_optional: true }
   expect resolve(declared) fails Mistakes {
     messages: ["api has an optional need for http, which no other service or stand-in offers"],
@@ -85,7 +85,7 @@ test "a stand-in can't pass for a real service" {
   expect mistakes([setup("live", listing)])
     == "live: fake-db is a stand-in, so it can't be local or shared"
 
-  var declared = declare([setup("dev", `"local": []`)])
+  var declared = declared_dev(`"local": []`)
   declared.services["fake-db"] = Service {}
   expect resolve(declared) fails Mistakes { messages: ["fake-db is both a service and a stand-in"] }
 }
@@ -144,7 +144,7 @@ test "a scheme is only for what's offered, and can't be changed by a borrower" {
   expect mistakes_in_dev(`"shared": {"pg": {"from": "qa", "schemes": {"db": "a"}}}`)
     == "dev: pg is shared from qa, which alone says where it is"
 
-  var declared = declare([setup("dev", `"local": []`)])
+  var declared = declared_dev(`"local": []`)
   declared.services["api"].schemes["db"] = "a"
   declared.stand_ins["fake-db"].schemes["mail"] = "a"
   expect resolve(declared) fails Mistakes {

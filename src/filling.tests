@@ -1,17 +1,13 @@
 import ./environments
-import ./fixtures { declare, read_settings, setup }
+import ./fixtures { declared_dev, read_settings, wired_dev }
 import ./wiring as wirings
-
-fn dev(members: Str) -> Wiring {
-  wirings.wire(environments.resolve(declare([setup("dev", members)]))[0])
-}
 
 const api_and_pg = `
   "local": ["api", "pg"], "overrides": {"pg": {"host": "FD00:0::7", "ports": {"db": 6432}}}
   `
 
 fn filled(service: Name, source: Quotable) -> Outcome {
-  fill(dev(api_and_pg), service, Template.parse(source) else panic("its braces are right"))
+  fill(wired_dev(api_and_pg), service, Template.parse(source) else panic("its braces are right"))
 }
 
 test "a placeholder gives a name, or a part of an address that both ends agree on" {
@@ -36,7 +32,7 @@ test "a setting that mentions a need that goes without is left out, and needs no
 }
 
 test "a service that needs what it offers tells the two apart" {
-  var declared = declare([setup("dev", `"local": ["pg", "pool"]`)])
+  var declared = declared_dev(`"local": ["pg", "pool"]`)
   declared.services["pool"].settings = read_settings(`{"A": "{offer.db.address} {need.db.url}"}`)
   expect fill_all(wirings.wire(environments.resolve(declared)[0])).map(setting => setting.outcome)
     == [:written("pool.dev:6432 postgres://pg.dev:5432")]
@@ -48,9 +44,9 @@ test "a missing scheme is a mistake only for what's started" {
     "overrides": {"api": {"settings": {"SMTP": "{need.mail.url}"}},
                   "fake-mail": {"settings": {"SELF": "{offer.mail.url}"}}}
     `
-  expect missing_schemes(dev(members)) == []
+  expect missing_schemes(wired_dev(members)) == []
 
   problem = `needs a scheme for mail, and fake-mail has none. Give it one with "schemes"`
-  expect missing_schemes(dev("{members}, \"may_fake\": [\"mail\"]"))
+  expect missing_schemes(wired_dev("{members}, \"may_fake\": [\"mail\"]"))
     == ["dev: api's setting SMTP {problem}", "dev: fake-mail's setting SELF {problem}"]
 }

@@ -1,7 +1,9 @@
 // Builds declarations for the tests, and has a small set of services that many of them use.
 import json
 import ./declarations { Declarations, Variable }
+import ./environments { Environment }
 import ./templates { Template }
+import ./wiring { Wiring }
 
 // The text of a whole file. Each argument is the members of a JSON object, without its braces.
 pub fn team_file(services: Str, setups: Str, stand_ins: Str = "") -> Text {
@@ -32,6 +34,11 @@ pub fn setup(name: Str, members: Str) -> Text {
 pub fn declare(setups: [Text]) -> Declarations {
   declarations.parse(team_file(usual_services, setups.join(", "), usual_stand_ins))
 }
+
+// These three give the usual services in an environment named dev, each a step further on.
+pub fn declared_dev(members: Str) -> Declarations { declare([setup("dev", members)]) }
+pub fn placed_dev(members: Str) -> Environment { environments.resolve(declared_dev(members))[0] }
+pub fn wired_dev(members: Str) -> Wiring { wiring.wire(placed_dev(members)) }
 
 pub fn read_settings(source: Str) -> Map<Variable, Template> {
   json.decode<Map<Variable, Template>>(source)

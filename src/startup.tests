@@ -1,29 +1,28 @@
 import ./declarations { Declarations, Need, Service, Share }
 import ./environments
-import ./fixtures { declare, setup }
+import ./fixtures { declare, declared_dev, setup }
 import ./wiring as wirings
 
 fn stages_of(declared: Declarations) -> List<List<Name>> {
   schedule(wirings.wire(environments.resolve(declared)[0])).stages()
 }
 
-fn dev(members: Str) -> Declarations { declare([setup("dev", members)]) }
-
 const through_pool = `"local": ["api", "pool", "pg"], "overrides": {"api": {"use": {"db": "pool"}}}`
 
 test "each service starts in the first stage after its providers" {
-  expect stages_of(dev("{through_pool}, \"may_fake\": [\"mail\"]"))
+  expect stages_of(declared_dev("{through_pool}, \"may_fake\": [\"mail\"]"))
     == [["fake-mail", "pg"], ["pool"], ["api"]]
 }
 
 test "shared services and unused stand-ins aren't started" {
-  expect stages_of(dev(`"local": ["api"], "shared": {"pg": {"host": "a"}}, "may_fake": ["db"]`))
-    == [["api"]]
-  expect stages_of(dev(`"local": []`)) == []
+  expect stages_of(
+    declared_dev(`"local": ["api"], "shared": {"pg": {"host": "a"}}, "may_fake": ["db"]`)
+  ) == [["api"]]
+  expect stages_of(declared_dev(`"local": []`)) == []
 }
 
 test "a cycle is named, and a late need breaks it" {
-  var declared = dev(through_pool)
+  var declared = declared_dev(through_pool)
   declared.services["pg"].needs["http"] = Need {}
   expect stages_of(declared) fails Mistakes {
     messages: [
@@ -36,7 +35,7 @@ test "a cycle is named, and a late need breaks it" {
 }
 
 test "a cycle is named without the services that only wait for it, or that it waits for" {
-  var declared = dev(through_pool.replace(`"pg"]`, `"pg", "smtp"]`))
+  var declared = declared_dev(through_pool.replace(`"pg"]`, `"pg", "smtp"]`))
   declared.services["pg"].needs["db"] = Need {}
   declared.services["pg"].needs["mail"] = Need {}
   expect stages_of(declared) fails Mistakes {
@@ -69,7 +68,7 @@ fn expect_cycle(declared: Declarations, names: [Text]) {
 test "the cycle that's named is one of needs that aren't late" (
   needs: List<(Member, Member, Bool)>,
 ) {
-  var declared = dev(`"local": ["a", "b", "c", "d", "e"]`)
+  var declared = declared_dev(`"local": ["a", "b", "c", "d", "e"]`)
   for member in Member.all { declared.services[member.name] = service_for(member, needs) }
   _ = stages_of(declared) catch mistakes {
     chain = mistakes.messages[0].trim_prefix("dev: services wait for each other: ").cut('.').0
