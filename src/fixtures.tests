@@ -2,6 +2,8 @@
 import json
 import ./declarations { Declarations, Variable }
 import ./environments { Environment }
+import ./moving
+import ./planning { Plan }
 import ./templates { Template }
 import ./wiring { Wiring }
 
@@ -39,6 +41,11 @@ pub fn declare(setups: [Text]) -> Declarations {
 pub fn declared_dev(members: Str) -> Declarations { declare([setup("dev", members)]) }
 pub fn placed_dev(members: Str) -> Environment { environments.resolve(declared_dev(members))[0] }
 pub fn wired_dev(members: Str) -> Wiring { wiring.wire(placed_dev(members)) }
+
+// Takes the same steps as main does.
+pub fn plan_for(declared: Declarations) -> Plan {
+  planning.make_plan(moving.move_ports(declared, environments.resolve(declared)))
+}
 
 pub fn read_settings(source: Str) -> Map<Variable, Template> {
   json.decode<Map<Variable, Template>>(source)
