@@ -1,7 +1,7 @@
 import ./declarations
 import ./fixtures { declare, declared_dev, read_settings, setup }
 import ./model { Member }
-import ./teams
+import ./teams { Draw }
 
 fn places(setups: [Text]) -> List<Text> {
   resolve(declare(setups))[0].instances.map((name, instance) => {
@@ -207,7 +207,7 @@ fn as_member(name: Name, instance: Instance) -> Member {
 }
 
 test "services are placed, or refused, as a plain model says" (seed: Int) {
-  declared = each(teams.draw(seed), teams.draw_with_settings(seed))
+  declared = each(Draw.general, Draw.settings).declarations(seed)
   names = declared.environments.keys().sorted()
   expected = names.map(name => model.members(declared, name)) catch _ {
     expect resolve(declared) fails Mistakes { .. }

@@ -3,9 +3,114 @@
 import ./declarations { Declarations, Mistakes }
 import ./documents
 import ./fixtures { plan_for }
-import ./model { Site }
+import ./model { Rule, Site }
 import ./summary
-import ./teams
+import ./teams { Draw }
+
+test "the verdict and every file are as a plain model says" (seed: Int) {
+  for draw in Draw.all { _ = compare_with_model(draw.declarations(seed)) }
+}
+
+// How many files of a draw are compared, and how many of them have to be free of mistakes.
+data Sample { size: Int, min_accepted: Int }
+
+table sample_of(draw: Draw) -> Sample {
+  :general     => Sample { size: 3000, min_accepted: 500 }
+  :neighbors   => Sample { size: 1500, min_accepted: 250 }
+  :settings    => Sample { size: 2000, min_accepted: 250 }
+  :crowded     => Sample { size: 2000, min_accepted: 100 }
+  :visitors    => Sample { size: 2000, min_accepted: 100 }
+  :fixed_ports => Sample { size: 2000, min_accepted: 100 }
+  :domains     => Sample { size: 2000, min_accepted: 100 }
+  :idle_hosts  => Sample { size: 1000, min_accepted: 50 }
+}
+
+// The draws that have to break a rule, each with the least number of times in its sample. There's
+// no `else`, so a new rule doesn't compile until it's given a draw.
+table quotas_for(rule: Rule) -> List<(Draw, Int)> {
+  :misplaced      => [(:general, 20)]
+  :never_offered  => [(:general, 20)]
+  :unmet          => [(:general, 20)]
+  :tie            => [(:general, 20)]
+  :clash          => [(:general, 20)]
+  :unreachable    => [(:general, 20)]
+  :cycle          => [(:general, 20)]
+  :host_in_common => [(:general, 20)]
+  :started_twice  => [(:neighbors, 20)]
+  :shared_fake    => [(:neighbors, 20)]
+  :cycle_across   => [(:neighbors, 20)]
+  :stray_mention  => [(:settings, 20)]
+  :no_scheme      => [(:settings, 20)]
+  :no_free_port   => [(:crowded, 20)]
+  :moved_away     => [(:visitors, 50)]
+  :moved_onto     => [(:visitors, 50)]
+  :stale_setting  => [(:fixed_ports, 100)]
+  :given_host     => [(:domains, 100), (:general, 20)]
+  :named_host     => [(:domains, 100), (:settings, 20)]
+  :bad_host       => [(:idle_hosts, 100)]
+}
+
+test "each draw's sample is as the model says, is often right, and often breaks its rules" {
+  set_time_limit(120s)
+  draw = each(Draw.all)
+  sample = sample_of(draw)
+  verdicts = List.filled_by(sample.size, seed => compare_with_model(draw.declarations(seed)))
+  expect verdicts.count(verdict => verdict is none) >= sample.min_accepted
+  for rule in Rule.all {
+    for (quota_draw, least) in quotas_for(rule) {
+      if quota_draw == draw { expect verdicts.count(verdict => verdict == rule) >= least }
+    }
+  }
+}
+
+test "the crowded files that are right often move a port, or a borrowed one" {
+  set_time_limit(120s)
+  var moved = List<model.Kind>()
+  for seed in 0..sample_of(:crowded).size {
+    declared = Draw.crowded.declarations(seed)
+    sites = model.sites(declared) catch _ { continue }
+    for site in sites {
+      placed = model.members(declared, site.name)
+      moved.extend(site.members.filter(member => not placed.has(member)).map(member => member.kind))
+    }
+  }
+
+  expect moved.count(kind => kind == :local) >= 200
+  expect moved.count(kind => kind == :shared) >= 50
+}
+
+// Returns the rule that the declarations break, if any.
+fn compare_with_model(declared: Declarations) -> Rule? {
+  sites = model.sites(declared) catch refusal {
+    _ = plan_for(declared) catch Mistakes(mistakes) {
+      expect mistakes.messages.any(message => message.contains(refusal.words))
+      return refusal.rule
+    }
+
+    panic("it was accepted, though the model says {refusal}")
+  }
+
+  plan = plan_for(declared)
+  generated = documents.render(plan)
+  files = Map.of(generated, file => {
+    (
+      file.path,
+      if file.path.ends_with(".svg") { diagram_tips(file.text) } else { content(file.text) },
+    )
+  })
+
+  expect files.size == generated.size
+  expect files == expected_files(sites)
+  expect content(summary.render(plan)) == sites.flat_map(expected_summary)
+  for site in sites {
+    for member in site.members.filter(member => member.kind != :shared) {
+      expect documents.variable_lines(plan, site.name, member.name)
+        == expected_settings(site, member).join("\n") + "\n"
+    }
+  }
+
+  none
+}
 
 // The lines of a file that aren't comments, with one space between their words, unless they're
 // quoted.
@@ -94,129 +199,4 @@ fn expected_summary(site: Site) -> List<Text> {
   }
 
   lines
-}
-
-// Returns the rule that the declarations break, if any.
-fn compare_with_model(declared: Declarations) -> model.Rule? {
-  sites = model.sites(declared) catch refusal {
-    _ = plan_for(declared) catch Mistakes(mistakes) {
-      expect mistakes.messages.any(message => message.contains(refusal.words))
-      return refusal.rule
-    }
-
-    panic("it was accepted, though the model says {refusal}")
-  }
-
-  plan = plan_for(declared)
-  generated = documents.render(plan)
-  files = Map.of(generated, file => {
-    (
-      file.path,
-      if file.path.ends_with(".svg") { diagram_tips(file.text) } else { content(file.text) },
-    )
-  })
-
-  expect files.size == generated.size
-  expect files == expected_files(sites)
-  expect content(summary.render(plan)) == sites.flat_map(expected_summary)
-  for site in sites {
-    for member in site.members.filter(member => member.kind != :shared) {
-      expect documents.variable_lines(plan, site.name, member.name)
-        == expected_settings(site, member).join("\n") + "\n"
-    }
-  }
-
-  none
-}
-
-test "the verdict and every file are as a plain model says" (seed: Int) {
-  _ = compare_with_model(teams.draw(seed))
-  _ = compare_with_model(teams.draw_neighbors(seed))
-  _ = compare_with_model(teams.draw_with_settings(seed))
-  _ = compare_with_model(teams.draw_crowded(seed))
-  _ = compare_with_model(teams.draw_visitors(seed))
-  _ = compare_with_model(teams.draw_fixed_ports(seed))
-  _ = compare_with_model(teams.draw_domains(seed))
-  _ = compare_with_model(teams.draw_idle_hosts(seed))
-}
-
-test "the drawn declarations are often right, and break each rule in turn" {
-  set_time_limit(120s)
-  var verdicts = List<model.Rule?>()
-  for seed in 0..3000 { verdicts.push(compare_with_model(teams.draw(seed))) }
-  expect verdicts.count(verdict => verdict is none) >= 500
-  for seed in 0..1500 {
-    verdicts.push(compare_with_model(teams.draw_neighbors(seed)))
-  }
-
-  expect verdicts[3000..].count(verdict => verdict is none) >= 250
-  for seed in 0..2000 {
-    verdicts.push(compare_with_model(teams.draw_with_settings(seed)))
-  }
-
-  expect verdicts[4500..].count(verdict => verdict is none) >= 250
-  for rule in model.Rule.all {
-    // These have draws of their own, and are counted below.
-    if rule is :no_free_port | :moved_away | :moved_onto | :stale_setting | :bad_host { continue }
-    expect verdicts.count(verdict => verdict == rule) >= 20
-  }
-}
-
-test "drawn domains are often kept apart, and often entered by a host or by a setting" {
-  set_time_limit(120s)
-  var verdicts = List<model.Rule?>()
-  for seed in 0..2000 { verdicts.push(compare_with_model(teams.draw_domains(seed))) }
-  expect verdicts.count(verdict => verdict is none) >= 100
-  expect verdicts.count(verdict => verdict == :given_host) >= 100
-  expect verdicts.count(verdict => verdict == :named_host) >= 100
-}
-
-test "a drawn host is often a bad one, whether or not anything is on it" {
-  set_time_limit(120s)
-  var verdicts = List<model.Rule?>()
-  for seed in 0..1000 {
-    verdicts.push(compare_with_model(teams.draw_idle_hosts(seed)))
-  }
-
-  expect verdicts.count(verdict => verdict is none) >= 50
-  expect verdicts.count(verdict => verdict == :bad_host) >= 100
-}
-
-test "crowded declarations often move a port, or a borrowed one, and sometimes run out" {
-  set_time_limit(120s)
-  var moved = List<model.Kind>(), shortages = 0
-  for seed in 0..2000 {
-    declared = teams.draw_crowded(seed)
-    verdict = compare_with_model(declared)
-    if verdict == :no_free_port { shortages += 1 }
-    if verdict is not none { continue }
-    for site in model.sites(declared) {
-      placed = model.members(declared, site.name)
-      moved.extend(site.members.filter(member => not placed.has(member)).map(member => member.kind))
-    }
-  }
-
-  expect shortages >= 20
-  expect moved.count(kind => kind == :local) >= 200
-  expect moved.count(kind => kind == :shared) >= 50
-}
-
-test "drawn moves often leave a share behind or land on one, and often do neither" {
-  set_time_limit(120s)
-  var verdicts = List<model.Rule?>()
-  for seed in 0..2000 { verdicts.push(compare_with_model(teams.draw_visitors(seed))) }
-  expect verdicts.count(verdict => verdict is none) >= 100
-  expect verdicts.count(verdict => verdict == :moved_away) >= 50
-  expect verdicts.count(verdict => verdict == :moved_onto) >= 50
-}
-
-test "a drawn setting is often a port that has moved, and often a number that's fine" {
-  set_time_limit(120s)
-  var verdicts = List<model.Rule?>()
-  for seed in 0..2000 {
-    verdicts.push(compare_with_model(teams.draw_fixed_ports(seed)))
-  }
-
-  expect verdicts.count(verdict => verdict is none) >= 100
-  expect verdicts.count(verdict => verdict == :stale_setting) >= 100
 }

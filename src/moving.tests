@@ -1,7 +1,7 @@
 import ./declarations { Need, StandIn }
 import ./environments as placing
 import ./fixtures { team_file }
-import ./teams
+import ./teams { Draw }
 
 // Each environment is given as its name and its members. They all move ports, and have one host.
 fn on_one_box(services: Str, setups: [(Str, Str)]) -> Declarations {
@@ -126,6 +126,6 @@ fn all_ports(declared: Declarations) -> List<Text>? {
 }
 
 test "the ports don't depend on the order in which anything is listed" (seed: Int, order: Int) {
-  declared = teams.draw_crowded(seed)
+  declared = Draw.crowded.declarations(seed)
   expect all_ports(teams.reordered(declared, order)) == all_ports(declared)
 }

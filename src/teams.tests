@@ -7,6 +7,38 @@ import ./declarations {
 }
 import ./templates { Template }
 
+// Each draw makes some mistakes likely that the others seldom reach. model_comparison.tests says
+// how often it has to break each of its rules. A draw and its helpers are together below, in this
+// order.
+pub type Draw =
+  | general      // placing, choosing providers, one environment's addresses and production's hosts
+  | neighbors    // addresses that environments have in common, and cycles across them
+  | settings     // general, with schemes and settings
+  | crowded      // neighbors or settings, on so few ports that they move or run out
+  | visitors     // crowded, with shares that a move may mislead
+  | fixed_ports  // crowded, with settings that may be a port that moves
+  | domains      // the hosts that {service} gives to names that aren't listed
+  | idle_hosts   // domains, with bad hosts that may have nothing on them
+
+pub fn Draw.declarations(self, seed: Int) -> Declarations {
+  match self {
+    :general => draw_general(seed)
+    :neighbors => draw_neighbors(seed)
+    :settings => draw_settings(seed)
+    :crowded => draw_crowded(seed)
+    :visitors => draw_visitors(seed)
+    :fixed_ports => draw_fixed_ports(seed)
+    :domains => draw_domains(seed)
+    :idle_hosts => draw_idle_hosts(seed)
+  }
+}
+
+type Dice { rng: random.Rng }
+
+fn Dice.one_in(edit self, odds: Size) -> Bool { @rng.below(odds) == 0 }
+fn Dice.pick<T: Copy>(edit self, choices: [T]) -> T { choices[@rng.below(choices.size)] }
+fn Dice.port(edit self) -> Port { @pick([1, 25, 80, 81, 443, 5432, 8080, 65535]) }
+
 const service_names: List<Name> = ["pg", "smtp", "broker", "api", "web"]
 const capabilities: List<Name> = ["db", "mail", "job-queue", "api", "http"]
 const stand_in_names: List<Name> = ["trap", "dummy"]
@@ -16,7 +48,8 @@ const common_hosts: List<Text> = [
   "localhost", "127.0.0.1", "127.0.0.2", "pg.qa", "PG.QA", "trap.qa",
 ]
 
-pub fn draw(seed: Int) -> Declarations {
+// Five services and two stand-ins, in up to four environments.
+fn draw_general(seed: Int) -> Declarations {
   var dice = Dice { rng: random.new(seed) }
   var services = Map<Name, Service>(), stand_ins = Map<Name, StandIn>()
   for index, name in service_names { services[name] = dice.service(index) }
@@ -39,12 +72,6 @@ pub fn draw(seed: Int) -> Declarations {
 
   Declarations { services, stand_ins, environments }
 }
-
-type Dice { rng: random.Rng }
-
-fn Dice.one_in(edit self, odds: Size) -> Bool { @rng.below(odds) == 0 }
-fn Dice.pick<T: Copy>(edit self, choices: [T]) -> T { choices[@rng.below(choices.size)] }
-fn Dice.port(edit self) -> Port { @pick([1, 25, 80, 81, 443, 5432, 8080, 65535]) }
 
 // Usually a service offers the capability at its own index, and needs earlier ones.
 fn Dice.service(edit self, index: Int) -> Service {
@@ -139,16 +166,15 @@ fn Dice.slip(edit self, edit setup: Setup) {
   }
 }
 
-// The rest draws three environments outside production, which have fewer mistakes of their own and
-// more to do with each other.
-
 const neighbor_names: List<Name> = ["qa", "dev", "demo"]
 
 const neighbor_hosts: List<Text> = [
   "box.test", "BOX.test", "box", "fd00::7", "localhost", "trap.qa", "trap.dev",
 ]
 
-pub fn draw_neighbors(seed: Int) -> Declarations {
+// Three environments outside production, which have fewer mistakes of their own and more to do with
+// each other.
+fn draw_neighbors(seed: Int) -> Declarations {
   var dice = Dice { rng: random.new(seed) }
   var services = Map<Name, Service>(), environments = Map<Name, Setup>()
   for name in neighbor_names { environments[name] = dice.neighbor(name) }
@@ -192,11 +218,10 @@ fn Dice.peer(edit self, index: Int) -> Service {
   service
 }
 
-// The rest adds schemes and settings to declarations that have been drawn.
-
-pub fn draw_with_settings(seed: Int) -> Declarations {
+// General declarations, with schemes and settings added.
+fn draw_settings(seed: Int) -> Declarations {
   var dice = Dice { rng: random.new(seed) }
-  var declared = draw(dice.rng.below(1_000_000_000))
+  var declared = draw_general(dice.rng.below(1_000_000_000))
   for _, edit service in declared.services {
     service.schemes = dice.schemes(service.offers, 8)
     service.settings = dice.settings(service)
@@ -270,16 +295,11 @@ fn Dice.piece(edit self, service: Service) -> Text {
   "\{{role}.{capability}.{part}}"
 }
 
-// The rest crowds drawn declarations onto a few hosts and ports, and has them move ports.
-
-pub fn draw_crowded(seed: Int) -> Declarations {
+// Crowds drawn declarations onto a few hosts and ports, and has them move ports.
+fn draw_crowded(seed: Int) -> Declarations {
   var dice = Dice { rng: random.new(seed) }
   inner_seed = dice.rng.below(1_000_000_000)
-  var declared = if dice.one_in(2) {
-    draw_neighbors(inner_seed)
-  } else {
-    draw_with_settings(inner_seed)
-  }
+  var declared = if dice.one_in(2) { draw_neighbors(inner_seed) } else { draw_settings(inner_seed) }
 
   lowest: Port = if dice.one_in(5) { 65532 } else { 80 }
   for _, edit service in declared.services {
@@ -307,7 +327,7 @@ fn Dice.crowd(edit self, edit ports: Map<Name, Port>, lowest: Port, count: Size)
 }
 
 // Crowded declarations, whose shares are often on the hosts and ports where others move.
-pub fn draw_visitors(seed: Int) -> Declarations {
+fn draw_visitors(seed: Int) -> Declarations {
   var dice = Dice { rng: random.new(seed) }
   var declared = draw_crowded(dice.rng.below(1_000_000_000))
   hosts = declared.environments.values().map(setup => setup.host)
@@ -326,7 +346,7 @@ pub fn draw_visitors(seed: Int) -> Declarations {
 }
 
 // Crowded declarations, whose settings often spell out a port.
-pub fn draw_fixed_ports(seed: Int) -> Declarations {
+fn draw_fixed_ports(seed: Int) -> Declarations {
   var dice = Dice { rng: random.new(seed) }
   var declared = draw_crowded(dice.rng.below(1_000_000_000))
   for _, edit service in declared.services {
@@ -350,8 +370,6 @@ fn Dice.port_setting(edit self, service: Service) -> Template {
   Template.parse(@pick(numbers + placeholders)) else panic("its braces are right")
 }
 
-// The rest draws environments that list few of the services, and stray into each other's domains.
-
 // pg-qa can be taken for qa's pg, and old- makes no valid host before a dot.
 const domain_names: List<Name> = ["pg", "pg-qa", "old-", "web", "trap"]
 
@@ -364,7 +382,8 @@ const domains: List<Text> = [
   "pg.eu",
 ]
 
-pub fn draw_domains(seed: Int) -> Declarations {
+// Environments that list few of the services, and stray into each other's domains.
+fn draw_domains(seed: Int) -> Declarations {
   var dice = Dice { rng: random.new(seed) }
   var services = Map<Name, Service>(), environments = Map<Name, Setup>()
   for name in domain_names[..4] { services[name] = Service {} }
@@ -396,10 +415,15 @@ pub fn draw_domains(seed: Int) -> Declarations {
   Declarations { services, stand_ins: Map.of_pairs([("trap", trap)]), environments }
 }
 
+// The file has nothing that's named other.
+fn Dice.host_in(edit self, domain: Str) -> Text {
+  domain.replace(`{service}`, if @one_in(3) { "other" } else { @pick(domain_names) })
+}
+
 const bad_hosts: List<Text> = ["no host", `{service} qa`, `{service}-.qa`, "qa-"]
 
-// The same, but often with nothing on an environment's own host, which may be a bad one.
-pub fn draw_idle_hosts(seed: Int) -> Declarations {
+// Domains, often with nothing on an environment's own host, which may be a bad one.
+fn draw_idle_hosts(seed: Int) -> Declarations {
   var dice = Dice { rng: random.new(seed) }
   var declared = draw_domains(dice.rng.below(1_000_000_000))
   if dice.one_in(2) { declared.stand_ins = Map() }
@@ -411,11 +435,6 @@ pub fn draw_idle_hosts(seed: Int) -> Declarations {
   }
 
   declared
-}
-
-// The file has nothing that's named other.
-fn Dice.host_in(edit self, domain: Str) -> Text {
-  domain.replace(`{service}`, if @one_in(3) { "other" } else { @pick(domain_names) })
 }
 
 // The same declarations, with everything that has a bearing on ports listed in another order.
