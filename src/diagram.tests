@@ -1,9 +1,10 @@
 import ./declarations { Declarations, Need }
 import ./fixtures { declared_dev }
+import ./placing
 import ./planning
 
 fn picture_of(declared: Declarations) -> Text {
-  draw(planning.make_plan(environments.resolve(declared)).deployments[0])
+  draw(planning.make_plan(placing.resolve(declared)).deployments[0])
 }
 
 test "there's a card for each service in use, and an arrow for each connection" {

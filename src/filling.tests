@@ -1,6 +1,5 @@
-import ./environments
 import ./fixtures { declared_dev, read_settings, wired_dev }
-import ./wiring as wirings
+import ./placing
 
 const api_and_pg = `
   "local": ["api", "pg"], "overrides": {"pg": {"host": "FD00:0::7", "ports": {"db": 6432}}}
@@ -34,7 +33,7 @@ test "a setting that mentions a need that goes without is left out, and needs no
 test "a service that needs what it offers tells the two apart" {
   var declared = declared_dev(`"local": ["pg", "pool"]`)
   declared.services["pool"].settings = read_settings(`{"A": "{offer.db.address} {need.db.url}"}`)
-  expect fill_all(wirings.wire(environments.resolve(declared)[0])).map(setting => setting.outcome)
+  expect fill_all(wiring.wire(placing.resolve(declared)[0])).map(setting => setting.outcome)
     == [:written("pool.dev:6432 postgres://pg.dev:5432")]
 }
 

@@ -3,6 +3,7 @@ import json
 import ./declarations { Declarations, Variable }
 import ./environments { Environment }
 import ./moving
+import ./placing
 import ./planning { Plan }
 import ./templates { Template }
 import ./wiring { Wiring }
@@ -39,12 +40,12 @@ pub fn declare(setups: [Text]) -> Declarations {
 
 // These three give the usual services in an environment named dev, each a step further on.
 pub fn declared_dev(members: Str) -> Declarations { declare([setup("dev", members)]) }
-pub fn placed_dev(members: Str) -> Environment { environments.resolve(declared_dev(members))[0] }
+pub fn placed_dev(members: Str) -> Environment { placing.resolve(declared_dev(members))[0] }
 pub fn wired_dev(members: Str) -> Wiring { wiring.wire(placed_dev(members)) }
 
 // Takes the same steps as main does.
 pub fn plan_for(declared: Declarations) -> Plan {
-  planning.make_plan(moving.move_ports(declared, environments.resolve(declared)))
+  planning.make_plan(moving.move_ports(declared, placing.resolve(declared)))
 }
 
 pub fn read_settings(source: Str) -> Map<Variable, Template> {

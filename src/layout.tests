@@ -1,10 +1,10 @@
 import ./declarations { Declarations, Need, Service }
-import ./environments
 import ./fixtures { declare, setup }
+import ./placing
 import ./planning
 
 fn layout_of(declared: Declarations) -> Layout {
-  arrange(planning.make_plan(environments.resolve(declared)).deployments[0])
+  arrange(planning.make_plan(placing.resolve(declared)).deployments[0])
 }
 
 test "the columns follow the startup list, and a wire has a lane in each that it crosses" {

@@ -4,9 +4,9 @@ import io
 import system
 import ./declarations { Declarations, Mistakes }
 import ./documents
-import ./environments
 import ./moving
 import ./output
+import ./placing
 import ./planning { Plan }
 import ./summary
 
@@ -39,24 +39,24 @@ fn plan_for(declared: Declarations) -> Plan {
         == declared.environments.keys().sorted()
       and moving.are_moved_rightly(
         declared,
-        environments.resolve(declared),
+        placing.resolve(declared),
         result.deployments.map(deployment => deployment.wiring.environment),
       )
   }
 
   claim if succeeds and moving.moves_nothing(declared) {
     every deployment in result.deployments {
-      environments.is_as_declared(declared, deployment.wiring.environment)
+      placing.is_as_declared(declared, deployment.wiring.environment)
     }
   }
 
   // Declarations are refused only if they break a rule.
-  claim if fails and environments.is_well_declared(declared) {
-    moving.runs_out_of_ports(declared, environments.resolve(declared))
-      or planning.breaks_a_rule(moving.move_ports(declared, environments.resolve(declared)))
+  claim if fails and placing.is_well_declared(declared) {
+    moving.runs_out_of_ports(declared, placing.resolve(declared))
+      or planning.breaks_a_rule(moving.move_ports(declared, placing.resolve(declared)))
   }
 
-  planning.make_plan(moving.move_ports(declared, environments.resolve(declared)))
+  planning.make_plan(moving.move_ports(declared, placing.resolve(declared)))
 }
 
 fn run(command: Command) {

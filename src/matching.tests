@@ -1,9 +1,9 @@
-import ./environments
 import ./fixtures { declare, placed_dev, setup }
+import ./placing
 
 // Places dev where it can borrow maria from qa.
 fn beside_qa(members: Str) -> Environment {
-  environments.resolve(declare([setup("dev", members), setup("qa", `"local": ["maria"]`)]))[0]
+  placing.resolve(declare([setup("dev", members), setup("qa", `"local": ["maria"]`)]))[0]
 }
 
 fn db_for(consumer: Name, environment: Environment, picked: Name? = none) -> Choice {

@@ -3,8 +3,9 @@ part moving_rules
 
 import ./addresses { Address, Identity, Port }
 import ./declarations { Declarations, Mistakes, Name, Setup }
-import ./environments as placing { Environment, Instance }
+import ./environments { Environment, Instance }
 import ./matching { Request }
+import ./placing
 
 // One environment's new ports, by the service and the port that's declared. So all that a service
 // offers on one port moves together.

@@ -1,6 +1,6 @@
 import ./declarations { Need, StandIn }
-import ./environments as placing
 import ./fixtures { team_file }
+import ./placing
 import ./teams { Draw }
 
 // Each environment is given as its name and its members. They all move ports, and have one host.

@@ -1,5 +1,5 @@
-// What the claims in environments.stet mean. This deliberately shares nothing with that code.
-part of environments
+// What the claims in placing.stet mean. This deliberately shares nothing with that code.
+part of placing
 
 pub spec fn is_as_declared(declared: Declarations, environment: Environment) -> Bool {
   setup = declared.environments.get(environment.name) else return false

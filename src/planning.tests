@@ -1,5 +1,5 @@
-import ./environments as placing
 import ./fixtures { declare, setup }
+import ./placing
 
 fn mistakes(setups: [Text]) -> List<Text> {
   _ = make_plan(placing.resolve(declare(setups))) catch found { return found.messages }

@@ -1,7 +1,7 @@
 // Finds what the declarations say about a port that a move has made untrue.
 import ./addresses { Address, Host, Port }
 import ./declarations { Name }
-import ./environments as placing { Environment, Instance }
+import ./environments { Environment, Instance }
 
 // A service that's given its old port as a plain number would listen there, and not where its
 // consumers are sent.

@@ -1,6 +1,7 @@
 import ./declarations { Override }
 import ./fixtures { read_settings }
 import ./moving
+import ./placing
 
 // In qa, b's x and y move from 80 to 82 and its z from 81 to 83. a keeps both of those ports.
 const team = `

@@ -1,10 +1,9 @@
 import ./declarations { Declarations, Need, Service, Share }
-import ./environments
 import ./fixtures { declare, declared_dev, setup }
-import ./wiring as wirings
+import ./placing
 
 fn stages_of(declared: Declarations) -> List<List<Name>> {
-  schedule(wirings.wire(environments.resolve(declared)[0])).stages()
+  schedule(wiring.wire(placing.resolve(declared)[0])).stages()
 }
 
 const through_pool = `"local": ["api", "pool", "pg"], "overrides": {"api": {"use": {"db": "pool"}}}`
@@ -97,7 +96,7 @@ test "the cycle that's named across environments is a real one" (
     }
   }
 
-  deployments = environments.resolve(declared).map(it => schedule(wirings.wire(it))) catch _ {
+  deployments = placing.resolve(declared).map(it => schedule(wiring.wire(it))) catch _ {
     return  // The test above has the cycles within one environment.
   }
 

@@ -1,9 +1,9 @@
-import ./environments
 import ./fixtures { declare, setup }
+import ./placing
 
 // Returns the bindings, or else the mistakes, one on each line.
 fn wired(name: Str, members: Str) -> Text {
-  environment = environments.resolve(declare([setup(name, members)]))[0]
+  environment = placing.resolve(declare([setup(name, members)]))[0]
   wiring = wire(environment) catch mistakes { return mistakes.messages.join("\n") }
   wiring.bindings.map((need, binding) => "{need.0} {need.1} {binding.address.text()}").join("\n")
 }
