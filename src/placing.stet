@@ -23,65 +23,19 @@ pub fn resolve(declared: Declarations) -> List<Environment> {
   // It refuses just the declarations that have a mistake.
   claim succeeds == is_well_declared(declared)
 
-  var messages = List<Text>(), environments = List<Environment>()
-  for name, _ in declared.stand_ins {
-    if declared.services.has(name) { messages.push("{name} is both a service and a stand-in") }
-  }
-
-  messages.extend(unoffered_needs(declared))
-  messages.extend(mistakes_in_services(declared))
+  var messages = mistakes_in_file(declared), environments = List<Environment>()
   names = declared.environments.keys().sorted()
   for at, name in names {
     invariant messages.is_empty()
-      == (has_distinct_names(declared)
-        and offers_every_optional_need(declared)
-        and has_consistent_services(declared)
+      == (keeps_file_rules(declared)
         and every done in names[..at] { is_well_set_up(declared, done) })
 
-    invariant environments.map(done => done.name) == names[..at]
-    invariant if messages.is_empty() {
-      every done in environments { is_as_declared(declared, done) }
-    }
+    invariant if messages.is_empty() { environments.map(done => done.name) == names[..at] }
+    invariant every done in environments { is_as_declared(declared, done) }
 
-    setup = declared.environments[name]
-    var mistakes = mistakes_in_setup(declared, name, setup)
-    var instances = Map<Name, Instance>()
-    listed = members(declared, setup)
-    for index, member in listed {
-      invariant mistakes.is_empty()
-        == (keeps_own_rules(declared, name, setup)
-          and every done in listed[..index] { can_be_placed(declared, setup, done) })
-
-      invariant every placed, instance in instances {
-        is_member(declared, setup, placed) and is_placed(declared, setup, placed, instance)
-      }
-
-      invariant if mistakes.is_empty() {
-        every done in listed[..index] { instances.has(done) }
-      }
-
-      instances[member] = place(declared, setup, member) catch Misplaced(misplaced) {
-        mistakes.push("{member} {misplaced.reason}")
-        continue
-      }
-    }
-
-    spec was_empty = messages.is_empty()
-    for mistake in mistakes { messages.push("{name}: {mistake}") }
-    prove messages.is_empty() == (was_empty and mistakes.is_empty())
-    prove mistakes.is_empty() == is_well_set_up(declared, name)
-    environment = Environment {
-      name,
-      is_production: setup.is_production,
-      may_fake: setup.may_fake,
-      instances,
-      given_hosts: given_hosts(declared, setup),
-    }
-
-    prove if mistakes.is_empty() {
-      every member: Name {
-        environment.instances.has(member) == is_member(declared, setup, member)
-      }
+    environment = resolve_environment(declared, name) catch mistakes {
+      messages.extend(mistakes.messages)
+      continue
     }
 
     environments.push(environment)
@@ -89,6 +43,39 @@ pub fn resolve(declared: Declarations) -> List<Environment> {
 
   if not messages.is_empty() { fail Mistakes { messages } }
   environments
+}
+
+fn resolve_environment(declared: Declarations, name: Name) -> Environment {
+  claim succeeds == is_well_set_up(declared, name)
+  claim if succeeds { result.name == name and is_as_declared(declared, result) }
+  claim never fails Mistakes { messages: [] }
+
+  setup = declared.environments[name]
+  Placement { instances, mistakes: misplaced } = place_members(declared, setup)
+  mistakes = mistakes_in_setup(declared, name, setup) + misplaced
+  if not mistakes.is_empty() {
+    fail Mistakes { messages: mistakes.map(mistake => "{name}: {mistake}") }
+  }
+
+  Environment {
+    name,
+    is_production: setup.is_production,
+    may_fake: setup.may_fake,
+    instances,
+    given_hosts: given_hosts(declared, setup),
+  }
+}
+
+// The mistakes that belong to no one environment.
+fn mistakes_in_file(declared: Declarations) -> List<Text> {
+  claim result.is_empty() == keeps_file_rules(declared)
+
+  var messages = List<Text>()
+  for name, _ in declared.stand_ins {
+    if declared.services.has(name) { messages.push("{name} is both a service and a stand-in") }
+  }
+
+  messages + unoffered_needs(declared) + mistakes_in_services(declared)
 }
 
 // An optional need that nothing in the file offers is probably misspelled. A required one is
@@ -169,12 +156,6 @@ fn stray_mentions(service: Service, settings: Map<Variable, Template>) -> List<T
   reasons
 }
 
-fn members(declared: Declarations, setup: Setup) -> List<Name> {
-  claim every name: Name { result.has(name) == is_member(declared, setup, name) }
-
-  Set.of(setup.local + setup.shared.keys() + declared.stand_ins.keys()).keys().sorted()
-}
-
 fn given_hosts(declared: Declarations, setup: Setup) -> Map<Name, Host> {
   claim are_given_hosts(declared, setup, result)
 
@@ -246,6 +227,42 @@ fn mistakes_in_setup(declared: Declarations, name: Name, setup: Setup) -> List<T
   }
 
   mistakes
+}
+
+// The members of an environment that could be placed, and a mistake for each of the others.
+data Placement { instances: Map<Name, Instance>, mistakes: List<Text> }
+
+fn place_members(declared: Declarations, setup: Setup) -> Placement {
+  claim result.mistakes.is_empty() == can_place_members(declared, setup)
+  claim if result.mistakes.is_empty() { are_members_placed(declared, setup, result.instances) }
+
+  var instances = Map<Name, Instance>(), mistakes = List<Text>()
+  listed = members(declared, setup)
+  for at, member in listed {
+    invariant mistakes.is_empty()
+      == every done in listed[..at] { can_be_placed(declared, setup, done) }
+
+    invariant every placed, instance in instances {
+      is_member(declared, setup, placed) and is_placed(declared, setup, placed, instance)
+    }
+
+    invariant if mistakes.is_empty() {
+      every done in listed[..at] { instances.has(done) }
+    }
+
+    instances[member] = place(declared, setup, member) catch Misplaced(misplaced) {
+      mistakes.push("{member} {misplaced.reason}")
+      continue
+    }
+  }
+
+  Placement { instances, mistakes }
+}
+
+fn members(declared: Declarations, setup: Setup) -> List<Name> {
+  claim every name: Name { result.has(name) == is_member(declared, setup, name) }
+
+  Set.of(setup.local + setup.shared.keys() + declared.stand_ins.keys()).keys().sorted()
 }
 
 // The reason reads on from the service's name.

@@ -5,11 +5,17 @@ pub spec fn is_as_declared(declared: Declarations, environment: Environment) -> 
   setup = declared.environments.get(environment.name) else return false
   environment.is_production == setup.is_production
     and environment.may_fake == setup.may_fake
-    and every name: Name {
-      environment.instances.has(name) == is_member(declared, setup, name)
-    }
-    and every name, instance in environment.instances { is_placed(declared, setup, name, instance) }
+    and are_members_placed(declared, setup, environment.instances)
     and are_given_hosts(declared, setup, environment.given_hosts)
+}
+
+spec fn are_members_placed(
+  declared: Declarations,
+  setup: Setup,
+  instances: Map<Name, Instance>,
+) -> Bool {
+  every name: Name { instances.has(name) == is_member(declared, setup, name) }
+    and every name, instance in instances { is_placed(declared, setup, name, instance) }
 }
 
 // A host with {service} gives one to every service and stand-in whose name makes a valid host.
@@ -144,10 +150,14 @@ spec fn picked_provider(setup: Setup, name: Name, capability: Name) -> Name? {
 }
 
 pub spec fn is_well_declared(declared: Declarations) -> Bool {
+  keeps_file_rules(declared)
+    and every name, _ in declared.environments { is_well_set_up(declared, name) }
+}
+
+spec fn keeps_file_rules(declared: Declarations) -> Bool {
   has_distinct_names(declared)
     and offers_every_optional_need(declared)
     and has_consistent_services(declared)
-    and every name, _ in declared.environments { is_well_set_up(declared, name) }
 }
 
 spec fn has_distinct_names(declared: Declarations) -> Bool {
@@ -191,7 +201,11 @@ spec fn mentions_only_its_own(service: Service, settings: Map<Variable, Template
 
 spec fn is_well_set_up(declared: Declarations, name: Name) -> Bool {
   setup = declared.environments.get(name) else return false
-  keeps_own_rules(declared, name, setup) and every member: Name {
+  keeps_own_rules(declared, name, setup) and can_place_members(declared, setup)
+}
+
+spec fn can_place_members(declared: Declarations, setup: Setup) -> Bool {
+  every member: Name {
     if is_member(declared, setup, member) { can_be_placed(declared, setup, member) }
   }
 }
