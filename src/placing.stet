@@ -8,6 +8,10 @@ import ./declarations {
 import ./environments { Environment, Instance, Origin }
 import ./templates { Template }
 
+// An environment's host has to be valid even if nothing is placed on it, so it's tried with the
+// simplest name that a service could have.
+const sample_name: Name = "a"
+
 // Returns the environments, with their instances, offers, needs and settings, in order of their
 // names. So the order of the file affects nothing that follows.
 pub fn resolve(declared: Declarations) -> List<Environment> {
@@ -156,6 +160,7 @@ fn stray_mentions(service: Service, settings: Map<Variable, Template>) -> List<T
   reasons
 }
 
+// A name that makes no valid host is given none. That's a mistake only if it's placed there.
 fn given_hosts(declared: Declarations, setup: Setup) -> Map<Name, Host> {
   claim are_given_hosts(declared, setup, result)
 
@@ -176,7 +181,7 @@ fn given_hosts(declared: Declarations, setup: Setup) -> Map<Name, Host> {
       host.text == addresses.usual_form(setup.host.replace(`{service}`, done))
     }
 
-    if Host.parse(setup.host.replace(`{service}`, name)) is some(host) { hosts[name] = host }
+    hosts[name] = host_for(setup.host, name) catch _ { continue }
   }
 
   hosts
@@ -221,8 +226,7 @@ fn mistakes_in_setup(declared: Declarations, name: Name, setup: Setup) -> List<T
     }
   }
 
-  // Placing a service checks the host too, but there may be none to place on it.
-  if Host.parse(setup.host.replace(`{service}`, "a")) is none {
+  _ = host_for(setup.host, sample_name) catch _ {
     mistakes.push("\"host\" is \"{setup.host}\", which isn't a host to connect to")
   }
 
@@ -370,6 +374,7 @@ fn borrow(declared: Declarations, borrower: Setup, name: Name, lender: Name) -> 
   Instance { ..lent, origin: :borrowed(lender), needs: Map(), providers: Map(), settings: Map() }
 }
 
+// The host that a declared one means for this name, which {service} stands for.
 fn host_for(pattern: Str, name: Name) -> Host {
   spelling = pattern.replace(`{service}`, name)
   Host.parse(spelling)
