@@ -1,5 +1,6 @@
 // Finds addresses that would lead somewhere other than to the service that they're meant for.
 import ./addresses { Address, Host, Identity }
+import ./addresses_within { are_apart, is_at }
 import ./declarations { Name, Variable }
 import ./environments { Environment, Instance, Origin }
 import ./filling { Filled }
@@ -7,47 +8,6 @@ import ./startup { Deployment }
 import ./wiring { Wiring }
 
 const never_wired = "Production is never wired to another environment"
-
-// Two services can't be at one address, unless both are run by someone else, who may have put a
-// gateway there.
-pub fn clashes(wiring: Wiring) -> List<Text> {
-  claim result.is_empty() == has_no_clash(wiring)
-
-  var messages = List<Text>()
-  for name, instance in wiring.environment.instances {
-    for other_name, other in wiring.environment.instances {
-      if name >= other_name or not (instance.is_started_here() or other.is_started_here()) {
-        continue
-      }
-
-      address = common_address(instance, other) else continue
-      if wiring.is_in_use(name) and wiring.is_in_use(other_name) {
-        place = "{name} and {other_name} are both at {address.text()}"
-        messages.push(
-          "{wiring.environment.name}: {place}. Move one with \"ports\" in \"overrides\""
-        )
-      }
-    }
-  }
-
-  messages
-}
-
-// A loopback address means a different machine to a consumer that's at another host.
-pub fn unreachable_providers(wiring: Wiring) -> List<Text> {
-  claim result.is_empty() == reaches_every_provider(wiring)
-
-  var messages = List<Text>()
-  for (consumer, _), binding in wiring.bindings {
-    host = wiring.environment.instances[consumer].host
-    if binding.address.host.is_loopback and not host.is_loopback {
-      problem = "{consumer} is at {host.text}, and can't reach {binding.provider}"
-      messages.push("{wiring.environment.name}: {problem} at {binding.address.text()}")
-    }
-  }
-
-  messages
-}
 
 // Catches production being on another environment's host, as when one is copied from staging. A
 // loopback host is a different machine in each environment, and a third party's belongs to none of
@@ -307,43 +267,6 @@ fn may_use(environment: Environment, instance: Instance) -> Bool {
     or environment.may_fake.any(capability => instance.ports.has(capability))
 }
 
-fn common_address(first: Instance, second: Instance) -> Address? {
-  claim (result is none) == are_apart(first, second)
-
-  for _, port in first.ports {
-    address = Address { host: first.host, port }
-    if second.ports.any((_, other) => address.is_same(Address { host: second.host, port: other })) {
-      return address
-    }
-  }
-
-  none
-}
-
-pub spec fn is_at(instance: Instance, address: Address) -> Bool {
-  address.host.is_same(instance.host) and any _, port in instance.ports { port == address.port }
-}
-
-spec fn are_apart(first: Instance, second: Instance) -> Bool {
-  every _, port in first.ports { not is_at(second, Address { host: first.host, port }) }
-}
-
-// A service that's started needs an address that no other has, whether that's started or shared.
-spec fn contends_with(wiring: Wiring, name: Name, other: Name) -> Bool {
-  wiring.is_started(name) and (wiring.is_started(other) or wiring.is_shared(other))
-}
-
-pub spec fn has_no_clash(wiring: Wiring) -> Bool {
-  every name, instance in wiring.environment.instances {
-    every other_name, other in wiring.environment.instances {
-      if name < other_name
-          and (contends_with(wiring, name, other_name) or contends_with(wiring, other_name, name)) {
-        are_apart(instance, other)
-      }
-    }
-  }
-}
-
 // Only one service can listen at an address, and what's shared has to be real.
 spec fn must_avoid(ours: Wiring, name: Name, theirs: Wiring, other: Name) -> Bool {
   instance = theirs.environment.instances.get(other) else return false
@@ -377,12 +300,6 @@ pub spec fn has_no_trespass(deployments: [Deployment]) -> Bool {
       ours.wiring.environment.name == theirs.wiring.environment.name
         or keeps_off(ours.wiring, theirs.wiring)
     }
-  }
-}
-
-pub spec fn reaches_every_provider(wiring: Wiring) -> Bool {
-  every (consumer, _), binding in wiring.bindings {
-    if binding.address.host.is_loopback { wiring.environment.instances[consumer].host.is_loopback }
   }
 }
 

@@ -1,4 +1,5 @@
 // Wires all the environments, and collects the mistakes in each.
+import ./addresses_within
 import ./conflicts
 import ./declarations { Mistakes }
 import ./environments { Environment }
@@ -10,8 +11,8 @@ import ./wiring { Wiring }
 
 pub type Plan { pub readonly deployments: List<Deployment> }
   claim every deployment in @deployments {
-    conflicts.has_no_clash(deployment.wiring)
-      and conflicts.reaches_every_provider(deployment.wiring)
+    addresses_within.has_no_clash(deployment.wiring)
+      and addresses_within.reaches_every_provider(deployment.wiring)
       and filling.has_every_scheme(deployment.wiring)
       and stale_ports.has_no_stale_setting(deployment.wiring.environment)
       and conflicts.names_no_other_host(deployment.wiring, environments_of(@deployments))
@@ -37,8 +38,8 @@ pub fn make_plan(environments: [Environment]) -> Plan {
     invariant if messages.is_empty() { identical(environments_of(deployments), environments[..at]) }
     invariant if messages.is_empty() {
       every done in deployments {
-        conflicts.has_no_clash(done.wiring)
-          and conflicts.reaches_every_provider(done.wiring)
+        addresses_within.has_no_clash(done.wiring)
+          and addresses_within.reaches_every_provider(done.wiring)
           and filling.has_every_scheme(done.wiring)
           and stale_ports.has_no_stale_setting(done.wiring.environment)
           and conflicts.names_no_other_host(done.wiring, environments)
@@ -51,8 +52,8 @@ pub fn make_plan(environments: [Environment]) -> Plan {
       continue
     }
 
-    messages.extend(conflicts.clashes(wired))
-    messages.extend(conflicts.unreachable_providers(wired))
+    messages.extend(addresses_within.clashes(wired))
+    messages.extend(addresses_within.unreachable_providers(wired))
     messages.extend(filling.missing_schemes(wired))
     messages.extend(conflicts.named_hosts(wired, environments))
     deployment = startup.schedule(wired) catch mistakes {
@@ -113,8 +114,8 @@ spec fn cannot_be_deployed(environment: Environment, environments: [Environment]
 }
 
 spec fn is_flawed(wired: Wiring, environments: [Environment]) -> Bool {
-  not conflicts.has_no_clash(wired)
-    or not conflicts.reaches_every_provider(wired)
+  not addresses_within.has_no_clash(wired)
+    or not addresses_within.reaches_every_provider(wired)
     or not filling.has_every_scheme(wired)
     or not conflicts.names_no_other_host(wired, environments)
     or startup.has_cycle(wired)
@@ -146,7 +147,7 @@ pub proof fn an_address_leads_to_its_provider(plan: Plan, index: Size) {
   spec wired = plan.deployments[index].wiring
   claim every _, binding in wired.bindings {
     every name, instance in wired.environment.instances {
-      if wired.is_started(name) and conflicts.is_at(instance, binding.address) {
+      if wired.is_started(name) and addresses_within.is_at(instance, binding.address) {
         name == binding.provider
       }
     }
