@@ -1,10 +1,8 @@
 // Finds addresses that would lead somewhere other than to the service that they're meant for.
-import ./addresses { Address, Host, Identity }
-import ./addresses_within { are_apart, is_at }
+import ./addresses { Host, Identity }
 import ./declarations { Name, Variable }
-import ./environments { Environment, Instance, Origin }
+import ./environments { Environment, Instance }
 import ./filling { Filled }
-import ./startup { Deployment }
 import ./wiring { Wiring }
 
 const never_wired = "Production is never wired to another environment"
@@ -182,125 +180,10 @@ fn global_hosts(environment: Environment) -> Set<List<u8>> {
   hosts
 }
 
-// A service that an environment starts or shares, at one of its addresses.
-data Occupant { environment: Name, service: Name, origin: Origin, address: Address }
-
-// Catches two environments starting services at one address, as when one is copied from the other,
-// and a shared service that's really another environment's fake.
-pub fn trespasses(deployments: [Deployment]) -> List<Text> {
-  claim result.is_empty() == has_no_trespass(deployments)
-
-  occupants = deployments.flat_map(deployment => occupants_of(deployment.wiring))
-  proof collisions_are_trespasses(deployments, occupants)
-  collisions(occupants)
-}
-
-fn occupants_of(wiring: Wiring) -> List<Occupant> {
-  claim every occupant: Occupant { result.has(occupant) == occupies(wiring, occupant) }
-
-  environment = wiring.environment.name
-  var occupants = List<Occupant>()
-  for service, instance in wiring.environment.instances {
-    invariant every occupant: Occupant {
-      occupants.has(occupant) == (occupies(wiring, occupant) and not _rest.has(occupant.service))
-    }
-
-    if instance.host.is_global() and wiring.is_in_use(service) {
-      addresses = addresses_of(instance)
-      origin = instance.origin
-      occupants.extend(addresses.map(address => Occupant { environment, service, origin, address }))
-    }
-  }
-
-  occupants
-}
-
-fn addresses_of(instance: Instance) -> List<Address> {
-  claim every address: Address {
-    result.has(address)
-      == (address.host == instance.host and any _, port in instance.ports { port == address.port })
-  }
-
-  Set.of(instance.ports.values()).keys().map(port => Address { host: instance.host, port })
-}
-
-fn collisions(occupants: [Occupant]) -> List<Text> {
-  claim result.is_empty() == every ours in occupants { stands_clear(ours, occupants) }
-
-  listeners_at = occupants.filter(Occupant.listens).group_by(listener => listener.address.key())
-  var messages = List<Text>()
-  for at, ours in occupants {
-    invariant messages.is_empty() == every done in occupants[..at] { stands_clear(done, occupants) }
-
-    listeners = listeners_at.get(ours.address.key()) else continue
-    prove every other: Occupant {
-      listeners.has(other)
-        == (occupants.has(other) and other.listens() and other.address.is_same(ours.address))
-    }
-
-    theirs = listeners.first_where(listener => ours.intrudes_on(listener)) else continue
-    place = "{ours.service} is at {ours.address.text()}"
-    other = "{theirs.environment}'s {theirs.service}"
-    rule = if ours.listens() {
-      "Two environments can't start services at one address"
-    } else {
-      "A shared service can't be at the address of another environment's stand-in"
-    }
-
-    messages.push("{ours.environment}: {place}, and so is {other}. {rule}")
-  }
-
-  messages
-}
-
-fn Occupant.listens(self) -> Bool { @origin is :local | :stand_in }
-
-fn Occupant.intrudes_on(self, listener: Occupant) -> Bool {
-  // Of two that listen, only the later environment's is reported.
-  if @listens() { return listener.environment < @environment }
-  listener.environment != @environment and listener.origin is :stand_in
-}
-
 // Every environment has an instance of every stand-in, even of those that it isn't allowed to use.
 fn may_use(environment: Environment, instance: Instance) -> Bool {
   instance.origin is not :stand_in
     or environment.may_fake.any(capability => instance.ports.has(capability))
-}
-
-// Only one service can listen at an address, and what's shared has to be real.
-spec fn must_avoid(ours: Wiring, name: Name, theirs: Wiring, other: Name) -> Bool {
-  instance = theirs.environment.instances.get(other) else return false
-  theirs.is_started(other)
-    and (ours.is_started(name) or (ours.is_shared(name) and instance.origin is :stand_in))
-}
-
-spec fn keeps_off(ours: Wiring, theirs: Wiring) -> Bool {
-  every name, instance in ours.environment.instances {
-    every other_name, other in theirs.environment.instances {
-      if must_avoid(ours, name, theirs, other_name) {
-        instance.host.differs_by_environment() or are_apart(instance, other)
-      }
-    }
-  }
-}
-
-spec fn occupies(wiring: Wiring, occupant: Occupant) -> Bool {
-  instance = wiring.environment.instances.get(occupant.service) else return false
-  occupant.environment == wiring.environment.name
-    and (wiring.is_started(occupant.service) or wiring.is_shared(occupant.service))
-    and occupant.origin == instance.origin
-    and occupant.address.host == instance.host
-    and not instance.host.differs_by_environment()
-    and any _, port in instance.ports { port == occupant.address.port }
-}
-
-pub spec fn has_no_trespass(deployments: [Deployment]) -> Bool {
-  every ours in deployments {
-    every theirs in deployments {
-      ours.wiring.environment.name == theirs.wiring.environment.name
-        or keeps_off(ours.wiring, theirs.wiring)
-    }
-  }
 }
 
 // An environment's hosts are those of its local and shared services, and of each stand-in that
@@ -452,77 +335,5 @@ spec fn names_no_host_of(wiring: Wiring, other: Environment) -> Bool {
 pub spec fn names_no_other_host(wiring: Wiring, environments: [Environment]) -> Bool {
   every other in environments {
     if wiring.environment.is_production or other.is_production { names_no_host_of(wiring, other) }
-  }
-}
-
-spec fn stands_clear(ours: Occupant, occupants: [Occupant]) -> Bool {
-  every theirs in occupants {
-    not (theirs.listens() and theirs.address.is_same(ours.address) and ours.intrudes_on(theirs))
-  }
-}
-
-proof fn collisions_are_trespasses(deployments: [Deployment], occupants: [Occupant]) {
-  require every occupant: Occupant {
-    occupants.has(occupant)
-      == any deployment in deployments { occupies(deployment.wiring, occupant) }
-  }
-
-  claim if has_no_trespass(deployments) {
-    every ours in occupants { stands_clear(ours, occupants) }
-  }
-
-  claim if every ours in occupants { stands_clear(ours, occupants) } {
-    has_no_trespass(deployments)
-  }
-
-  if every ours in occupants { stands_clear(ours, occupants) } {
-    prove every ours in deployments {
-      every theirs in deployments {
-        if ours.wiring.environment.name != theirs.wiring.environment.name {
-          keeps_off(ours.wiring, theirs.wiring)
-        }
-      }
-    } by {
-      clear_occupants_keep_off(ours.wiring, theirs.wiring, occupants)
-    }
-  }
-}
-
-proof fn clear_occupants_keep_off(ours: Wiring, theirs: Wiring, occupants: [Occupant]) {
-  require ours.environment.name != theirs.environment.name
-  require every occupant: Occupant {
-    if occupies(ours, occupant) or occupies(theirs, occupant) {
-      occupants.has(occupant) and stands_clear(occupant, occupants)
-    }
-  }
-
-  claim keeps_off(ours, theirs)
-
-  prove every name, instance in ours.environment.instances {
-    every other_name, other in theirs.environment.instances {
-      every _, port in instance.ports {
-        if must_avoid(ours, name, theirs, other_name)
-            and not instance.host.differs_by_environment() {
-          not is_at(other, Address { host: instance.host, port })
-        }
-      }
-    }
-  } by {
-    spec first = Occupant {
-      environment: ours.environment.name,
-      service: name,
-      origin: instance.origin,
-      address: Address { host: instance.host, port },
-    }
-
-    spec second = Occupant {
-      environment: theirs.environment.name,
-      service: other_name,
-      origin: other.origin,
-      address: Address { host: other.host, port },
-    }
-
-    prove occupies(ours, first)
-    prove if is_at(other, first.address) { occupies(theirs, second) }
   }
 }

@@ -48,6 +48,12 @@ pub fn plan_for(declared: Declarations) -> Plan {
   planning.make_plan(moving.move_ports(declared, placing.resolve(declared)))
 }
 
+// What planning finds wrong with the usual services in these environments.
+pub fn plan_mistakes(setups: [Text]) -> List<Text> {
+  _ = planning.make_plan(placing.resolve(declare(setups))) catch found { return found.messages }
+  []
+}
+
 pub fn read_settings(source: Str) -> Map<Variable, Template> {
   json.decode<Map<Variable, Template>>(source)
 }

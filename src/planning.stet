@@ -1,4 +1,5 @@
 // Wires all the environments, and collects the mistakes in each.
+import ./addresses_across
 import ./addresses_within
 import ./conflicts
 import ./declarations { Mistakes }
@@ -20,7 +21,7 @@ pub type Plan { pub readonly deployments: List<Deployment> }
 
   claim is_production_isolated(environments_of(@deployments))
   claim stale_ports.misleads_no_share(environments_of(@deployments))
-  claim conflicts.has_no_trespass(@deployments)
+  claim addresses_across.has_no_clash(@deployments)
   claim not startup.has_cycle_across(@deployments)
 
 pub fn make_plan(environments: [Environment]) -> Plan {
@@ -66,7 +67,7 @@ pub fn make_plan(environments: [Environment]) -> Plan {
 
   messages.extend(production_overlaps(environments))
   messages.extend(stale_ports.misled_shares(environments))
-  messages.extend(conflicts.trespasses(deployments))
+  messages.extend(addresses_across.clashes(deployments))
   if startup.cycle_across(deployments) is some(message) { messages.push(message) }
   if not messages.is_empty() { fail Mistakes { messages } }
   Plan { deployments }
@@ -100,7 +101,8 @@ pub spec fn breaks_a_rule(environments: [Environment]) -> Bool {
     or any environment in environments { cannot_be_deployed(environment, environments) }
     or any deployments: List<Deployment> {
       identical(environments_of(deployments), environments)
-        and (not conflicts.has_no_trespass(deployments) or startup.has_cycle_across(deployments))
+        and (not addresses_across.has_no_clash(deployments)
+          or startup.has_cycle_across(deployments))
     }
 }
 

@@ -1,10 +1,5 @@
-import ./fixtures { declare, setup }
+import ./fixtures { declare, plan_mistakes, setup }
 import ./placing
-
-fn mistakes(setups: [Text]) -> List<Text> {
-  _ = make_plan(placing.resolve(declare(setups))) catch found { return found.messages }
-  []
-}
 
 fn with_pg_at(name: Str, host: Str, is_third_party: Bool = false) -> Text {
   setup(name, "\"shared\": \{\"pg\": \{\"host\": \"{host}\", \"third_party\": {is_third_party}}}")
@@ -13,20 +8,20 @@ fn with_pg_at(name: Str, host: Str, is_third_party: Bool = false) -> Text {
 test "production can't name another environment's address" {
   rule = `Production can have a host in common only if both say "third_party": true`
   live = with_pg_at("live", each("pg.qa", "PG.QA"), each(false, true))
-  expect mistakes([live, setup("qa", `"local": ["pg"]`)])
+  expect plan_mistakes([live, setup("qa", `"local": ["pg"]`)])
     == ["live: pg is at pg.qa, and so is qa's pg. {rule}"]
 }
 
 test "another environment can't name production's address" {
-  expect mistakes([setup("live", `"local": ["pg"]`), with_pg_at("qa", "pg.live")]).size == 1
+  expect plan_mistakes([setup("live", `"local": ["pg"]`), with_pg_at("qa", "pg.live")]).size == 1
 }
 
 test "two productions are kept apart too" {
-  expect mistakes([with_pg_at("live-eu", "db"), with_pg_at("live-us", "db")]).size == 2
+  expect plan_mistakes([with_pg_at("live-eu", "db"), with_pg_at("live-us", "db")]).size == 2
 }
 
 test "a host in common is reported even if an environment can't be wired" {
-  found = mistakes([with_pg_at("live", "api.qa"), setup("qa", `"local": ["api"]`)])
+  found = plan_mistakes([with_pg_at("live", "api.qa"), setup("qa", `"local": ["api"]`)])
   expect found.size == 2
   expect found[0].starts_with("qa: api needs db")
   expect found[1].starts_with("live: pg is at api.qa, and so is qa's api.")
@@ -34,7 +29,7 @@ test "a host in common is reported even if an environment can't be wired" {
 
 test "production can't reach a fake by its address" {
   live = setup("live", `"shared": {"pg": {"host": "fake-db.qa", "ports": {"db": 1}}}`)
-  found = mistakes([live, setup("qa", `"local": ["api"], "may_fake": ["db"]`)])
+  found = plan_mistakes([live, setup("qa", `"local": ["api"], "may_fake": ["db"]`)])
   expect found.map(message => "{message.cut_text(". ").0}") == [
     "live: pg is at fake-db.qa, and so is qa's fake-db",
     "live: pg is at fake-db.qa:1, and so is qa's fake-db",
@@ -44,37 +39,18 @@ test "production can't reach a fake by its address" {
 test "a third party can serve everyone, if both environments call it one" {
   live = with_pg_at("live", "db.example", true)
   dev = setup("dev", `"shared": {"pg": {"from": "qa"}}`)
-  expect mistakes([live, with_pg_at("qa", "db.example", true), dev]) == []
-  expect mistakes([live, with_pg_at("qa", "db.example", false)]).size == 1
+  expect plan_mistakes([live, with_pg_at("qa", "db.example", true), dev]) == []
+  expect plan_mistakes([live, with_pg_at("qa", "db.example", false)]).size == 1
 }
 
 test "each environment has its own loopback, and those outside production may overlap" {
-  expect mistakes([with_pg_at("live", "localhost"), with_pg_at("qa", "localhost")]) == []
-  expect mistakes([with_pg_at("dev", "db"), with_pg_at("qa", "db")]) == []
-}
-
-test "an address is reported once for each later environment, however many offers are on it" {
-  on_box = `"local": ["pg"], "overrides": {"pg": {"host": "box.example"}}`
-  var declared = declare([setup("qa", on_box), setup("dev", on_box), setup("uat", on_box)])
-  declared.services["pg"].offers["admin"] = 5432
-  rule = "Two environments can't start services at one address"
-  expect make_plan(placing.resolve(declared)) fails Mistakes {
-    messages: [
-      "qa: pg is at box.example:5432, and so is dev's pg. {rule}",
-      "uat: pg is at box.example:5432, and so is dev's pg. {rule}",
-    ],
-  }
-}
-
-test "a name with no dot is each environment's own, but never production's too" {
-  on_box = `"local": ["pg"], "overrides": {"pg": {"host": "box"}}`
-  expect mistakes([setup("dev", on_box), setup("qa", on_box)]) == []
-  expect mistakes([setup("live", on_box), setup("qa", on_box)]).size == 1
+  expect plan_mistakes([with_pg_at("live", "localhost"), with_pg_at("qa", "localhost")]) == []
+  expect plan_mistakes([with_pg_at("dev", "db"), with_pg_at("qa", "db")]) == []
 }
 
 test "an address that only has a loopback one inside it is no exception" {
   host = each("64:ff9b::127.0.0.1", "2002:7f00:1::1")
-  expect mistakes([with_pg_at("live", host), with_pg_at("qa", host)]).size == 1
+  expect plan_mistakes([with_pg_at("live", host), with_pg_at("qa", host)]).size == 1
 }
 
 // Has cron, with one setting, and whatever else is in `members`.
@@ -90,28 +66,28 @@ fn naming(environment: Str, host: Str, other: Str) -> Text {
 
 test "production's setting can't name another environment's host, whatever is around it" {
   value = each("pg.qa", "PG.Qa...", "sql://me@pg.qa.:1/x", "épg.qaé", "[pg.qa],pg.qa", "a+pg.qa")
-  expect mistakes([with_setting("live", value), with_pg_at("qa", "pg.QA", each(false, true))])
+  expect plan_mistakes([with_setting("live", value), with_pg_at("qa", "pg.QA", each(false, true))])
     == [naming("live", "pg.qa", "qa")]
 }
 
 test "a host that's only a part of a longer run isn't named" {
   value =
     each("xpg.qa", "pg.qa2", "a.pg.qa", ".pg.qa", "pg.qa.example", "_pg.qa", "pg.qa-", "pg.qa.-")
-  expect mistakes([with_setting("live", value), with_pg_at("qa", "pg.qa")]) == []
+  expect plan_mistakes([with_setting("live", value), with_pg_at("qa", "pg.qa")]) == []
 }
 
 test "a host is found in the finished value, and only if either environment is production" {
   value = `{service}.live`
   live = setup("live", `"local": ["cron"]`)
-  expect mistakes([live, with_setting("qa", value)]) == [naming("qa", "cron.live", "live")]
-  expect mistakes([live, with_setting("live-us", value)])
+  expect plan_mistakes([live, with_setting("qa", value)]) == [naming("qa", "cron.live", "live")]
+  expect plan_mistakes([live, with_setting("live-us", value)])
     == [naming("live-us", "cron.live", "live")]
-  expect mistakes([live, with_setting("dev", "cron.qa"), with_setting("qa", "cron.dev")]) == []
+  expect plan_mistakes([live, with_setting("dev", "cron.qa"), with_setting("qa", "cron.dev")]) == []
 }
 
 test "an IPv4 address is found, however its environment spells it" {
   qa = with_pg_at("qa", each("10.0.0.7", "::FFFF:a00:7"))
-  expect mistakes([with_setting("live", each("10.0.0.7:1", "[::ffff:10.0.0.7]")), qa])
+  expect plan_mistakes([with_setting("live", each("10.0.0.7:1", "[::ffff:10.0.0.7]")), qa])
     == [naming("live", "10.0.0.7", "qa")]
 }
 
@@ -122,7 +98,7 @@ test "a borrowed service has a host, and so does a stand-in just if it may be us
     "local": ["pg"], "may_fake": ["db"],
     "overrides": {"fake-db": {"host": "db.fake"}, "fake-mail": {"host": "mail.fake"}}
     `
-  expect mistakes([live, dev, setup("qa", qa)]) == [
+  expect plan_mistakes([live, dev, setup("qa", qa)]) == [
     naming("live", "pg.qa", "dev"),
     naming("live", "db.fake", "qa"),
     naming("live", "pg.qa", "qa"),
@@ -131,11 +107,11 @@ test "a borrowed service has a host, and so does a stand-in just if it may be us
 
 test "a setting may name a loopback host, a name with no dot, or a host that it also has" {
   host = each("localhost", "pg.localhost", "127.0.0.1", "127.0.0.2", "pg")
-  expect mistakes([with_setting("live", "{host} {host}."), with_pg_at("qa", host)]) == []
+  expect plan_mistakes([with_setting("live", "{host} {host}."), with_pg_at("qa", host)]) == []
 
   vendor = `"shared": {"pg": {"host": "db.example", "third_party": true}}`
   setups = ["live", "qa"].map(name => with_setting(name, "db.example", vendor))
-  expect mistakes(setups) == []
+  expect plan_mistakes(setups) == []
 }
 
 test "a setting that isn't written may name any host" {
@@ -144,7 +120,7 @@ test "a setting that isn't written may name any host" {
     "overrides": {"api": {"settings": {"A": "pg.live {need.mail.host}"}},
                   "fake-db": {"settings": {"A": "pg.live"}}}
     `
-  expect mistakes([setup("live", `"local": ["pg"]`), setup("qa", qa)]) == []
+  expect plan_mistakes([setup("live", `"local": ["pg"]`), setup("qa", qa)]) == []
 }
 
 // Lists nothing, unless that's in `members`.
@@ -163,33 +139,34 @@ test "\{service} gives a host to every service and stand-in, in production and o
   is_third_party = each(false, true)
   qa = with_domain("qa", `{service}.QA`)
   live = with_domain("live", `{service}.live`)
-  expect mistakes([with_pg_at("live", "{name}.qa", is_third_party), qa])
+  expect plan_mistakes([with_pg_at("live", "{name}.qa", is_third_party), qa])
     == [in_common("{name}.qa", "pg is there", given)]
-  expect mistakes([live, with_pg_at("qa", "{name}.live", is_third_party)])
+  expect plan_mistakes([live, with_pg_at("qa", "{name}.live", is_third_party)])
     == [in_common("{name}.live", given, "pg is there")]
-  expect mistakes([with_setting("live", "{name}.qa"), qa]) == [naming("live", "{name}.qa", "qa")]
-  expect mistakes([live, with_setting("qa", "{name}.live")])
+  expect plan_mistakes([with_setting("live", "{name}.qa"), qa])
+    == [naming("live", "{name}.qa", "qa")]
+  expect plan_mistakes([live, with_setting("qa", "{name}.live")])
     == [naming("qa", "{name}.live", "live")]
 }
 
 test "a service that's given another host leaves its usual one to its environment" {
   qa = setup("qa", `"local": ["pg"], "overrides": {"pg": {"host": "box.example"}}`)
-  expect mistakes([with_pg_at("live", "pg.qa"), qa])
+  expect plan_mistakes([with_pg_at("live", "pg.qa"), qa])
     == [in_common("pg.qa", "pg is there", `"host" gives it to pg`)]
 }
 
 test "two environments can't both give a host, even with no dot, unless it's a loopback one" {
   live = with_domain("live", `{service}`)
-  expect mistakes([live, with_domain("qa", `fake-{service}`)]) == []
-  expect mistakes([live, with_domain("qa", `{service}`)]).first()
+  expect plan_mistakes([live, with_domain("qa", `fake-{service}`)]) == []
+  expect plan_mistakes([live, with_domain("qa", `{service}`)]).first()
     == in_common("api", `"host" gives it to api`, `"host" gives it to api`)
-  expect mistakes(["live", "qa"].map(name => with_domain(name, `{service}.localhost`))) == []
+  expect plan_mistakes(["live", "qa"].map(name => with_domain(name, `{service}.localhost`))) == []
 }
 
 test "other names in a domain don't count, and nor does a domain outside production" {
   qa = setup("qa", `"local": ["pg"]`)
-  expect mistakes([with_pg_at("live", each("other.qa", "a.mysql.qa", "qa")), qa]) == []
-  expect mistakes([with_pg_at("dev", "mysql.qa"), qa]) == []
+  expect plan_mistakes([with_pg_at("live", each("other.qa", "a.mysql.qa", "qa")), qa]) == []
+  expect plan_mistakes([with_pg_at("dev", "mysql.qa"), qa]) == []
 }
 
 test "a name that makes no valid host is given none" {
@@ -201,9 +178,9 @@ test "a name that makes no valid host is given none" {
 test "an environment gives no host where it shares a third party itself, even a borrowed one" {
   live = with_pg_at("live", "smtp.qa", true)
   dev = with_pg_at("dev", "smtp.qa", true)
-  expect mistakes([live, with_pg_at("qa", "SMTP.qa", true)]) == []
-  expect mistakes([live, dev, setup("qa", `"shared": {"pg": {"from": "dev"}}`)]) == []
-  expect mistakes([live, dev, setup("qa", `"local": []`)])
+  expect plan_mistakes([live, with_pg_at("qa", "SMTP.qa", true)]) == []
+  expect plan_mistakes([live, dev, setup("qa", `"shared": {"pg": {"from": "dev"}}`)]) == []
+  expect plan_mistakes([live, dev, setup("qa", `"local": []`)])
     == [in_common("smtp.qa", "pg is there", `"host" gives it to smtp`)]
 }
 
@@ -326,6 +303,6 @@ test "a file is refused just where production shares a host, or any two start at
   }
 
   for at, site in sites { expected.extend(addresses_in_common(site, sites[..at])) }
-  expect mistakes(sites.map(site => site.setup)).map(message => "{message.cut_text(". ").0}")
+  expect plan_mistakes(sites.map(site => site.setup)).map(message => "{message.cut_text(". ").0}")
     == expected
 }
