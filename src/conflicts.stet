@@ -1,7 +1,8 @@
 // Finds addresses that would lead somewhere other than to the service that they're meant for.
 import ./addresses { Host, Identity }
 import ./declarations { Name, Variable }
-import ./environments { Environment, Instance }
+import ./environment_hosts { HostUse, every_host_has_a_use, has_host_of, hosts_of, is_use_in }
+import ./environments { Environment }
 import ./filling { Filled }
 import ./wiring { Wiring }
 
@@ -13,9 +14,9 @@ const never_wired = "Production is never wired to another environment"
 pub fn overlaps(production: Environment, outside: Environment) -> List<Text> {
   claim result.is_empty() == is_isolated(production, outside)
 
-  own = tenants(production)
-  others = tenants(outside)
-  proof isolation_is_between_tenants(production, outside, own, others)
+  own = hosts_to_compare(production)
+  others = hosts_to_compare(outside)
+  proof isolation_is_between_uses(production, outside, own, others)
   others_on = others.group_by(other => other.host.key())
   var messages = List<Text>()
   for at, ours in own {
@@ -23,7 +24,7 @@ pub fn overlaps(production: Environment, outside: Environment) -> List<Text> {
 
     if ours.host.is_loopback { continue }
     neighbors = others_on.get(ours.host.key()) else continue
-    prove every other: Tenant {
+    prove every other: HostUse {
       neighbors.has(other) == (others.has(other) and other.host.is_same(ours.host))
     }
 
@@ -36,46 +37,18 @@ pub fn overlaps(production: Environment, outside: Environment) -> List<Text> {
   messages
 }
 
-// A name that makes a host an environment's. If it isn't listed there, the environment's {service}
-// gives it that host.
-data Tenant { name: Name, host: Host, is_listed: Bool, is_third_party: Bool = false }
-
 // A host that's given to a name is left to whatever is listed on it, which may be a third party.
-fn tenants(environment: Environment) -> List<Tenant> {
-  claim every tenant: Tenant { result.has(tenant) == is_tenant(environment, tenant) }
+fn hosts_to_compare(environment: Environment) -> List<HostUse> {
+  claim every use: HostUse { result.has(use) == is_compared(environment, use) }
 
-  var found = List<Tenant>(), listed_hosts = Set<Identity>()
-  for name, instance in environment.instances {
-    invariant every tenant: Tenant {
-      found.has(tenant)
-        == (is_tenant(environment, tenant) and tenant.is_listed and not _rest.has(tenant.name))
-    }
-
-    invariant every key: Identity {
-      listed_hosts.has(key) == any tenant in found { tenant.host.key() == key }
-    }
-
-    if not may_use(environment, instance) { continue }
-    Instance { host, is_third_party, .. } = instance
-    found.push(Tenant { name, host, is_listed: true, is_third_party })
-    listed_hosts.add(host.key())
-  }
-
-  proof every_host_has_a_tenant(environment)
-  prove every key: Identity { listed_hosts.has(key) == lists_host(environment, key) }
-  for name, host in environment.given_hosts {
-    invariant every tenant: Tenant {
-      found.has(tenant)
-        == (is_tenant(environment, tenant) and (tenant.is_listed or not _rest.has(tenant.name)))
-    }
-
-    if not listed_hosts.has(host.key()) { found.push(Tenant { name, host, is_listed: false }) }
-  }
-
-  found
+  all = hosts_of(environment)
+  listed = Set.of(all.filter(use => use.is_listed).map(use => use.host.key()))
+  proof every_host_has_a_use(environment)
+  prove every key: Identity { listed.has(key) == lists_host(environment, key) }
+  all.filter(use => use.is_listed or not listed.has(use.host.key()))
 }
 
-fn overlap_message(production: Name, ours: Tenant, outside: Name, theirs: Tenant) -> Text {
+fn overlap_message(production: Name, ours: HostUse, outside: Name, theirs: HostUse) -> Text {
   if ours.is_listed and theirs.is_listed {
     place = "{ours.name} is at {ours.host.text}, and so is {outside}'s {theirs.name}"
     rule = "Production can have a host in common only if both say \"third_party\": true"
@@ -83,13 +56,13 @@ fn overlap_message(production: Name, ours: Tenant, outside: Name, theirs: Tenant
   }
 
   problem = "{ours.host.text} is a host of {outside} too"
-  reason = "{ours.describe(production)} and {theirs.describe(outside)}"
+  reason = "{describe(ours, production)} and {describe(theirs, outside)}"
   "{production}: {problem}, since {reason}. {never_wired}"
 }
 
-fn Tenant.describe(self, environment: Name) -> Text {
-  if @is_listed { return "{environment}'s {@name} is there" }
-  "{environment}'s \"host\" gives it to {@name}"
+fn describe(use: HostUse, environment: Name) -> Text {
+  if use.is_listed { return "{environment}'s {use.name} is there" }
+  "{environment}'s \"host\" gives it to {use.name}"
 }
 
 // Catches a setting that spells out another environment's host, which would get round `overlaps`.
@@ -163,34 +136,11 @@ fn host_words(value: Str) -> Set<List<u8>> {
   Set.of(runs.map(run => copy run.trim_end_chars(".")))
 }
 
-fn global_hosts(environment: Environment) -> Set<List<u8>> {
+fn global_hosts(environment: Environment) -> Set<[u8]> {
   claim every word: List<u8> { result.has(word) == has_global_host(environment, word) }
 
-  var hosts = Set<List<u8>>()
-  for _, instance in environment.instances {
-    if instance.host.is_global() and may_use(environment, instance) {
-      hosts.add(instance.host.text.bytes)
-    }
-  }
-
-  for _, host in environment.given_hosts {
-    if host.is_global() { hosts.add(host.text.bytes) }
-  }
-
-  hosts
-}
-
-// Every environment has an instance of every stand-in, even of those that it isn't allowed to use.
-fn may_use(environment: Environment, instance: Instance) -> Bool {
-  instance.origin is not :stand_in
-    or environment.may_fake.any(capability => instance.ports.has(capability))
-}
-
-// An environment's hosts are those of its local and shared services, and of each stand-in that
-// offers something that it may fake.
-spec fn has_host_of(environment: Environment, instance: Instance) -> Bool {
-  instance.origin is :local | :hosted | :borrowed(_)
-    or any capability, _ in instance.ports { environment.may_fake.has(capability) }
+  proof every_host_has_a_use(environment)
+  Set.of(hosts_of(environment).filter(use => use.host.is_global()).map(use => use.host.text.bytes))
 }
 
 pub spec fn is_isolated(production: Environment, outside: Environment) -> Bool {
@@ -230,17 +180,8 @@ spec fn keeps_out_of_domain(ours: Environment, theirs: Environment) -> Bool {
     }
 }
 
-spec fn is_tenant(environment: Environment, tenant: Tenant) -> Bool {
-  if tenant.is_listed {
-    environment.instances.get(tenant.name) is some(instance)
-      and has_host_of(environment, instance)
-      and tenant.host == instance.host
-      and tenant.is_third_party == instance.is_third_party
-  } else {
-    environment.given_hosts.get(tenant.name) == tenant.host
-      and not tenant.is_third_party
-      and not lists_host(environment, tenant.host.key())
-  }
+spec fn is_compared(environment: Environment, use: HostUse) -> Bool {
+  is_use_in(environment, use) and (use.is_listed or not lists_host(environment, use.host.key()))
 }
 
 spec fn lists_host(environment: Environment, host: Identity) -> Bool {
@@ -249,7 +190,7 @@ spec fn lists_host(environment: Environment, host: Identity) -> Bool {
   }
 }
 
-spec fn has_no_neighbor(ours: Tenant, others: [Tenant]) -> Bool {
+spec fn has_no_neighbor(ours: HostUse, others: [HostUse]) -> Bool {
   every other in others {
     not other.host.is_same(ours.host)
       or ours.host.is_loopback
@@ -257,34 +198,19 @@ spec fn has_no_neighbor(ours: Tenant, others: [Tenant]) -> Bool {
   }
 }
 
-spec fn tenant_of(name: Name, instance: Instance) -> Tenant {
-  Tenant { name, host: instance.host, is_listed: true, is_third_party: instance.is_third_party }
-}
-
-proof fn every_host_has_a_tenant(environment: Environment) {
-  claim every name, instance in environment.instances {
-    if has_host_of(environment, instance) { is_tenant(environment, tenant_of(name, instance)) }
-  }
-
-  claim every name, host in environment.given_hosts {
-    lists_host(environment, host.key())
-      or is_tenant(environment, Tenant { name, host, is_listed: false })
-  }
-}
-
-proof fn isolation_is_between_tenants(
+proof fn isolation_is_between_uses(
   production: Environment,
   outside: Environment,
-  own: [Tenant],
-  others: [Tenant],
+  own: [HostUse],
+  others: [HostUse],
 ) {
-  require every tenant: Tenant { own.has(tenant) == is_tenant(production, tenant) }
-  require every tenant: Tenant { others.has(tenant) == is_tenant(outside, tenant) }
+  require every use: HostUse { own.has(use) == is_compared(production, use) }
+  require every use: HostUse { others.has(use) == is_compared(outside, use) }
 
   claim is_isolated(production, outside) == every ours in own { has_no_neighbor(ours, others) }
 
-  every_host_has_a_tenant(production)
-  every_host_has_a_tenant(outside)
+  every_host_has_a_use(production)
+  every_host_has_a_use(outside)
   if every ours in own { has_no_neighbor(ours, others) } {
     prove lists_no_host_in_common(production, outside)
     prove keeps_out_of_domain(production, outside)
