@@ -33,6 +33,11 @@ pub fn setup(name: Str, members: Str) -> Text {
   "\"{name}\": \{\"production\": {production}, \"host\": \"\{service}.{name}\", {members}}"
 }
 
+// An environment that has only pg, which it shares at this host.
+pub fn with_pg_at(name: Str, host: Str, is_third_party: Bool = false) -> Text {
+  setup(name, "\"shared\": \{\"pg\": \{\"host\": \"{host}\", \"third_party\": {is_third_party}}}")
+}
+
 // The usual services and stand-ins, in these environments.
 pub fn declare(setups: [Text]) -> Declarations {
   declarations.parse(team_file(usual_services, setups.join(", "), usual_stand_ins))

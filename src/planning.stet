@@ -6,6 +6,7 @@ import ./declarations { Mistakes }
 import ./environments { Environment }
 import ./filling
 import ./matching { Request }
+import ./production_hosts
 import ./stale_ports
 import ./startup { Deployment }
 import ./wiring { Wiring }
@@ -19,7 +20,7 @@ pub type Plan { pub readonly deployments: List<Deployment> }
       and conflicts.names_no_other_host(deployment.wiring, environments_of(@deployments))
   }
 
-  claim is_production_isolated(environments_of(@deployments))
+  claim production_hosts.is_production_isolated(environments_of(@deployments))
   claim stale_ports.misleads_no_share(environments_of(@deployments))
   claim addresses_across.has_no_clash(@deployments)
   claim not startup.has_cycle_across(@deployments)
@@ -65,7 +66,7 @@ pub fn make_plan(environments: [Environment]) -> Plan {
     deployments.push(deployment)
   }
 
-  messages.extend(production_overlaps(environments))
+  messages.extend(production_hosts.hosts_in_common(environments))
   messages.extend(stale_ports.misled_shares(environments))
   messages.extend(addresses_across.clashes(deployments))
   if startup.cycle_across(deployments) is some(message) { messages.push(message) }
@@ -73,30 +74,8 @@ pub fn make_plan(environments: [Environment]) -> Plan {
   Plan { deployments }
 }
 
-fn production_overlaps(environments: [Environment]) -> List<Text> {
-  claim result.is_empty() == is_production_isolated(environments)
-
-  var messages = List<Text>()
-  for i in 0..environments.size {
-    invariant messages.is_empty()
-      == every done in 0..i { stands_apart(environments, done, environments.size) }
-
-    if not environments[i].is_production { continue }
-    spec was_empty = messages.is_empty()
-    for j in 0..environments.size {
-      invariant messages.is_empty() == (was_empty and stands_apart(environments, i, j))
-
-      if i != j {
-        messages.extend(conflicts.overlaps(environments[i], environments[j]))
-      }
-    }
-  }
-
-  messages
-}
-
 pub spec fn breaks_a_rule(environments: [Environment]) -> Bool {
-  not is_production_isolated(environments)
+  not production_hosts.is_production_isolated(environments)
     or not stale_ports.misleads_no_share(environments)
     or any environment in environments { cannot_be_deployed(environment, environments) }
     or any deployments: List<Deployment> {
@@ -121,20 +100,6 @@ spec fn is_flawed(wired: Wiring, environments: [Environment]) -> Bool {
     or not filling.has_every_scheme(wired)
     or not conflicts.names_no_other_host(wired, environments)
     or startup.has_cycle(wired)
-}
-
-// If the environment at `index` is production, it's isolated from the first `count` others.
-spec fn stands_apart(environments: [Environment], index: Int, count: Int) -> Bool {
-  environment = environments.get(index) else return false
-  every j, other in environments {
-    if environment.is_production and j != index and j < count {
-      conflicts.is_isolated(environment, other)
-    }
-  }
-}
-
-spec fn is_production_isolated(environments: [Environment]) -> Bool {
-  every index in 0..environments.size { stands_apart(environments, index, environments.size) }
 }
 
 spec fn environments_of(deployments: [Deployment]) -> [Environment] {
@@ -185,8 +150,8 @@ pub proof fn production_reaches_no_other_environment(
   spec environments = environments_of(plan.deployments)
   prove identical(environments[index], production.environment)
   prove identical(environments[other_index], outside.environment)
-  prove stands_apart(environments, index, environments.size)
-  prove conflicts.is_isolated(production.environment, outside.environment)
+  prove production_hosts.stands_apart(environments, index, environments.size)
+  prove production_hosts.is_isolated(production.environment, outside.environment)
 }
 
 // If either of two environments is production, no need of one is bound to a host that the other
@@ -210,8 +175,8 @@ pub proof fn no_need_crosses_into_a_domain(plan: Plan, index: Size, other_index:
   spec environments = environments_of(plan.deployments)
   prove identical(environments[index], ours.environment)
   prove identical(environments[other_index], theirs)
-  prove stands_apart(environments, index, environments.size)
-  prove stands_apart(environments, other_index, environments.size)
+  prove production_hosts.stands_apart(environments, index, environments.size)
+  prove production_hosts.stands_apart(environments, other_index, environments.size)
 }
 
 // Take a need that's bound by host to where another environment has services. If its provider was
