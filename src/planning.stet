@@ -1,10 +1,10 @@
 // Wires all the environments, and collects the mistakes in each.
 import ./addresses_across
 import ./addresses_within
-import ./conflicts
 import ./declarations { Mistakes }
 import ./environments { Environment }
 import ./filling
+import ./hosts_in_settings
 import ./matching { Request }
 import ./production_hosts
 import ./stale_ports
@@ -17,7 +17,7 @@ pub type Plan { pub readonly deployments: List<Deployment> }
       and addresses_within.reaches_every_provider(deployment.wiring)
       and filling.has_every_scheme(deployment.wiring)
       and stale_ports.has_no_stale_setting(deployment.wiring.environment)
-      and conflicts.names_no_other_host(deployment.wiring, environments_of(@deployments))
+      and hosts_in_settings.names_no_other_host(deployment.wiring, environments_of(@deployments))
   }
 
   claim production_hosts.is_production_isolated(environments_of(@deployments))
@@ -44,7 +44,7 @@ pub fn make_plan(environments: [Environment]) -> Plan {
           and addresses_within.reaches_every_provider(done.wiring)
           and filling.has_every_scheme(done.wiring)
           and stale_ports.has_no_stale_setting(done.wiring.environment)
-          and conflicts.names_no_other_host(done.wiring, environments)
+          and hosts_in_settings.names_no_other_host(done.wiring, environments)
       }
     }
 
@@ -57,7 +57,7 @@ pub fn make_plan(environments: [Environment]) -> Plan {
     messages.extend(addresses_within.clashes(wired))
     messages.extend(addresses_within.unreachable_providers(wired))
     messages.extend(filling.missing_schemes(wired))
-    messages.extend(conflicts.named_hosts(wired, environments))
+    messages.extend(hosts_in_settings.named_hosts(wired, environments))
     deployment = startup.schedule(wired) catch mistakes {
       messages.extend(mistakes.messages)
       continue
@@ -98,7 +98,7 @@ spec fn is_flawed(wired: Wiring, environments: [Environment]) -> Bool {
   not addresses_within.has_no_clash(wired)
     or not addresses_within.reaches_every_provider(wired)
     or not filling.has_every_scheme(wired)
-    or not conflicts.names_no_other_host(wired, environments)
+    or not hosts_in_settings.names_no_other_host(wired, environments)
     or startup.has_cycle(wired)
 }
 

@@ -1,4 +1,5 @@
-// Finds addresses that would lead somewhere other than to the service that they're meant for.
+// Checks that no setting spells out another environment's host, which would get round the rule in
+// production_hosts.stet.
 import ./declarations { Name, Variable }
 import ./environment_hosts { every_host_has_a_use, has_host_of, hosts_of }
 import ./environments { Environment }
@@ -6,8 +7,6 @@ import ./filling { Filled }
 import ./production_hosts { never_wired }
 import ./wiring { Wiring }
 
-// Catches a setting that spells out another environment's host, which would get round the rule in
-// production_hosts.stet.
 pub fn named_hosts(wiring: Wiring, environments: [Environment]) -> List<Text> {
   claim result.is_empty() == names_no_other_host(wiring, environments)
 
@@ -85,6 +84,22 @@ fn global_hosts(environment: Environment) -> Set<[u8]> {
   Set.of(hosts_of(environment).filter(use => use.host.is_global()).map(use => use.host.text.bytes))
 }
 
+// The rest says what the claims mean, and deliberately shares nothing with the code above.
+
+pub spec fn names_no_other_host(wiring: Wiring, environments: [Environment]) -> Bool {
+  every other in environments {
+    if wiring.environment.is_production or other.is_production { names_no_host_of(wiring, other) }
+  }
+}
+
+spec fn names_no_host_of(wiring: Wiring, other: Environment) -> Bool {
+  every word: List<u8> {
+    if writes_word(wiring, word) and has_global_host(other, word) {
+      has_global_host(wiring.environment, word)
+    }
+  }
+}
+
 // A given host needs no exception here, since a third party's host counts too.
 spec fn has_global_host(environment: Environment, word: [u8]) -> Bool {
   any _, instance in environment.instances {
@@ -95,12 +110,6 @@ spec fn has_global_host(environment: Environment, word: [u8]) -> Bool {
     or any _, host in environment.given_hosts {
       not host.differs_by_environment() and host.text == word
     }
-}
-
-spec fn ends_a_run(byte: u8) -> Bool { byte is not 'a'..='z' | '0'..='9' | '.' | '-' | '_' }
-
-spec fn has_word(value: [u8], word: [u8]) -> Bool {
-  any run in value.lower_ascii().split_where(ends_a_run) { run.trim_end_chars(".") == word }
 }
 
 spec fn writes_word(wiring: Wiring, word: [u8]) -> Bool {
@@ -117,16 +126,8 @@ spec fn is_word_of(setting: Filled, word: [u8]) -> Bool {
   setting.outcome is :written(value) and has_word(value, word)
 }
 
-spec fn names_no_host_of(wiring: Wiring, other: Environment) -> Bool {
-  every word: List<u8> {
-    if writes_word(wiring, word) and has_global_host(other, word) {
-      has_global_host(wiring.environment, word)
-    }
-  }
+spec fn has_word(value: [u8], word: [u8]) -> Bool {
+  any run in value.lower_ascii().split_where(ends_a_run) { run.trim_end_chars(".") == word }
 }
 
-pub spec fn names_no_other_host(wiring: Wiring, environments: [Environment]) -> Bool {
-  every other in environments {
-    if wiring.environment.is_production or other.is_production { names_no_host_of(wiring, other) }
-  }
-}
+spec fn ends_a_run(byte: u8) -> Bool { byte is not 'a'..='z' | '0'..='9' | '.' | '-' | '_' }
