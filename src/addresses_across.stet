@@ -2,7 +2,7 @@
 import ./addresses { Address }
 import ./addresses_within { are_apart, is_at }
 import ./declarations { Name }
-import ./environments { Instance, Origin }
+import ./environments { Origin }
 import ./startup { Deployment }
 import ./wiring { Wiring }
 
@@ -30,7 +30,7 @@ fn uses_in(wiring: Wiring) -> List<AddressUse> {
     }
 
     if instance.host.is_global() and wiring.is_in_use(service) {
-      addresses = addresses_of(instance)
+      addresses = instance.addresses()
       origin = instance.origin
       found.extend(addresses.map(address => AddressUse { environment, service, origin, address }))
     }
@@ -39,19 +39,11 @@ fn uses_in(wiring: Wiring) -> List<AddressUse> {
   found
 }
 
-fn addresses_of(instance: Instance) -> List<Address> {
-  claim every address: Address {
-    result.has(address)
-      == (address.host == instance.host and any _, port in instance.ports { port == address.port })
-  }
-
-  Set.of(instance.ports.values()).keys().map(port => Address { host: instance.host, port })
-}
-
 fn clashes_among(all: [AddressUse]) -> List<Text> {
   claim result.is_empty() == every ours in all { stands_clear(ours, all) }
 
-  listeners_at = all.filter(AddressUse.listens).group_by(listener => listener.address.key())
+  listeners_at =
+    all.filter(use => use.origin.is_started_here()).group_by(listener => listener.address.key())
   var messages = List<Text>()
   for at, ours in all {
     invariant messages.is_empty() == every done in all[..at] { stands_clear(done, all) }
@@ -59,13 +51,15 @@ fn clashes_among(all: [AddressUse]) -> List<Text> {
     listeners = listeners_at.get(ours.address.key()) else continue
     prove every other: AddressUse {
       listeners.has(other)
-        == (all.has(other) and other.listens() and other.address.is_same(ours.address))
+        == (all.has(other)
+          and other.origin.is_started_here()
+          and other.address.is_same(ours.address))
     }
 
     theirs = listeners.first_where(listener => ours.clashes_with(listener)) else continue
     place = "{ours.service} is at {ours.address.text()}"
     other = "{theirs.environment}'s {theirs.service}"
-    rule = if ours.listens() {
+    rule = if ours.origin.is_started_here() {
       "Two environments can't start services at one address"
     } else {
       "A shared service can't be at the address of another environment's stand-in"
@@ -77,11 +71,9 @@ fn clashes_among(all: [AddressUse]) -> List<Text> {
   messages
 }
 
-fn AddressUse.listens(self) -> Bool { @origin is :local | :stand_in }
-
 fn AddressUse.clashes_with(self, listener: AddressUse) -> Bool {
   // Of two that listen, only the later environment's is reported.
-  if @listens() { return listener.environment < @environment }
+  if @origin.is_started_here() { return listener.environment < @environment }
   listener.environment != @environment and listener.origin is :stand_in
 }
 
@@ -125,7 +117,9 @@ spec fn is_use_in(wiring: Wiring, use: AddressUse) -> Bool {
 
 spec fn stands_clear(ours: AddressUse, all: [AddressUse]) -> Bool {
   every theirs in all {
-    not (theirs.listens() and theirs.address.is_same(ours.address) and ours.clashes_with(theirs))
+    not (theirs.origin.is_started_here()
+      and theirs.address.is_same(ours.address)
+      and ours.clashes_with(theirs))
   }
 }
 

@@ -12,7 +12,8 @@ pub fn clashes(wiring: Wiring) -> List<Text> {
   var messages = List<Text>()
   for name, instance in wiring.environment.instances {
     for other_name, other in wiring.environment.instances {
-      if name >= other_name or not (instance.is_started_here() or other.is_started_here()) {
+      if name >= other_name
+          or not (instance.origin.is_started_here() or other.origin.is_started_here()) {
         continue
       }
 

@@ -34,7 +34,22 @@ pub fn Instance.address(self, capability: Name) -> Address? {
   Address { host: @host, port: try @ports.get(capability) }
 }
 
-pub fn Instance.is_started_here(self) -> Bool { @origin is :local | :stand_in }
+// Each address once, however many capabilities are offered on it.
+pub fn Instance.addresses(self) -> List<Address> {
+  claim every address: Address {
+    result.has(address)
+      == (address.host == @host and any _, port in @ports { port == address.port })
+  }
+
+  Set.of(@ports.values()).keys().map(port => Address { host: @host, port })
+}
+
+pub fn Origin.is_started_here(self) -> Bool { self is :local | :stand_in }
+
+// The environment that starts a service or says where it is, for one that has it from this origin.
+pub fn Origin.home(self, environment: Name) -> read Name {
+  if self is :borrowed(lender) { lender } else { environment }
+}
 
 pub fn Origin.describe(self) -> Text {
   match self {

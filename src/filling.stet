@@ -81,7 +81,7 @@ pub fn fill_all(wiring: Wiring) -> List<Filled> {
 
   var settings = List<Filled>()
   for service, instance in wiring.environment.instances {
-    if instance.settings.is_empty() or not instance.is_started_here() { continue }
+    if instance.settings.is_empty() or not instance.origin.is_started_here() { continue }
     if not wiring.is_in_use(service) { continue }
     for variable, template in instance.settings {
       settings.push(Filled { service, variable, outcome: fill(wiring, service, template) })

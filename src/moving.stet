@@ -113,8 +113,7 @@ fn follow(moves: Map<Name, Moves>, environment: Name, service: Name, edit instan
   claim follows(moves, environment, service, old instance, instance)
   claim if moves.is_empty() { identical(instance, old instance) }
 
-  home = if instance.origin is :borrowed(lender) { lender } else { environment }
-  at_home = moves.get(home) else return
+  at_home = moves.get(instance.origin.home(environment)) else return
   ports = instance.ports
   instance.ports =
     Map.of(ports.keys(), name => (name, at_home.get((service, ports[name])) else ports[name]))
@@ -189,14 +188,9 @@ fn listeners_of(setup: Setup, service: Name, instance: Instance) -> List<Listene
   }
 
   pinned = distinct(setup.overrides.get(service)?.ports else Map())
-  prove every port: Port { pinned.has(port) == is_given(setup, service, port) }
-  distinct(instance.ports).keys().map(port => {
-    Listener {
-      service,
-      address: Address { host: instance.host, port },
-      is_pinned: pinned.has(port),
-    }
-  })
+  prove every port: Port { pinned.has(port) == is_pinned(setup, service, port) }
+  instance.addresses()
+    .map(address => Listener { service, address, is_pinned: pinned.has(address.port) })
 }
 
 fn distinct(ports: Map<Name, Port>) -> Set<Port> {

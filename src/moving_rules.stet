@@ -5,8 +5,9 @@ spec fn has_port(instance: Instance, port: Int) -> Bool {
   any _, own in instance.ports { own == port }
 }
 
-spec fn is_given(setup: Setup, name: Name, port: Int) -> Bool {
-  setup.overrides.get(name) is some(override) and any _, given in override.ports { given == port }
+// A port that a service has from its overrides is pinned.
+spec fn is_pinned(setup: Setup, name: Name, port: Int) -> Bool {
+  setup.overrides.get(name) is some(override) and any _, own in override.ports { own == port }
 }
 
 // A service moves off a port if another local service there has a better right to keep it.
@@ -14,12 +15,12 @@ spec fn must_move(setup: Setup, environment: Environment, name: Name, port: Int)
   instance = environment.instances.get(name) else return false
   instance.origin is :local
     and has_port(instance, port)
-    and not is_given(setup, name, port)
+    and not is_pinned(setup, name, port)
     and any other_name, other in environment.instances {
       other.origin is :local
         and other.host.is_same(instance.host)
         and has_port(other, port)
-        and (is_given(setup, other_name, port) or other_name < name)
+        and (is_pinned(setup, other_name, port) or other_name < name)
     }
 }
 
@@ -190,7 +191,7 @@ spec fn is_listener(setup: Setup, environment: Environment, listener: Listener) 
   instance.origin is :local
     and listener.address.host == instance.host
     and has_port(instance, listener.address.port)
-    and listener.is_pinned == is_given(setup, listener.service, listener.address.port)
+    and listener.is_pinned == is_pinned(setup, listener.service, listener.address.port)
 }
 
 spec fn gives_way(ours: Listener, other: Listener) -> Bool {
@@ -201,7 +202,7 @@ spec fn gives_way(ours: Listener, other: Listener) -> Bool {
 
 spec fn listener_at(setup: Setup, name: Name, instance: Instance, port: Port) -> Listener {
   address = Address { host: instance.host, port }
-  Listener { service: name, address, is_pinned: is_given(setup, name, port) }
+  Listener { service: name, address, is_pinned: is_pinned(setup, name, port) }
 }
 
 proof fn yielding_is_moving(setup: Setup, environment: Environment, found: [Listener]) {
@@ -308,7 +309,7 @@ proof fn next_move_agrees(
 // The rest is the harm that must never happen, whatever the rules for moving say.
 
 // Of what isn't borrowed, only a local service's port ever changes, and only if another local one
-// had that address, and the port wasn't given in its overrides.
+// had that address, and the port wasn't pinned.
 pub proof fn a_port_moves_only_for_a_clash(
   declared: Declarations,
   moves: Map<Name, Moves>,
@@ -327,7 +328,7 @@ pub proof fn a_port_moves_only_for_a_clash(
     setup.moves_ports
       and instance.origin is :local
       and instance.ports.get(capability) is some(port)
-      and not is_given(setup, name, port)
+      and not is_pinned(setup, name, port)
       and any other_name, other in before.instances {
         other_name != name
           and other.origin is :local
@@ -359,7 +360,7 @@ pub proof fn only_overrides_leave_a_clash(
       and ours.host.is_same(theirs.host)
       and ours.ports.get(capability) is some(port)
       and theirs.ports.get(other_capability) == port {
-    is_given(setup, name, port) and is_given(setup, other_name, port)
+    is_pinned(setup, name, port) and is_pinned(setup, other_name, port)
   }
 
   if before.instances.get(name) is some(ours)

@@ -65,7 +65,7 @@ pub fn Deployment.already_running(self) -> List<Name> {
   claim every name: Name { result.has(name) == @wiring.is_shared(name) }
 
   @wiring.environment.instances.filter_map((name, instance) => {
-    if instance.is_started_here() { none } else { name }
+    if instance.origin.is_started_here() { none } else { name }
   })
 }
 
@@ -87,7 +87,7 @@ fn waits_in(wiring: Wiring) -> Waits<Name> {
 
   var waits: Waits<Name> = Map()
   for name, instance in wiring.environment.instances {
-    if instance.is_started_here() and wiring.is_in_use(name) { waits[name] = [] }
+    if instance.origin.is_started_here() and wiring.is_in_use(name) { waits[name] = [] }
   }
 
   for (consumer, capability), binding in wiring.bindings {
@@ -147,12 +147,11 @@ fn waiting_pairs(wiring: Wiring) -> List<(Resident, Resident)> {
     }
 
     if environment.instances[consumer].needs[capability].is_late { continue }
-    origin = environment.instances[binding.provider].origin
-    owner = if origin is :borrowed(lender) { lender } else { environment.name }
+    home = environment.instances[binding.provider].origin.home(environment.name)
     pairs.push(
       (
         Resident { environment: environment.name, service: consumer },
-        Resident { environment: owner, service: binding.provider },
+        Resident { environment: home, service: binding.provider },
       )
     )
   }
