@@ -1,5 +1,5 @@
 import ./declarations { Override }
-import ./fixtures { read_settings }
+import ./fixtures { read_settings, team_file }
 import ./moving
 import ./placing
 
@@ -29,6 +29,13 @@ test "each port that a shared service has left is reported once" {
     "dev: b is shared at box.example:80, but qa's b moves from 80 to 82",
     "dev: b is shared at box.example:81, but qa's b moves from 81 to 83",
   ]
+}
+
+test "a service's moves are reported in order of their capabilities, and not of their ports" {
+  source = team.replace(`"z": 81`, `"admin": 81`).replace("SHARED", `{"b": {"host": "HOST"}}`)
+  expect misled_shares(moved(source.replace("HOST", "box.example"))) is [first, second]
+    and first.contains("moves from 81 to 83")
+    and second.contains("moves from 80 to 82")
 }
 
 test "an old port is refused whichever capability it's shared for" {
@@ -90,6 +97,14 @@ test "each setting that's an old port is reported once, and only where the port 
     "qa: b's setting ADMIN is 81, but that port moves to 83. Use \{offer.z.port}, {advice}",
     "qa: b's setting PORT is 80, but that port moves to 82. Use \{offer.x.port}, {advice}",
   ]
+}
+
+test "stale settings are reported by service and then by setting, the shorter name first" {
+  service = `{"offers": {"x": 80}, "settings": {"A0": "80", "A": "80"}}`
+  services = ["b-2", "b", "a"].map(name => "\"{name}\": {service}").join(", ")
+  qa = `"qa": {"production": false, "host": "box", "move_ports": true, "local": ["b-2", "b", "a"]}`
+  expect stale_settings(moved(team_file(services, qa))[0]).map(it => "{it.cut_text(" is ").0}")
+    == ["qa: b's setting A", "qa: b's setting A0", "qa: b-2's setting A", "qa: b-2's setting A0"]
 }
 
 test "an override's setting counts in place of the usual one" {
