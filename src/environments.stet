@@ -13,8 +13,7 @@ pub type Origin =
 pub data Instance {
   origin: Origin,
   host: Host,
-  ports: Map<Name, Port>,           // for each capability that it offers
-  declared_ports: Map<Name, Port>,  // the same, before any move
+  ports: Map<Name, Port>,  // for each capability that it offers
   schemes: Map<Name, Scheme> = Map(),
   is_third_party: Bool = false,
   needs: Map<Name, Need> = Map(),             // empty unless it's local
@@ -22,12 +21,17 @@ pub data Instance {
   settings: Map<Variable, Template> = Map(),  // empty if it's shared
 }
 
+// One environment's new ports, by the service and the port that's declared. So all that a service
+// offers on one port moves together.
+pub type Moves = Map<(Name, Port), Port>
+
 pub data Environment {
   name: Name,
   is_production: Bool,
   may_fake: List<Name>,
   instances: Map<Name, Instance>,
   given_hosts: Map<Name, Host>,  // what its {service} gives each name in the file, listed or not
+  moves: Moves = Map(),          // those of its own services, whose instances have the new ports
 }
 
 pub fn Instance.address(self, capability: Name) -> Address? {

@@ -3,13 +3,9 @@ part moving_rules
 
 import ./addresses { Address, Identity, Port }
 import ./declarations { Declarations, Mistakes, Name, Setup }
-import ./environments { Environment, Instance }
+import ./environments { Environment, Instance, Moves }
 import ./matching { Request }
 import ./placing
-
-// One environment's new ports, by the service and the port that's declared. So all that a service
-// offers on one port moves together.
-pub type Moves = Map<(Name, Port), Port>
 
 pub fn move_ports(
   declared: Declarations,
@@ -103,6 +99,7 @@ fn apply(moves: Map<Name, Moves>, edit environment: Environment) {
   claim is_moved(moves, old environment, environment)
   claim if moves.is_empty() { identical(environment, old environment) }
 
+  if moves.get(environment.name) is some(own) { environment.moves = own }
   for service, edit instance in environment.instances {
     follow(moves, environment.name, service, edit instance)
   }

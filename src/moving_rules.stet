@@ -152,8 +152,9 @@ spec fn follows(
   }
 }
 
-spec fn is_moved(moves: Map<Name, Moves>, before: Environment, after: Environment) -> Bool {
-  identical(after, Environment { ..before, instances: after.instances })
+pub spec fn is_moved(moves: Map<Name, Moves>, before: Environment, after: Environment) -> Bool {
+  identical(after, Environment { ..before, instances: after.instances, moves: after.moves })
+    and identical(after.moves, moves.get(before.name) else before.moves)
     and every name: Name { after.instances.has(name) == before.instances.has(name) }
     and every name, instance in before.instances {
       after.instances.get(name) is some(moved)
@@ -229,6 +230,38 @@ proof fn yielding_is_moving(setup: Setup, environment: Environment, found: [List
     every port: Port {
       is_listener(setup, environment, listener_at(setup, name, instance, port))
         == (instance.origin is :local and has_port(instance, port))
+    }
+  }
+}
+
+// An environment's `moves` are just the ports of its local services that have changed, so a rule
+// that reads them misses none.
+pub proof fn just_the_changed_ports_are_recorded(
+  declared: Declarations,
+  moves: Map<Name, Moves>,
+  before: Environment,
+  after: Environment,
+  name: Name,
+  from: Port,
+  to: Port,
+) {
+  require placing.is_as_declared(declared, before)
+  require has_right_moves(declared, moves, before), is_moved(moves, before, after)
+
+  claim (after.moves.get((name, from)) == to)
+    == (from != to
+      and before.instances.get(name) is some(instance)
+      and instance.origin is :local
+      and any capability, port in instance.ports {
+        port == from and after.instances[name].ports.get(capability) == to
+      })
+
+  if before.instances.get(name) is some(instance) {
+    prove follows(moves, before.name, name, instance, after.instances[name])
+    prove every capability, port in instance.ports {
+      if instance.origin is :local {
+        after.instances[name].ports.get(capability) == (after.moves.get((name, port)) else port)
+      }
     }
   }
 }

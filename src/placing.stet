@@ -294,13 +294,10 @@ fn place(declared: Declarations, setup: Setup, name: Name) -> Instance {
   share = setup.shared.get(name) else return place_here(setup, name, service, :local)
   match (share.host, share.lender) {
     (some(pattern), none) => {
-      host = host_for(pattern, name)
-      ports = ports_for(service, share.ports)
       Instance {
         origin: :hosted,
-        host,
-        ports,
-        declared_ports: ports,
+        host: host_for(pattern, name),
+        ports: ports_for(service, share.ports),
         schemes: schemes_for(service, share.schemes),
         is_third_party: share.is_third_party,
       }
@@ -324,13 +321,10 @@ fn place_here(setup: Setup, name: Name, service: Service, origin: Origin) -> Ins
     }
   }
 
-  host = host_for(override.host else setup.host, name)
-  ports = ports_for(service, override.ports)
   Instance {
     origin,
-    host,
-    ports,
-    declared_ports: ports,
+    host: host_for(override.host else setup.host, name),
+    ports: ports_for(service, override.ports),
     schemes: schemes_for(service, override.schemes),
     needs: in_name_order(service.needs),
     providers: override.providers,

@@ -7,6 +7,7 @@ pub spec fn is_as_declared(declared: Declarations, environment: Environment) -> 
     and environment.may_fake == setup.may_fake
     and are_members_placed(declared, setup, environment.instances)
     and are_given_hosts(declared, setup, environment.given_hosts)
+    and environment.moves.is_empty()
 }
 
 spec fn are_members_placed(
@@ -67,7 +68,6 @@ spec fn home_of(declared: Declarations, setup: Setup, name: Name) -> Setup? {
 
 spec fn is_at_home(declared: Declarations, home: Setup, name: Name, instance: Instance) -> Bool {
   instance.host.text == addresses.usual_form(declared_host(home, name))
-    and identical(instance.declared_ports, instance.ports)
     and instance.is_third_party == (home.shared.get(name) is some(share) and share.is_third_party)
     and every capability: Name {
       instance.ports.get(capability) == declared_port(declared, home, name, capability)
@@ -296,5 +296,18 @@ pub proof fn a_borrowed_service_is_the_lenders_own(
       and every capability: Name {
         own.schemes.get(capability) == borrowed.schemes.get(capability)
       }
+  }
+
+  if borrower.instances.get(name) is some(borrowed) and borrowed.origin == :borrowed(lender.name) {
+    spec setup = declared.environments[borrower.name]
+    spec home = declared.environments[lender.name]
+    prove is_placed(declared, setup, name, borrowed)
+    prove lender_of(setup, name) == lender.name
+    prove is_well_set_up(declared, borrower.name)
+    prove can_lend(declared, setup, name, lender.name)
+    prove is_at_home(declared, home, name, borrowed)
+    prove lender.instances.has(name)
+    prove is_placed(declared, home, name, lender.instances[name])
+    prove is_at_home(declared, home, name, lender.instances[name])
   }
 }

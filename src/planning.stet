@@ -1,11 +1,13 @@
 // Wires all the environments, and collects the mistakes in each.
 import ./addresses_across
 import ./addresses_within
-import ./declarations { Mistakes }
-import ./environments { Environment }
+import ./declarations { Declarations, Mistakes, Name }
+import ./environments { Environment, Moves }
 import ./filling
 import ./hosts_in_settings
 import ./matching { Request }
+import ./moving
+import ./placing
 import ./production_hosts
 import ./stale_ports
 import ./startup { Deployment }
@@ -181,20 +183,27 @@ pub proof fn no_need_crosses_into_a_domain(plan: Plan, index: Size, other_index:
 
 // Take a need that's bound by host to where another environment has services. If its provider was
 // declared at that address there, it's still at it, and any other that's at it was declared so.
-pub proof fn no_move_redirects_a_need(plan: Plan, index: Size, other_index: Size) {
+pub proof fn no_move_redirects_a_need(
+  plan: Plan,
+  index: Size,
+  other_index: Size,
+  moves: Map<Name, Moves>,
+  placed: Environment,  // the other environment, before its moves
+) {
   require index < plan.deployments.size, other_index < plan.deployments.size
+  require moving.is_moved(moves, placed, plan.deployments[other_index].wiring.environment)
 
   spec ours = plan.deployments[index].wiring
   spec theirs = plan.deployments[other_index].wiring.environment
   claim every _, binding in ours.bindings {
-    every name, instance in theirs.instances {
-      every capability, before in instance.declared_ports {
+    every name, instance in placed.instances {
+      every capability, before in instance.ports {
         if ours.environment.name != theirs.name
             and ours.environment.instances[binding.provider].origin is :hosted
             and instance.origin is :local
             and instance.host.is_same(binding.address.host)
             and not binding.address.host.differs_by_environment()
-            and instance.ports.get(capability) is some(after) {
+            and theirs.instances[name].ports.get(capability) is some(after) {
           was_there = before == binding.address.port
           is_there = after == binding.address.port
           if name == binding.provider {
@@ -211,6 +220,29 @@ pub proof fn no_move_redirects_a_need(plan: Plan, index: Size, other_index: Size
   prove identical(environments[index], ours.environment)
   prove identical(environments[other_index], theirs)
   prove ours.environment.name == theirs.name or stale_ports.is_not_misled(ours.environment, theirs)
+}
+
+// A setting that's declared as the number of one of its service's ports is still that port.
+pub proof fn no_move_leaves_a_setting_behind(
+  plan: Plan,
+  index: Size,
+  declared: Declarations,
+  moves: Map<Name, Moves>,
+  placed: Environment,  // the environment, before its moves
+) {
+  require index < plan.deployments.size, placing.is_as_declared(declared, placed)
+  require moving.is_moved(moves, placed, plan.deployments[index].wiring.environment)
+
+  spec moved = plan.deployments[index].wiring.environment
+  claim every name, instance in placed.instances {
+    every _, template in instance.settings {
+      every capability, before in instance.ports {
+        if template.source == signed_decimal(before) {
+          moved.instances[name].ports.get(capability) == before
+        }
+      }
+    }
+  }
 }
 
 // An environment can be wired in only one way.

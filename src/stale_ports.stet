@@ -1,5 +1,5 @@
 // Finds what the declarations say about a port that a move has made untrue.
-import ./addresses { Address, Host, Port }
+import ./addresses { Address, Identity, Port }
 import ./declarations { Name }
 import ./environments { Environment, Instance }
 
@@ -9,111 +9,132 @@ pub fn stale_settings(environment: Environment) -> List<Text> {
   claim result.is_empty() == has_no_stale_setting(environment)
 
   var messages = List<Text>()
-  for name, instance in environment.instances {
+  for (name, from), to in environment.moves {
+    instance = environment.instances[name]
     for variable, template in instance.settings {
-      for capability, from in instance.declared_ports {
-        to = instance.ports[capability]
-        if to == from or template.source != "{from}" { continue }
+      if template.source != "{from}" { continue }
 
-        problem = "{name}'s setting {variable} is {from}, but that port moves to {to}"
-        advice = "Use \{offer.{capability}.port}, or give {name} a port in \"overrides\""
-        messages.push("{environment.name}: {problem}. {advice}")
-        break  // Whatever else is offered on that port has moved with it.
-      }
+      problem = "{name}'s setting {variable} is {from}, but that port moves to {to}"
+      placeholder = "\{offer.{first_capability_on(instance, to)}.port}"
+      advice = "Use {placeholder}, or give {name} a port in \"overrides\""
+      messages.push("{environment.name}: {problem}. {advice}")
     }
   }
 
-  messages
+  messages.sorted()  // This puts them in order of service, and then of setting.
 }
 
 // A service that's shared by host doesn't follow a move, so it may now lead to the wrong one.
 pub fn misled_shares(environments: [Environment]) -> List<Text> {
   claim result.is_empty() == misleads_no_share(environments)
 
-  moves = environments.flat_map(moves_in)
-  proof moves_are_all_that_misleads(environments, moves)
-  environments.flat_map(environment => misled_in(environment, moves))
+  moving_on = index_by_host(environments)
+  environments.flat_map(ours => misled_in(ours, moving_on))
 }
 
-fn misled_in(environment: Environment, moves: [Move]) -> List<Text> {
-  claim result.is_empty() == is_spared(environment, moves)
+// For each host, the environments that move a port there. A share is compared only with those.
+type MovingOn = Map<Identity, List<read Environment>>
+
+fn index_by_host(environments: [Environment]) -> MovingOn {
+  claim lists_only(result, environments) and every theirs in environments { lists(result, theirs) }
+
+  var moving_on: MovingOn = Map()
+  for at, environment in environments {
+    invariant lists_only(moving_on, environments)
+    invariant every done in environments[..at] { lists(moving_on, done) }
+
+    hosts = hosts_with_moves(environment)
+    for host in hosts {
+      invariant lists_only(moving_on, environments)
+      invariant every done in environments[..at] { lists(moving_on, done) }
+      invariant every done in hosts { _rest.has(done) or is_under(moving_on, done, environment) }
+
+      moving_on.get_or_insert(host, []).push(environment)
+    }
+  }
+
+  moving_on
+}
+
+fn hosts_with_moves(environment: Environment) -> Set<Identity> {
+  claim every (name, _), _ in environment.moves {
+    environment.instances.get(name) is some(mover) and result.has(mover.host.key())
+  }
+
+  var hosts = Set<Identity>()
+  for (name, _), _ in environment.moves { hosts.add(environment.instances[name].host.key()) }
+  hosts
+}
+
+fn misled_in(ours: Environment, moving_on: MovingOn) -> List<Text> {
+  claim result.is_empty() == is_spared(ours, moving_on)
 
   var messages = List<Text>()
-  for name, share in environment.instances {
+  for name, share in ours.instances {
     if share.origin is not :hosted or not share.host.is_global() { continue }
-    for move in moves {
-      if move.environment == environment.name or not move.host.is_same(share.host) { continue }
-      port = if name == move.service { move.from } else { move.to }
-      if not share.ports.any((_, own) => own == port) { continue }
-
-      mover = "{move.environment}'s {move.service}"
-      place = "{name} is shared at {Address { host: share.host, port }.text()}"
-      problem = "{mover} moves from {move.from} to {move.to}"
-      advice = "Share {name} with \"from\", or give {mover} a port in \"overrides\""
-      messages.push("{environment.name}: {place}, but {problem}. {advice}")
-    }
+    others = moving_on.get(share.host.key()) else continue
+    messages.extend(misleading_moves(ours.name, name, share, others))
   }
 
   messages
 }
 
-// One of a local service's ports that has moved, with all that's offered on it.
-data Move { environment: Name, service: Name, host: Host, from: Port, to: Port }
-
-fn moves_in(environment: Environment) -> List<Move> {
-  claim every move: Move { result.has(move) == is_move(environment, move) }
-
-  var moves = List<Move>()
-  for service, instance in environment.instances {
-    invariant every move: Move {
-      moves.has(move) == (is_move(environment, move) and not _rest.has(move.service))
-    }
-
-    if instance.origin is not :local { continue }
-    moves.extend(changed_ports(instance).map(((from, to)) => {
-      Move { environment: environment.name, service, host: instance.host, from, to }
-    }))
+// A message for each move that misleads one share, by environment, service and capability.
+fn misleading_moves(
+  environment: Name,
+  name: Name,
+  share: Instance,
+  others: [read Environment],
+) -> List<Text> {
+  claim result.is_empty() == every theirs in others {
+    theirs.name == environment or is_unaffected(name, share, theirs)
   }
 
-  moves
+  var found = List<(Name, Name, Name, Text)>()
+  for at, theirs in others {
+    invariant found.is_empty()
+      == every done in others[..at] { done.name == environment or is_unaffected(name, share, done) }
+
+    spec was_empty = found.is_empty()
+    for (service, from), to in theirs.moves {
+      invariant found.is_empty()
+        == (was_empty and every move, _ in theirs.moves {
+          _rest.has(move) or theirs.name == environment or not misleads(theirs, move, name, share)
+        })
+
+      port = if name == service { from } else { to }
+      if not share.ports.any((_, own) => own == port) { continue }
+      instance = theirs.instances[service]
+      if theirs.name == environment or not instance.host.is_same(share.host) { continue }
+
+      mover = "{theirs.name}'s {service}"
+      place = "{name} is shared at {Address { host: share.host, port }.text()}"
+      problem = "{mover} moves from {from} to {to}"
+      advice = "Share {name} with \"from\", or give {mover} a port in \"overrides\""
+      message = "{environment}: {place}, but {problem}. {advice}"
+      found.push((theirs.name, service, first_capability_on(instance, to), message))
+    }
+  }
+
+  found.sorted().map(((_, _, _, message)) => message)
 }
 
-fn changed_ports(instance: Instance) -> List<(Port, Port)> {
-  claim every change: (Port, Port) {
-    result.has(change) == has_moved(instance, change.0, change.1)
+// All that a service offers on one port moves together, so the first stands for them all.
+fn first_capability_on(instance: Instance, port: Port) -> read Name {
+  for capability, own in instance.ports {
+    if own == port { return capability }
   }
 
-  var changes = List<(Port, Port)>()
-  for capability, from in instance.declared_ports {
-    to = instance.ports[capability]
-    if to != from { changes.push_unique((from, to)) }
-  }
-
-  changes
+  panic("a service offers something on the port that it has moved to")
 }
 
 // The rest says what the claims mean, and deliberately shares nothing with the code above.
 
-// No share is at a port that its own service has left, or that another has moved to.
-spec fn is_unaffected(name: Name, share: Instance, mover_name: Name, mover: Instance) -> Bool {
-  every capability, before in mover.declared_ports {
-    if mover.ports.get(capability) is some(after) and after != before {
-      every _, port in share.ports {
-        port != if name == mover_name { before } else { after }
-      }
-    }
-  }
-}
-
-pub spec fn is_not_misled(ours: Environment, theirs: Environment) -> Bool {
-  every name, share in ours.instances {
-    every mover_name, mover in theirs.instances {
-      if share.origin is :hosted
-          and mover.origin is :local
-          and share.host.is_same(mover.host)
-          and not share.host.differs_by_environment() {
-        is_unaffected(name, share, mover_name, mover)
-      }
+// No setting is declared as the number of a port that its service has moved from.
+pub spec fn has_no_stale_setting(environment: Environment) -> Bool {
+  every (name, from), _ in environment.moves {
+    if environment.instances.get(name) is some(instance) {
+      every _, template in instance.settings { template.source != signed_decimal(from) }
     }
   }
 }
@@ -124,63 +145,54 @@ pub spec fn misleads_no_share(environments: [Environment]) -> Bool {
   }
 }
 
-// A setting that's declared as the number of one of its service's ports is still that port.
-pub spec fn has_no_stale_setting(environment: Environment) -> Bool {
-  every _, instance in environment.instances {
-    every _, template in instance.settings {
-      every capability, before in instance.declared_ports {
-        if template.source == signed_decimal(before)
-            and instance.ports.get(capability) is some(after) {
-          after == before
-        }
+pub spec fn is_not_misled(ours: Environment, theirs: Environment) -> Bool {
+  every name, share in ours.instances {
+    if share.origin is :hosted and not share.host.differs_by_environment() {
+      is_unaffected(name, share, theirs)
+    }
+  }
+}
+
+spec fn is_unaffected(name: Name, share: Instance, theirs: Environment) -> Bool {
+  every move, _ in theirs.moves { not misleads(theirs, move, name, share) }
+}
+
+// The share is at a port that its own service has left, or that another has moved to.
+spec fn misleads(theirs: Environment, move: (Name, Port), name: Name, share: Instance) -> Bool {
+  (mover_name, before) = move
+  after = theirs.moves.get(move) else return false
+  mover = theirs.instances.get(mover_name) else return false
+  share.host.is_same(mover.host) and any _, port in share.ports {
+    port == if name == mover_name { before } else { after }
+  }
+}
+
+spec fn is_spared(ours: Environment, moving_on: MovingOn) -> Bool {
+  every name, share in ours.instances {
+    if share.origin is :hosted
+        and not share.host.differs_by_environment()
+        and moving_on.get(share.host.key()) is some(others) {
+      every theirs in others {
+        theirs.name == ours.name or is_unaffected(name, share, theirs)
       }
     }
   }
 }
 
-spec fn has_moved(instance: Instance, from: Port, to: Port) -> Bool {
-  from != to and any capability, port in instance.declared_ports {
-    port == from and instance.ports.get(capability) == to
+spec fn is_under(moving_on: MovingOn, host: Identity, theirs: Environment) -> Bool {
+  moving_on.get(host) is some(others) and any other in others { identical(other, theirs) }
+}
+
+spec fn lists(moving_on: MovingOn, theirs: Environment) -> Bool {
+  every (name, _), _ in theirs.moves {
+    if theirs.instances.get(name) is some(mover) { is_under(moving_on, mover.host.key(), theirs) }
   }
 }
 
-spec fn is_move(environment: Environment, move: Move) -> Bool {
-  instance = environment.instances.get(move.service) else return false
-  move.environment == environment.name
-    and move.host == instance.host
-    and instance.origin is :local
-    and has_moved(instance, move.from, move.to)
-}
-
-spec fn is_spared(environment: Environment, moves: [Move]) -> Bool {
-  every name, share in environment.instances {
-    every move in moves {
-      if share.origin is :hosted
-          and not share.host.differs_by_environment()
-          and move.environment != environment.name
-          and move.host.is_same(share.host) {
-        every _, port in share.ports {
-          port != if name == move.service { move.from } else { move.to }
-        }
-      }
-    }
-  }
-}
-
-proof fn moves_are_all_that_misleads(environments: [Environment], moves: [Move]) {
-  require every move: Move {
-    moves.has(move) == any environment in environments { is_move(environment, move) }
-  }
-
-  claim misleads_no_share(environments) == every ours in environments { is_spared(ours, moves) }
-
-  prove every theirs in environments {
-    every service, mover in theirs.instances {
-      every capability, from in mover.declared_ports {
-        if mover.origin is :local and mover.ports.get(capability) is some(to) and to != from {
-          moves.has(Move { environment: theirs.name, service, host: mover.host, from, to })
-        }
-      }
+spec fn lists_only(moving_on: MovingOn, environments: [Environment]) -> Bool {
+  every _, others in moving_on {
+    every other in others {
+      any theirs in environments { identical(other, theirs) }
     }
   }
 }
