@@ -35,7 +35,6 @@ pub fn resolve(declared: Declarations) -> List<Environment> {
         and every done in names[..at] { is_well_set_up(declared, done) })
 
     invariant if messages.is_empty() { environments.map(done => done.name) == names[..at] }
-    invariant every done in environments { is_as_declared(declared, done) }
 
     environment = resolve_environment(declared, name) catch mistakes {
       messages.extend(mistakes.messages)

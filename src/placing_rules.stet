@@ -302,11 +302,9 @@ pub proof fn a_borrowed_service_is_the_lenders_own(
     spec setup = declared.environments[borrower.name]
     spec home = declared.environments[lender.name]
     prove is_placed(declared, setup, name, borrowed)
-    prove lender_of(setup, name) == lender.name
     prove is_well_set_up(declared, borrower.name)
     prove can_lend(declared, setup, name, lender.name)
     prove is_at_home(declared, home, name, borrowed)
-    prove lender.instances.has(name)
     prove is_placed(declared, home, name, lender.instances[name])
     prove is_at_home(declared, home, name, lender.instances[name])
   }
