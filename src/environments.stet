@@ -31,7 +31,7 @@ pub data Environment {
   may_fake: List<Name>,
   instances: Map<Name, Instance>,
   given_hosts: Map<Name, Host>,  // what its {service} gives each name in the file, listed or not
-  moves: Moves = Map(),          // those of its own services, whose instances have the new ports
+  moves: Moves = Map(),          // how its local services came by the ports that they have
 }
 
 pub fn Instance.address(self, capability: Name) -> Address? {
@@ -50,7 +50,8 @@ pub fn Instance.addresses(self) -> List<Address> {
 
 pub fn Origin.is_started_here(self) -> Bool { self is :local | :stand_in }
 
-// The environment that starts a service or says where it is, for one that has it from this origin.
+// The environment that starts the service or says where it is, which is `environment` itself unless
+// that has borrowed it.
 pub fn Origin.home(self, environment: Name) -> read Name {
   if self is :borrowed(lender) { lender } else { environment }
 }

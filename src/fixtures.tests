@@ -80,8 +80,8 @@ pub const tiny = `
 pub const api_and_pg = `"api": {"needs": {"db": {}}}, "pg": {"offers": {"db": 5432}}`
 pub const fake_db = `"fake-db": {"offers": {"db": 15432}}`
 
+// api and pg, with a second database.
+pub const two_databases = api_and_pg + `, "mysql": {"offers": {"db": 3306}}`
+
 // The end of several messages.
 pub const never_wired = "Production is never wired to another environment"
-
-// The same, with a second database.
-pub const two_databases = api_and_pg + `, "mysql": {"offers": {"db": 3306}}`

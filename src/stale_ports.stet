@@ -36,17 +36,18 @@ pub fn misled_shares(environments: [Environment]) -> List<Text> {
 type MovingOn = Map<Identity, List<read Environment>>
 
 fn index_by_host(environments: [Environment]) -> MovingOn {
-  claim lists_only(result, environments) and every theirs in environments { lists(result, theirs) }
+  claim indexes_only(result, environments)
+    and every theirs in environments { indexes_every_move(result, theirs) }
 
   var moving_on: MovingOn = Map()
   for at, environment in environments {
-    invariant lists_only(moving_on, environments)
-    invariant every done in environments[..at] { lists(moving_on, done) }
+    invariant indexes_only(moving_on, environments)
+    invariant every done in environments[..at] { indexes_every_move(moving_on, done) }
 
     hosts = hosts_with_moves(environment)
     for host in hosts {
-      invariant lists_only(moving_on, environments)
-      invariant every done in environments[..at] { lists(moving_on, done) }
+      invariant indexes_only(moving_on, environments)
+      invariant every done in environments[..at] { indexes_every_move(moving_on, done) }
       invariant every done in hosts { _rest.has(done) or is_under(moving_on, done, environment) }
 
       moving_on.get_or_insert(host, []).push(environment)
@@ -167,6 +168,7 @@ spec fn misleads(theirs: Environment, move: (Name, Port), name: Name, share: Ins
   }
 }
 
+// No share is misled by an environment that the index has for its host.
 spec fn is_spared(ours: Environment, moving_on: MovingOn) -> Bool {
   every name, share in ours.instances {
     if share.origin is :hosted
@@ -183,13 +185,13 @@ spec fn is_under(moving_on: MovingOn, host: Identity, theirs: Environment) -> Bo
   moving_on.get(host) is some(others) and any other in others { identical(other, theirs) }
 }
 
-spec fn lists(moving_on: MovingOn, theirs: Environment) -> Bool {
+spec fn indexes_every_move(moving_on: MovingOn, theirs: Environment) -> Bool {
   every (name, _), _ in theirs.moves {
     if theirs.instances.get(name) is some(mover) { is_under(moving_on, mover.host.key(), theirs) }
   }
 }
 
-spec fn lists_only(moving_on: MovingOn, environments: [Environment]) -> Bool {
+spec fn indexes_only(moving_on: MovingOn, environments: [Environment]) -> Bool {
   every _, others in moving_on {
     every other in others {
       any theirs in environments { identical(other, theirs) }
