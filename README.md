@@ -1,10 +1,97 @@
 # wire
 
-Matches what each service needs to what the others offer. For every environment, it writes each
-service's settings, a staged startup list, a list of stand-ins and a diagram of the connections.
+wire is a command for a team that runs the same services on laptops, in staging and in production.
+You declare what each service offers and needs, and what each environment runs, shares and may fake.
+wire picks a provider for every need, and writes each service's settings, a startup order, a list of
+stand-ins and a diagram. It refuses a file that leaves a need unmet, has two equally suitable
+providers, or would wire production to a fake or to another environment.
 
+## An example
+In example/team.json, an API needs a database and mail. The laptop fakes the mail with a stand-in,
+and production uses a server that's already running.
+```json
+{
+  "services": {
+    "api": {
+      "offers": {"http": 8080},
+      "needs": {"database": {}, "mail": {}},
+      "settings": {"SMTP_SERVER": "{need.mail.address}"}
+    },
+    "postgres": {"offers": {"database": 5432}},
+    "smtp": {"offers": {"mail": 587}}
+  },
+  "stand_ins": {"mailpit": {"offers": {"mail": 1025}}},
+  "environments": {
+    "laptop": {
+      "production": false,
+      "host": "127.0.0.1",
+      "local": ["api", "postgres"],
+      "may_fake": ["mail"]
+    },
+    "production": {
+      "production": true,
+      "host": "{service}.prod.internal",
+      "local": ["api", "postgres"],
+      "shared": {"smtp": {"host": "smtp.mail.example"}}
+    }
+  }
+}
+```
+Build the program, and ask it who is wired to whom.
 ```sh
 stet build
+tmp/main check example/team.json
+```
+`check` prints this.
+```text
+laptop
+  api  database  -> postgres  127.0.0.1:5432  local
+  api  mail      -> mailpit   127.0.0.1:1025  stand-in
+
+production
+  api  database  -> postgres  postgres.prod.internal:5432  local
+  api  mail      -> smtp      smtp.mail.example:587        shared
+```
+Then write the files.
+```sh
+tmp/main write example/team.json tmp/wiring
+```
+That prints nothing, and makes the folders tmp/wiring/laptop and tmp/wiring/production. Each has
+`startup.txt`, `stand-ins.txt`, `diagram.svg` and a settings file for every service that it starts.
+Here are three of the laptop's files.
+```text
+# laptop/settings/api.env is generated by wire. Edits will be lost.
+WIRE_ENVIRONMENT=laptop
+WIRE_SERVICE=api
+
+# Offers http
+OFFER_HTTP_HOST=127.0.0.1
+OFFER_HTTP_PORT=8080
+
+# Gets database from postgres (local)
+NEED_DATABASE_HOST=127.0.0.1
+NEED_DATABASE_PORT=5432
+
+# Gets mail from mailpit (stand-in)
+NEED_MAIL_HOST=127.0.0.1
+NEED_MAIL_PORT=1025
+SMTP_SERVER=127.0.0.1:1025
+```
+```text
+# laptop/startup.txt is generated by wire. Edits will be lost.
+# Start each stage once the one before it is up.
+stage 1: mailpit postgres
+stage 2: api
+```
+```text
+# laptop/stand-ins.txt is generated by wire. Edits will be lost.
+# stand-in  fakes  for  at
+mailpit     mail   api  127.0.0.1:1025
+```
+example/shop.json is a larger example, with a dozen services in three environments.
+
+## Commands
+```sh
 tmp/main check example/shop.json                    # print who is wired to whom
 tmp/main write example/shop.json tmp/wiring         # replace that folder with the generated files
 tmp/main settings example/shop.json laptop orders   # print the variables in one settings file
