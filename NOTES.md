@@ -1,16 +1,16 @@
 # Notes
 
 ## Rules that must always hold
-README.md says what a loopback host and a private host are, and which hosts an environment has.
+README.md says what a per-environment host is, and which hosts an environment has.
 
 1. Every required need gets exactly one provider, which really offers it. The tool never guesses: two
    equally suitable providers cause an error that names both. Schemes play no part in choosing a
    provider or comparing addresses.
 2. Both ends agree. A service is told the very host, port and scheme that its provider has, in its
    variables and its placeholders, and even if it borrows a provider whose port has moved.
-3. Nothing else in an environment is told to listen at a provider's address. Apart from private hosts,
-   no two environments start services at one address, and no shared service is at the address of
-   another environment's running fake.
+3. Nothing else in an environment is told to listen at a provider's address. Apart from
+   per-environment hosts, no two environments start services at one address, and no shared service is
+   at the address of another environment's running fake.
 4. Production is never wired to a fake or to another environment, and elsewhere only what the
    environment allows is faked.
 5. Production has no host in common with another environment, whatever the ports, and no setting
@@ -22,8 +22,8 @@ README.md says what a loopback host and a private host are, and which hosts an e
    can't. A port from `overrides`, or one that clashes with nothing, never moves. The ports don't
    depend on the order in which the declarations list things.
 8. A move never leaves one of that service's settings there declared as exactly the old port. Apart
-   from private hosts, nor does it leave another environment sharing that service by `host` at its old
-   address, or a different one at its new address.
+   from per-environment hosts, nor does it leave another environment sharing that service by `host` at
+   its old address, or a different one at its new address.
 9. A POSIX shell that reads a settings file gets each variable once, with exactly its value. It runs
    nothing and empties no file.
 10. The output is all from one run, never half old and half new, and no file of the user's that's in

@@ -96,24 +96,26 @@ handed over to be saved. They're about runs that finish, and don't rule out a cr
 link below leads to the exact rule, with its exceptions and limits, which the proof has too.
 
 **These are proved.**
-- Every [environment](#environments) has just the services that you declare for it, as you declare
-  them. A borrowed service is its lender's own, and production neither borrows nor lends.
+- Every [environment](#environments) has just the stand-ins and the services that you declare for it,
+  as you declare them, apart from ports that move. A borrowed service is its lender's own, and
+  production neither borrows nor lends.
 - Every required need is bound to the one [most suitable provider](#providers), at that provider's
   host and port. wire never chooses between equals.
 - Production is never bound to a fake, and elsewhere only what's in `may_fake` is faked.
 - [Production's hosts](#productions-hosts) are kept apart from other environments', in
-  [settings](#hosts-in-settings) too, and no [addresses](#hosts-and-addresses) clash. That covers the
-  different spellings of a host.
+  [settings](#hosts-in-settings) too. No [addresses](#hosts-and-addresses) clash, however a host is
+  spelled, and a provider on a loopback host serves only consumers on one.
 - Each service is in the earliest [stage](#startup-order) that follows what it waits for, and no
   services wait for each other.
 - [Ports move](#moving-ports) just as described, which allows only one answer. Borrowers follow them,
-  and no move misleads a share or leaves a setting with the old port.
+  and the two mistakes that a move can cause there are refused.
 - Each started service has a settings file with the addresses of its offers and providers, and then
   its own [settings](#settings), filled in and quoted for a shell. If one environment starts both ends
   of a connection, their files and placeholders agree.
 - The startup list names the shared services and each stage, and the stand-in list has a row for just
   the needs that are faked.
-- Once the file is read, it's refused only for a mistake that this page or NOTES.md describes.
+- Once the file is read, it's refused just if a [service](#services) or an environment is wrongly
+  declared, a need or a move can't be settled, a setting lacks a scheme, or a rule above is broken.
 - `check` and `settings` change no file. `write` only replaces the output folder, after a search has
   found nothing of yours there.
 
@@ -144,9 +146,16 @@ with large teams, real shells and a real disk. To run it all, use `stet prove` a
 | `write FILE FOLDER` | It replaces the folder with the generated files. |
 | `settings FILE ENVIRONMENT SERVICE` | It prints the variables in one settings file. |
 
-Each exits with 1 for mistakes anywhere in the declarations, and then writes nothing. It exits with 2
+Each command exits with 1 for mistakes anywhere in the declarations, and then writes nothing. It exits with 2
 for a wrong command line, for a file that it can't read or replace, and if `settings` is given an
 environment that doesn't exist or doesn't start that service.
+
+| In each environment's folder | What it holds |
+|-|-|
+| `settings/SERVICE.env` | Where to listen, as in `OFFER_MAIL_PORT`, where to connect, as in `NEED_MAIL_PORT`, and the service's own settings |
+| `startup.txt` | What has to be running already, and what to start in each stage |
+| `stand-ins.txt` | What's faked, for whom and where |
+| `diagram.svg` | A card for each service, and an arrow from each need to its provider |
 
 A file of your own in the output folder stops `write`, which knows wire's files by their first lines.
 
@@ -182,7 +191,8 @@ is local anywhere, each of its optional needs has to be offered by another servi
 | `move_ports` | If true, local services that would clash [move to free ports](#moving-ports). It's false by default, and a mistake in production. |
 
 A borrowed service has its lender's host, ports, schemes and `third_party` mark. An environment's
-`settings` and `schemes` add to the usual ones, or replace them by name.
+`settings` and `schemes` add to the usual ones, or replace them by name. An unknown name, a bad host
+and an override that doesn't apply are mistakes.
 
 **Limits**
 - A service that's shared by `host` is taken as you declare it, even if another environment starts it.
@@ -219,14 +229,15 @@ Two spellings are one host if they differ only in case, are the same IP address 
 rest of 127.0.0.0/8 are the *loopback* hosts. A provider on one serves only consumers on one, and can't
 be lent.
 
-A host is *private* to its environment if it's a loopback host or a name with no dot, such as
-`postgres`, which each container network resolves for itself.
+A host is *per-environment* if it's a loopback host or a name with no dot, such as `postgres`, which
+each container network resolves for itself.
 
 - Nothing that an environment starts may have the same host and port as another service that it starts
   or shares.
-- No two environments may start something at one address, unless the host is private.
+- No two environments may start something at one address, unless the host is per-environment.
 - A shared service may not be at the address of a stand-in that another environment starts, whatever
-  `may_fake` says, unless the host is private. It may be at that of a real service, such as a gateway.
+  `may_fake` says, unless the host is per-environment. It may be at that of a real service, such as
+  a gateway.
 
 **Limits**
 - Hosts aren't looked up. Two DNS names for one machine count as two hosts, and so do a name and its
@@ -259,9 +270,9 @@ mistake if none is free up to 65535.
 Only local services move, and only for each other. The files, `settings` and a borrower all get the
 new port. Two things don't follow a move, so these are mistakes:
 - Another environment shares the service that moves by `host` at its old address, or a different
-  service at the new one, and the host isn't [private](#hosts-and-addresses). Borrow it, or give the
-  one that moves a port in `overrides`. Any other address is allowed, such as that of a gateway that
-  didn't move.
+  service at the new one, and the host isn't [per-environment](#hosts-and-addresses). Borrow it, or
+  give the one that moves a port in `overrides`. Any other address is allowed, such as that of a
+  gateway that didn't move.
 - One of the service's settings there is declared as exactly its old port, as in `"PORT": "8080"`.
   Write `{offer.CAPABILITY.port}`, or give it a port in `overrides`. A placeholder that gives the old
   number is fine.
@@ -311,8 +322,9 @@ of it. So those that dash and bash keep are refused: any that begins with `BASH_
 
 ### Hosts in settings
 A finished value may not name another environment's host if either environment is production, unless
-the host is [private](#hosts-and-addresses) or the setting's own environment also has it. wire looks at
-each longest run of ASCII letters, digits, dots, hyphens and underscores, ignoring case and final dots.
+the host is [per-environment](#hosts-and-addresses) or the setting's own environment also has it. wire
+looks at each longest run of ASCII letters, digits, dots, hyphens and underscores, ignoring case and
+final dots.
 
 **Limits**
 - Other ways of writing a host aren't caught, such as an IPv6 address, percent-encoding, an IP address
